@@ -1,0 +1,38 @@
+import ./curve { Curve }
+import ./helpers { polygon, polyline }
+
+// Each strip's crossings, as "o" for over and "u" for under.
+fn levels(weave: Weave) -> List<Text> {
+  weave.tangle.routes.map(
+    route => route.strands.map(strand => if weave.is_over(strand) { "o" } else { "u" }).join("")
+  )
+}
+
+fn woven(strips: List<Curve>) -> Weave { Weave.settle(Tangle(strips)) else panic("no weave") }
+
+// Two strips go across, in opposite directions, and three go down.
+fn basket() -> Weave {
+  across = [polyline([(0, 10), (40, 10)]), polyline([(40, 20), (0, 20)])]
+  woven(across.list() + [10, 20, 30].map(x => polyline([(x, 0), (x, 30)])))
+}
+
+expect levels(basket()) == ["ouo", "uou", "uo", "ou", "uo"]
+
+test "a five-pointed star alternates all the way round" {
+  star = polygon([(0, -100), (59, 81), (-95, -31), (95, -31), (-59, 81)])
+  expect levels(woven([star])) == ["ououououou"]
+}
+
+test "a flip changes one crossing on both of its strips, and a second flip undoes it" {
+  var weave = basket()
+  weave.flip(1)
+  expect levels(weave) == ["ooo", "uou", "uo", "uu", "uo"]
+  weave.flip(1)
+  expect weave == basket()
+}
+
+// This is why loose ends are extended to the crust.
+test "a strip that stops inside a loop can't alternate" {
+  ring = polygon([(0, 0), (40, 0), (40, 40), (0, 40)])
+  expect Weave.settle(Tangle([ring, polyline([(-10, 20), (20, 20)])])) is none
+}
