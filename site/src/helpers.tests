@@ -1,5 +1,6 @@
 // Shapes that several files' tests share.
 import ./curve { Curve }
+import ./design { Copies, Line }
 import ./vector { Vector }
 
 pub fn points(pairs: [(Int, Int)]) -> List<Vector> {
@@ -8,3 +9,24 @@ pub fn points(pairs: [(Int, Int)]) -> List<Vector> {
 
 pub fn polyline(pairs: [(Int, Int)]) -> Curve { Curve(points(pairs)) }
 pub fn polygon(pairs: [(Int, Int)]) -> Curve { Curve(points(pairs), is_loop: true) }
+
+pub fn line(pairs: [(Int, Int)], copies: Copies = 1) -> Line {
+  Line.traced(points(pairs), copies) else panic("the line is too short")
+}
+
+// Part of a circle, clockwise from its top.
+pub fn arc(x: Int, y: Int, radius: Int, degrees: Int, copies: Copies = 1) -> Line {
+  path = List.filled_by(61, i => {
+    Vector { x: F64(x), y: F64(y) }
+      + Vector.toward(F64(degrees * i).to_radians() / 60.0) * F64(radius)
+  })
+
+  Line.traced(path, copies) else panic("the arc is too short")
+}
+
+// A corner of a generated line, which may be anywhere on the board, even off the pie.
+pub type Corner = (i8, i8)
+
+pub fn scribble(corners: [Corner], copies: Copies) -> Line? {
+  Line.traced(corners.map(((x, y)) => Vector { x: F64(x), y: F64(y) } * 9.0), copies)
+}

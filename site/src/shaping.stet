@@ -1,0 +1,111 @@
+// Turns a drawn line into the center lines of its strips. Each one is either a loop, or runs from
+// crust to crust, which is what makes an alternating weave possible.
+import math { tau }
+import ./curve { Curve }
+import ./design { Line, filling_radius, rim }
+import ./vector { Vector }
+
+// A line that ends this near to its start, or to a copy's start, is joined to it.
+pub const join_distance = 90.0
+
+const step = 25.0
+const shortest_piece = 90.0
+const shortest_loop = 450.0
+
+// A strip that's made of several copies joined together `repeats` that often round the pie.
+pub data Shape { curve: Curve, repeats: Int = 1 }
+
+pub fn shapes_of(line: Line) -> List<Shape> {
+  drawn = line.curve().resampled(step)
+  first = match joined_copy(line) {
+    some(copy_index) => chained(drawn, copy_index, line.copies)
+    none => Shape { curve: drawn }
+  }
+
+  pieces = within_dish(first)
+  var shapes = List<Shape>()
+  for copy_index in 0..line.copies / first.repeats {
+    for piece in pieces {
+      points = piece.curve.points.map(point => turned(point, copy_index, line.copies))
+      shapes.push(Shape { ..piece, curve: Curve(points, is_loop: piece.curve.is_loop) })
+    }
+  }
+
+  shapes
+}
+
+pub fn turned(point: Vector, copy_index: Int, copies: Int) -> Vector {
+  point.rotated(tau * F64(copy_index) / F64(copies))
+}
+
+// Which copy's start the line ends at, if any. Copy 0 is the line itself.
+pub fn joined_copy(line: Line) -> Int? {
+  curve = line.curve()
+  (start, end) = (curve.at(0.0), curve.at(curve.length()))
+  if curve.length() < 3.0 * join_distance or start.length() > filling_radius { return none }
+
+  gaps = List.filled_by(line.copies, i => end.distance(turned(start, i, line.copies)))
+  gaps.find_where(gap => gap < join_distance)
+}
+
+// Follows the copies from end to start until they come back round. Each is shortened a little, so
+// that an end which overshoots leaves no kink.
+fn chained(drawn: Curve, stride: Int, copies: Int) -> Shape {
+  link = drawn.section(0.6 * join_distance, drawn.length() - 0.6 * join_distance)
+  repeats = copies / stride.gcd(copies)
+  var points = List<Vector>()
+  for i in 0..repeats {
+    points.append(link.map(point => turned(point, i * stride, copies)))
+  }
+
+  Shape {
+    curve: big_enough(Curve(points, is_loop: true)).resampled(step, repeats: repeats),
+    repeats,
+  }
+}
+
+// Pastry can't be bent into a tiny ring, so that's enlarged about its middle.
+fn big_enough(ring: Curve) -> Curve {
+  if ring.length() >= shortest_loop { return ring }
+
+  var middle = Vector {}
+  for point in ring.points { middle += point / F64(ring.points.size) }
+  scale = shortest_loop / max(ring.length(), 1.0)
+  Curve(ring.points.map(point => middle.mixed(point, scale)), is_loop: true)
+}
+
+// Trims off whatever hangs over the rim, and extends each end that's left to the crust.
+fn within_dish(shape: Shape) -> List<Shape> {
+  var points = copy shape.curve.points
+  if shape.curve.is_loop {
+    outside = points.find_where(is_outside) else return [shape]
+    points.rotate_left(outside)
+  }
+
+  runs = points.split_where(is_outside).filter(run => run.size >= 2).map(run => Curve(run.list()))
+  runs.filter(run => run.length() >= shortest_piece).map(run => Shape { curve: extended(run) })
+}
+
+fn is_outside(point: Vector) -> Bool { point.length() >= rim - 1.0 }
+
+fn extended(curve: Curve) -> Curve {
+  // The last flick of a pointer says little about where the line was going, so look further back.
+  (start, end) = (curve.at(0.0), curve.at(curve.length()))
+  before = way_to_crust(start, start - curve.at(3.0 * step))
+  after = way_to_crust(end, end - curve.at(curve.length() - 3.0 * step))
+  Curve(before.reversed() + curve.points + after)
+}
+
+// Carries straight on, and bends outward near the crust so as not to meet it at a glancing angle.
+fn way_to_crust(from: Vector, toward: Vector) -> List<Vector> {
+  var heading = if toward.length() > 0.0 { toward.with_length(1.0) } else { Vector.toward(0.0) }
+  var points = List<Vector>(), at = from + heading * step
+  while at.length() < rim - step / 2.0 {
+    points.push(at)
+    heading = (heading + at.with_length(0.15 * (at.length() / rim).powi(4))).with_length(1.0)
+    at += heading * step
+  }
+
+  points.push(at.with_length(rim))
+  points
+}
