@@ -34,6 +34,27 @@ pub fn Curve.point(self, i: Int) -> Vector { @points[@index(i)] }
 // The unit vector along the curve at one of its points.
 pub fn Curve.heading(self, i: Int) -> Vector { (@point(i + 1) - @point(i - 1)).with_length(1.0) }
 
+pub fn Curve.is_end(self, i: Int) -> Bool { not @is_loop and (i == 0 or i == @points.size - 1) }
+
+// How far a point stands out from midway between its neighbors.
+pub fn Curve.bulge(self, i: Int) -> Vector {
+  if @is_end(i) { Vector {} } else { @point(i) - @point(i - 1).mixed(@point(i + 1), 0.5) }
+}
+
+// About one over the radius of the bend at a point.
+pub fn Curve.curvature(self, i: Int) -> F64 {
+  if @is_end(i) { return 0.0 }
+  (before, after) = (@point(i) - @point(i - 1), @point(i + 1) - @point(i))
+  turn = after.with_length(1.0).distance(before.with_length(1.0))
+  2.0 * turn / max(before.length() + after.length(), 0.001)
+}
+
+// The distance between two places on the curve, by the shorter way if it's a loop.
+pub fn Curve.between(self, a: F64, b: F64) -> F64 {
+  direct = (a - b).abs()
+  if @is_loop { min(direct, @length() - direct) } else { direct }
+}
+
 // A distance beyond either end is treated as an index is.
 fn Curve.within(self, along: F64) -> F64 {
   if @is_loop and @length() > 0.0 {

@@ -10,7 +10,6 @@ pub const join_distance = 90.0
 
 const step = 25.0
 const shortest_piece = 90.0
-const shortest_loop = 450.0
 
 // A strip that's made of several copies joined together `repeats` that often round the pie.
 pub data Shape { curve: Curve, repeats: Int = 1 }
@@ -58,20 +57,7 @@ fn chained(drawn: Curve, stride: Int, copies: Int) -> Shape {
     points.append(link.map(point => turned(point, i * stride, copies)))
   }
 
-  Shape {
-    curve: big_enough(Curve(points, is_loop: true)).resampled(step, repeats: repeats),
-    repeats,
-  }
-}
-
-// Pastry can't be bent into a tiny ring, so that's enlarged about its middle.
-fn big_enough(ring: Curve) -> Curve {
-  if ring.length() >= shortest_loop { return ring }
-
-  var middle = Vector {}
-  for point in ring.points { middle += point / F64(ring.points.size) }
-  scale = shortest_loop / max(ring.length(), 1.0)
-  Curve(ring.points.map(point => middle.mixed(point, scale)), is_loop: true)
+  Shape { curve: Curve(points, is_loop: true).resampled(step, repeats: repeats), repeats }
 }
 
 // Trims off whatever hangs over the rim, and extends each end that's left to the crust.

@@ -1,0 +1,100 @@
+// Fits a design's strips into the dish. They're nudged until there's room for them, and if that
+// isn't enough, they're cut narrower.
+import math { pi }
+import ./vector { Vector }
+import ./crowding
+import ./curve { Curve }
+import ./design { Design, WidthMm, filling_radius, narrowest_mm }
+import ./nudge
+import ./shaping { Shape }
+import ./tangle { Crossing, Tangle }
+
+const filling_area = pi * filling_radius * filling_radius
+const nudges_a_round = 8
+const rounds_a_width = 10
+
+pub type Layout {
+  pub readonly tangle: Tangle,
+  // For each strip, which of the design's lines it comes from.
+  pub readonly lines: List<Size>,
+  pub readonly width_mm: WidthMm,
+  pub readonly width: F64,
+}
+  // A third strand through a crossing would make more crossings in the same place.
+  claim every i, a in @tangle.crossings {
+    every b in @tangle.crossings[..i] { a.at.distance(b.at) >= @width }
+  }
+
+// Returns none if even the narrowest strips have no room.
+pub fn Layout.fit(design: Design) -> Layout? {
+  var shapes = List<Shape>(), lines = List<Size>()
+  for i, line in design.lines {
+    for shape in shaping.shapes_of(line) {
+      shapes.push(Shape { ..shape, curve: shifted(shape.curve, 2.0 + 0.7 * F64(i)) })
+      lines.push(i)
+    }
+  }
+
+  for width_mm in widths_to_try(design, shapes.sum(shape => shape.curve.length())) {
+    width = F64(width_mm) * design.units_per_mm()
+    for round in 0..rounds_a_width {
+      shapes = after_a_round(shapes, width)
+      tangle = Tangle(shapes.map(shape => shape.curve.rounded()))
+      if F64(tangle.crossings.size) * width * width > filling_area / 3.0 { break }
+      if round > 0 and crowding.is_roomy(tangle, width) and are_apart(tangle.crossings, width) {
+        return Layout { tangle, lines, width_mm, width }
+      }
+    }
+  }
+
+  none
+}
+
+// Strips that lie exactly on each other, or meet at exactly one point, wouldn't know which way to
+// part. So each starts out a hair to its right, which keeps the copies symmetric.
+fn shifted(curve: Curve, by: F64) -> Curve {
+  points =
+    List.filled_by(curve.points.size, i => curve.points[i] + curve.heading(i).sideways() * by)
+  Curve(points, is_loop: curve.is_loop)
+}
+
+// A weave has two layers at most, so it's no use trying strips that would more than cover the pie.
+fn widths_to_try(design: Design, total_length: F64) -> List<WidthMm> {
+  var widths = List<WidthMm>(), mm: Int = design.width_mm
+  loop {
+    pastry = total_length * F64(mm) * design.units_per_mm()
+    if pastry <= 1.2 * filling_area { widths.push(mm) }
+    if mm == narrowest_mm { return widths }
+    mm -= if mm > 8 { 2 } else { 1 }
+  }
+}
+
+fn after_a_round(shapes: [Shape], width: F64) -> List<Shape> {
+  var strips = shapes.map(
+    shape => big_enough(shape.curve, width).resampled(0.45 * width, repeats: shape.repeats)
+  )
+  for _ in 0..nudges_a_round { strips = nudge.nudged(strips, width) }
+  List.filled_by(shapes.size, i => Shape { curve: strips[i], repeats: shapes[i].repeats })
+}
+
+// Pastry can't be bent into a tiny ring, so that's enlarged about its middle.
+fn big_enough(curve: Curve, width: F64) -> Curve {
+  if not curve.is_loop or curve.length() >= 5.5 * width { return curve }
+
+  var middle = Vector {}
+  for point in curve.points { middle += point / F64(curve.points.size) }
+  scale = 5.5 * width / max(curve.length(), 1.0)
+  Curve(curve.points.map(point => middle.mixed(point, scale)), is_loop: true)
+}
+
+fn are_apart(crossings: [Crossing], distance: F64) -> Bool {
+  claim result == every i, a in crossings {
+    every b in crossings[..i] { a.at.distance(b.at) >= distance }
+  }
+
+  for i, a in crossings {
+    if not crossings[..i].all(b => a.at.distance(b.at) >= distance) { return false }
+  }
+
+  true
+}

@@ -1,0 +1,87 @@
+import ./design { Line, rim }
+import ./helpers { Corner, arc, line, scribble }
+import ./weave { Weave }
+
+fn fitted(lines: List<Line>) -> Layout { Layout.fit(Design { lines }) else panic("no room") }
+
+// Measures the finished strips directly, without any of the code that nudges or checks them.
+fn expect_sound(layout: Layout) {
+  strips = layout.tangle.strips
+  for curve in strips {
+    expect curve.points.all(point => point.length() < rim + 0.001)
+    expect curve.is_loop or curve.at(0.0).length() > rim - 0.001
+    expect curve.is_loop or curve.at(curve.length()).length() > rim - 0.001
+  }
+
+  for crossing in layout.tangle.crossings {
+    expect strips[crossing.second.strip].at(crossing.second.along).distance(crossing.at) < 0.1
+    for strip, curve in strips {
+      for i, point in curve.points {
+        if point.distance(crossing.at) >= 0.75 * layout.width { continue }
+        expect [crossing.first, crossing.second].any(
+          place => place.strip == strip
+            and curve.between(place.along, curve.distances[i]) < layout.width
+        )
+      }
+    }
+  }
+
+  expect Weave.settle(layout.tangle) is not none
+}
+
+test "lines that have room stay where they were drawn" {
+  layout = fitted([line([(-300, 0), (300, 0)]), arc(0, 0, 500, 360)])
+  expect layout.width_mm == 10 and layout.lines == [0, 1]
+  expect layout.tangle.crossings.map(crossing => (crossing.at.x / 20.0).round()) == [-25.0, 25.0]
+  expect layout.tangle.strips[0].points.all(point => point.y.abs() < 5.0)
+}
+
+test "five strips through the center are parted into ten crossings, and stay symmetric" {
+  layout = fitted([line([(-300, 0), (500, 0)], copies: 5)])
+  expect_sound(layout)
+  spots = layout.tangle.crossings.map(crossing => crossing.at)
+  expect layout.width_mm == 10 and spots.size == 10
+  expect spots.all(spot => spots.any(other => other.distance(shaping.turned(spot, 1, 5)) < 1.0))
+}
+
+test "a line that's drawn twice becomes two strips side by side" {
+  twice = line([(-300, 100), (300, 100)])
+  layout = fitted([twice, twice])
+  middles = layout.tangle.strips.map(curve => curve.at(curve.length() / 2.0))
+  expect middles[0].distance(middles[1]) >= layout.width
+}
+
+test "awkward lines are woven at full width" {
+  awkward = each(
+    arc(0, 0, 500, 360, copies: 6),
+    arc(0, -400, 50, 360, copies: 6),
+    arc(0, 0, 940, 360),
+    line([(-500, -300), (500, -300), (-400, -305)]),
+    line([(-500, 10), (500, 30)], copies: 12),
+  )
+  layout = fitted([awkward])
+  expect_sound(layout)
+  expect layout.width_mm == 10
+}
+
+test "a dense design gets narrower strips, and a hopeless one is refused" {
+  chords = [100, 300, 500, 700].map(y => line([(-300, y), (300, y)], copies: 7))
+  layout = fitted(chords)
+  expect_sound(layout)
+  expect layout.width_mm < 10
+
+  thicket = List.filled_by(8, i => line([(-300, 20 + 90 * i), (300, 50 + 90 * i)], copies: 12))
+  expect Layout.fit(Design { lines: thicket }) is none
+}
+
+type FewCopies = Int where 1 <= it <= 4
+
+test "any scribble finds room, and can be woven" (
+  corners: [Corner; 5],
+  copies: FewCopies,
+  width_mm: WidthMm,
+) {
+  set_time_limit(120s)
+  lines = [scribble(corners, copies) else return]
+  expect_sound(Layout.fit(Design { lines, width_mm }) else panic("no room"))
+}

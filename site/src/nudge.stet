@@ -1,0 +1,123 @@
+// Eases crowded strips apart, a little at a time. Nothing here has to be exact, since its results
+// are checked before they're used.
+import ./crowding
+import ./curve { Curve }
+import ./design { filling_radius, rim }
+import ./tangle { Place, Tangle }
+import ./vector { Vector }
+
+// These are in strip widths. They ask for more room than the check does, so that it's soon met.
+const wanted_gap = 0.3
+const wanted_spacing = 1.3
+const tightest_bend = 0.7
+const longest_move = 0.15
+
+// For each strip, how each of its points is being pushed.
+type Pushes = List<List<Vector>>
+
+pub fn nudged(take strips: List<Curve>, width: F64) -> List<Curve> {
+  var pushes = strips.map(curve => List.filled(curve.points.size, Vector {}))
+  part_neighbors(edit pushes, strips, width)
+  tangle = Tangle(strips)
+  part_crossings(edit pushes, tangle, width)
+  clear_the_crust(edit pushes, tangle, width)
+  List.filled_by(pushes.size, i => eased(pushed(tangle.strips[i], pushes[i], width), width))
+}
+
+// Strands that run side by side repel each other, which also squares up a glancing crossing.
+fn part_neighbors(edit pushes: Pushes, strips: [Curve], width: F64) {
+  spacing = wanted_spacing * width
+  crowding.for_close_beads(strips, spacing, (a, b) => {
+    strength = (crowding.alignment(a, b) - 0.6) * 0.4
+    if strength <= 0.0 { return }
+    push = (a.at - b.at).with_length((spacing - a.at.distance(b.at)) * strength)
+    pushes[a.strip][a.index] += push
+    pushes[b.strip][b.index] -= push
+  })
+}
+
+// Two crossings move apart along a strip when the strands that cross it there do.
+fn part_crossings(edit pushes: Pushes, tangle: Tangle, width: F64) {
+  for gap in crowding.gaps(tangle, width) {
+    shortfall = min(wanted_gap * width - gap.length, width)
+    if shortfall <= 0.0 { continue }
+    push_at(
+      edit pushes,
+      tangle,
+      tangle.place(gap.from.other()),
+      tangle.place(gap.from).heading * -shortfall,
+    )
+    push_at(
+      edit pushes,
+      tangle,
+      tangle.place(gap.to.other()),
+      tangle.place(gap.to).heading * shortfall,
+    )
+  }
+}
+
+fn clear_the_crust(edit pushes: Pushes, tangle: Tangle, width: F64) {
+  for crossing in tangle.crossings {
+    excess = crossing.at.length() - (filling_radius - 0.9 * width)
+    if excess <= 0.0 { continue }
+    for place in [crossing.first, crossing.second] {
+      push_at(edit pushes, tangle, place, crossing.at.with_length(-excess))
+    }
+  }
+}
+
+fn push_at(edit pushes: Pushes, tangle: Tangle, place: Place, push: Vector) {
+  curve = tangle.strips[place.strip]
+  (i, share) = curve.locate(place.along)
+  pushes[place.strip][i] += push * (1.0 - share)
+  pushes[place.strip][curve.index(i + 1)] += push * share
+}
+
+// Each push is shared with the points nearby, so that the strip sways and isn't dented.
+fn pushed(curve: Curve, pushes: [Vector], width: F64) -> Curve {
+  var shared = List.filled_by(pushes.size, i => {
+    side = curve.heading(i).sideways()
+    side * side.dot(pushes[i])
+  })
+
+  for _ in 0..6 {
+    shared = List.filled_by(
+      shared.size,
+      i => (shared[curve.index(i - 1)] + shared[i] + shared[curve.index(i + 1)]) / 3.0,
+    )
+  }
+
+  points = List.filled_by(
+    shared.size,
+    i => kept_in_dish(
+      curve,
+      i,
+      curve.points[i] + shared[i].limited_to(longest_move * width),
+      width,
+    ),
+  )
+  Curve(points, is_loop: curve.is_loop)
+}
+
+// An end slides round the rim, and the rest of the strip is steered clear of the crust.
+fn kept_in_dish(curve: Curve, i: Int, point: Vector, width: F64) -> Vector {
+  clear = filling_radius - 0.7 * width
+  if curve.is_loop { return point.limited_to(clear) }
+  if i == 0 or i == curve.points.size - 1 { return point.with_length(rim) }
+
+  from_end = min(curve.distances[i], curve.length() - curve.distances[i])
+  point.limited_to(max(clear, rim - 0.5 * from_end))
+}
+
+// Opens out any bend that's too tight for pastry, and smooths away ripples.
+fn eased(curve: Curve, width: F64) -> Curve {
+  bulges = List.filled_by(curve.points.size, i => curve.bulge(i))
+  points = List.filled_by(curve.points.size, i => {
+    if curve.is_end(i) { return curve.points[i] }
+    ripple = bulges[i] - (bulges[curve.index(i - 1)] + bulges[curve.index(i + 1)]) / 2.0
+    excess = max(1.0 - 1.0 / (curve.curvature(i) * tightest_bend * width), 0.0)
+    curve.points[i] - ripple * 0.25 - bulges[i] * (0.4 * excess)
+  })
+
+  Curve(points, is_loop: curve.is_loop)
+}
