@@ -1,6 +1,7 @@
 // Shapes that several files' tests share.
 import ./curve { Curve }
-import ./design { Copies, Line }
+import ./design { Copies, Design, Line }
+import ./pie { Pie }
 import ./vector { Vector }
 
 pub fn points(pairs: [(Int, Int)]) -> List<Vector> {
@@ -30,3 +31,7 @@ pub type Corner = (i8, i8)
 pub fn scribble(corners: [Corner], copies: Copies) -> Line? {
   Line.traced(corners.map(((x, y)) => Vector { x: F64(x), y: F64(y) } * 9.0), copies)
 }
+
+pub fn across(y: Int) -> Line { line([(-200, y), (200, y)]) }
+pub fn down(x: Int) -> Line { line([(x, -200), (x, 200)]) }
+pub fn pie_of(lines: List<Line>) -> Pie { Pie.of(Design { lines }) else panic("no room") }

@@ -20,10 +20,14 @@ pub type Layout {
   pub readonly width_mm: WidthMm,
   pub readonly width: F64,
 }
-  // A third strand through a crossing would make more crossings in the same place.
-  claim every i, a in @tangle.crossings {
-    every b in @tangle.crossings[..i] { a.at.distance(b.at) >= @width }
+  claim keep_apart(@tangle.crossings, @width)
+
+// A third strand through a crossing would make more crossings in the same place.
+pub spec fn keep_apart(crossings: [Crossing], distance: F64) -> Bool {
+  every i, a in crossings {
+    every b in crossings[..i] { a.at.distance(b.at) >= distance }
   }
+}
 
 // Returns none if even the narrowest strips have no room.
 pub fn Layout.fit(design: Design) -> Layout? {
@@ -88,9 +92,7 @@ fn big_enough(curve: Curve, width: F64) -> Curve {
 }
 
 fn are_apart(crossings: [Crossing], distance: F64) -> Bool {
-  claim result == every i, a in crossings {
-    every b in crossings[..i] { a.at.distance(b.at) >= distance }
-  }
+  claim result == keep_apart(crossings, distance)
 
   for i, a in crossings {
     if not crossings[..i].all(b => a.at.distance(b.at) >= distance) { return false }

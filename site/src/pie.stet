@@ -1,0 +1,96 @@
+// A design, together with the woven strips that it comes to.
+import ./design { Design, Line, WidthMm, point_near, vector_of }
+import ./layout { Layout }
+import ./tangle { Crossing }
+import ./weave { Weave }
+
+// A crossing may be nudged this far by a later change, and still count as the same one.
+const farthest_drift = 250.0
+
+pub type Pie {
+  pub readonly design: Design,
+  pub readonly weave: Weave,
+  // For each strip, which of the design's lines it comes from.
+  pub readonly strip_lines: List<Size>,
+  // This is less than the design asks for if the strips had no room.
+  pub readonly width_mm: WidthMm,
+  pub readonly width: F64,
+}
+  claim layout.keep_apart(@weave.tangle.crossings, @width)
+
+// Returns none if there's no room for the design's strips.
+pub fn Pie.of(design: Design) -> Pie? {
+  fitted = try Layout.fit(design)
+  var pie = Pie {
+    design: Design { ..design, flips: [] },
+    weave: Weave.settle(fitted.tangle)
+      else panic("strips that reach the crust can always alternate"),
+    strip_lines: fitted.lines,
+    width_mm: fitted.width_mm,
+    width: fitted.width,
+  }
+
+  // No two crossings are within a width of each other, so a flip can only mean one of them.
+  for point in design.flips {
+    found = pie.crossings().find_where(it => it.at.distance(vector_of(point)) < pie.width / 2.0)
+    if found is some(crossing) and not pie.weave.flipped[crossing] { pie.flip(crossing) }
+  }
+
+  pie
+}
+
+pub fn Pie.bare() -> Pie { Pie.of(Design {}) else panic("an empty dish has room") }
+
+pub fn Pie.crossings(self) -> [Crossing] { @weave.tangle.crossings }
+pub fn Pie.strip_count(self) -> Int { @weave.tangle.strips.size }
+pub fn Pie.flip_count(self) -> Int { @design.flips.size }
+
+pub fn Pie.flip(edit self, crossing: Size) {
+  @weave.flip(crossing)
+  var flips = List<design.Point>()
+  for i, each_one in @weave.tangle.crossings {
+    if @weave.flipped[i] { flips.push(point_near(each_one.at)) }
+  }
+
+  @design.flips = flips
+}
+
+// Makes the pie for a changed design. Each flip follows its crossing to wherever that has been
+// nudged, and is dropped if the crossing has gone.
+pub fn Pie.changed_to(self, design: Design) -> Pie? {
+  var next = try Pie.of(Design { ..design, flips: [] })
+  for i, is_flipped in @weave.flipped {
+    if is_flipped and @counterpart(i, next) is some(found) and next.counterpart(found, self) == i {
+      next.flip(found)
+    }
+  }
+
+  next
+}
+
+// The nearest crossing of the same two lines on another pie.
+fn Pie.counterpart(self, crossing: Size, other: Pie) -> Size? {
+  own = @crossings()[crossing]
+  var nearest: Size? = none, least = farthest_drift
+  for i, candidate in other.crossings() {
+    distance = candidate.at.distance(own.at)
+    if distance < least and other.lines_at(candidate) == @lines_at(own) {
+      (nearest, least) = (i, distance)
+    }
+  }
+
+  nearest
+}
+
+fn Pie.lines_at(self, crossing: Crossing) -> (Line, Line) {
+  (
+    @design.lines[@strip_lines[crossing.first.strip]],
+    @design.lines[@strip_lines[crossing.second.strip]],
+  )
+}
+
+// Strips have letters, as a spreadsheet's columns do, which leaves numbers to mean crossings.
+pub fn strip_name(strip: Size) -> Text {
+  letter = "{Char(u8('A' + strip % 26))}"
+  if strip < 26 { letter } else { strip_name(strip / 26 - 1) + letter }
+}
