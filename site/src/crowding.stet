@@ -13,7 +13,7 @@ pub fn overlap_reach(crossing: Crossing, width: F64) -> F64 {
 
 // The free pastry between two crossings that follow each other along a strip. Its length is
 // negative if their overlaps run together, which would put three layers in one place.
-pub data Gap { from: Strand, to: Strand, length: F64 }
+pub data Gap { from: Strand, to: Strand, length: F64, between_middles: F64 }
 
 pub fn gaps(tangle: Tangle, width: F64) -> List<Gap> {
   var found = List<Gap>()
@@ -24,7 +24,7 @@ pub fn gaps(tangle: Tangle, width: F64) -> List<Gap> {
       between = lap + tangle.place(to).along - tangle.place(from).along
       covered = overlap_reach(tangle.crossings[from.crossing], width)
         + overlap_reach(tangle.crossings[to.crossing], width)
-      found.push(Gap { from, to, length: between - covered })
+      found.push(Gap { from, to, length: between - covered, between_middles: between })
     }
   }
 

@@ -1,17 +1,17 @@
 // Fits a design's strips into the dish. They're nudged until there's room for them, and if that
 // isn't enough, they're cut narrower.
 import math { pi }
-import ./vector { Vector }
 import ./crowding
 import ./curve { Curve }
-import ./design { Design, WidthMm, filling_radius, narrowest_mm }
+import ./design { Design, WidthMm, filling_radius, narrowest_mm, rim }
 import ./nudge
 import ./shaping { Shape }
 import ./tangle { Crossing, Tangle }
 
 const filling_area = pi * filling_radius * filling_radius
 const nudges_a_round = 8
-const rounds_a_width = 10
+const usual_rounds = 10
+const shortest_strip = 5.5  // This is in strip widths.
 
 pub type Layout {
   pub readonly tangle: Tangle,
@@ -41,7 +41,8 @@ pub fn Layout.fit(design: Design) -> Layout? {
 
   for width_mm in widths_to_try(design, shapes.sum(shape => shape.curve.length())) {
     width = F64(width_mm) * design.units_per_mm()
-    for round in 0..rounds_a_width {
+    for round in 0..rounds_for(width_mm) {
+      if round >= usual_rounds { shapes = shapes.map(shape => swollen(shape)) }
       shapes = after_a_round(shapes, width)
       tangle = Tangle(shapes.map(shape => shape.curve.rounded()))
       if F64(tangle.crossings.size) * width * width > filling_area / 3.0 { break }
@@ -73,6 +74,17 @@ fn widths_to_try(design: Design, total_length: F64) -> List<WidthMm> {
   }
 }
 
+// The narrowest strips are the last hope, so they get the longest try.
+fn rounds_for(width_mm: WidthMm) -> Int {
+  if width_mm == narrowest_mm { 3 * usual_rounds } else { usual_rounds }
+}
+
+// As a last resort, a knot that's jammed in the middle is spread toward the crust.
+fn swollen(shape: Shape) -> Shape {
+  points = shape.curve.points.map(point => point * (1.0 + 0.05 * (1.0 - point.length() / rim)))
+  Shape { ..shape, curve: Curve(points, is_loop: shape.curve.is_loop) }
+}
+
 fn after_a_round(shapes: [Shape], width: F64) -> List<Shape> {
   var strips = shapes.map(
     shape => big_enough(shape.curve, width).resampled(0.45 * width, repeats: shape.repeats)
@@ -81,14 +93,15 @@ fn after_a_round(shapes: [Shape], width: F64) -> List<Shape> {
   List.filled_by(shapes.size, i => Shape { curve: strips[i], repeats: shapes[i].repeats })
 }
 
-// Pastry can't be bent into a tiny ring, so that's enlarged about its middle.
+// Pastry can't be bent into a tiny ring or hook. A ring is enlarged about its middle, and a hook
+// about the crust that it hangs from.
 fn big_enough(curve: Curve, width: F64) -> Curve {
-  if not curve.is_loop or curve.length() >= 5.5 * width { return curve }
+  length = curve.length()
+  if length >= shortest_strip * width { return curve }
 
-  var middle = Vector {}
-  for point in curve.points { middle += point / F64(curve.points.size) }
-  scale = 5.5 * width / max(curve.length(), 1.0)
-  Curve(curve.points.map(point => middle.mixed(point, scale)), is_loop: true)
+  center = curve.at(0.0).mixed(curve.at(if curve.is_loop { length / 2.0 } else { length }), 0.5)
+  scale = shortest_strip * width / max(length, 1.0)
+  Curve(curve.points.map(point => center.mixed(point, scale)), is_loop: curve.is_loop)
 }
 
 fn are_apart(crossings: [Crossing], distance: F64) -> Bool {

@@ -1,4 +1,4 @@
-import ./design { Line, rim }
+import ./design { Line }
 import ./helpers { Corner, arc, line, scribble }
 import ./weave { Weave }
 
@@ -72,6 +72,19 @@ test "a dense design gets narrower strips, and a hopeless one is refused" {
 
   thicket = List.filled_by(8, i => line([(-300, 20 + 90 * i), (300, 50 + 90 * i)], copies: 12))
   expect Layout.fit(Design { lines: thicket }) is none
+}
+
+test "a tiny curl at the tip of a hairpin is opened, and doesn't creep away" {
+  hairpin = scribble([(-103, 32), (0, 67), (0, 97), (-101, 37), (28, 97)], 3) else panic("a dot")
+  layout = Layout.fit(Design { lines: [hairpin], width_mm: 4, dish_cm: 18 }) else panic("no room")
+  expect_sound(layout)
+  expect layout.tangle.strips[0].length() > 0.9 * shaping.shapes_of(hairpin)[0].curve.length()
+}
+
+test "a narrow hook in from the crust is widened, and doesn't shrink to nothing" {
+  hook = scribble([(-122, 15), (-84, 0), (-114, 13), (0, 0)], 3) else panic("a dot")
+  layout = Layout.fit(Design { lines: [hook], width_mm: 14, dish_cm: 18 }) else panic("no room")
+  expect_sound(layout)
 }
 
 type FewCopies = Int where 1 <= it <= 4

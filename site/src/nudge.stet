@@ -9,7 +9,8 @@ import ./vector { Vector }
 // These are in strip widths. They ask for more room than the check does, so that it's soon met.
 const wanted_gap = 0.3
 const wanted_spacing = 1.3
-const tightest_bend = 0.7
+const tightest_bend = 0.85
+const shortest_curl = 7.0
 const longest_move = 0.15
 
 // For each strip, how each of its points is being pushed.
@@ -20,6 +21,7 @@ pub fn nudged(take strips: List<Curve>, width: F64) -> List<Curve> {
   part_neighbors(edit pushes, strips, width)
   tangle = Tangle(strips)
   part_crossings(edit pushes, tangle, width)
+  open_curls(edit pushes, tangle, width)
   clear_the_crust(edit pushes, tangle, width)
   List.filled_by(pushes.size, i => eased(pushed(tangle.strips[i], pushes[i], width), width))
 }
@@ -53,6 +55,23 @@ fn part_crossings(edit pushes: Pushes, tangle: Tangle, width: F64) {
       tangle.place(gap.to.other()),
       tangle.place(gap.to).heading * shortfall,
     )
+  }
+}
+
+// A small curl is blown up from inside. Easing its bend would only make it creep along the strip.
+fn open_curls(edit pushes: Pushes, tangle: Tangle, width: F64) {
+  for gap in crowding.gaps(tangle, width) {
+    shortfall = shortest_curl * width - gap.between_middles
+    if gap.from.crossing != gap.to.crossing or shortfall <= 0.0 { continue }
+
+    start = tangle.place(gap.from)
+    curve = tangle.strips[start.strip]
+    alongs = [0.25, 0.5, 0.75].map(share => start.along + share * gap.between_middles)
+    middle = curve.at(alongs[0]).mixed(curve.at(alongs[2]), 0.5)
+    for along in alongs {
+      push = (curve.at(along) - middle).with_length(0.3 * shortfall)
+      push_at(edit pushes, tangle, Place { ..start, along }, push)
+    }
   }
 }
 
@@ -112,11 +131,15 @@ fn kept_in_dish(curve: Curve, i: Int, point: Vector, width: F64) -> Vector {
 // Opens out any bend that's too tight for pastry, and smooths away ripples.
 fn eased(curve: Curve, width: F64) -> Curve {
   bulges = List.filled_by(curve.points.size, i => curve.bulge(i))
+  excesses = List.filled_by(
+    curve.points.size,
+    i => bulges[i] * max(1.0 - 1.0 / (curve.curvature(i) * tightest_bend * width), 0.0),
+  )
   points = List.filled_by(curve.points.size, i => {
     if curve.is_end(i) { return curve.points[i] }
     ripple = bulges[i] - (bulges[curve.index(i - 1)] + bulges[curve.index(i + 1)]) / 2.0
-    excess = max(1.0 - 1.0 / (curve.curvature(i) * tightest_bend * width), 0.0)
-    curve.points[i] - ripple * 0.25 - bulges[i] * (0.4 * excess)
+    hinge = excesses[i] - (excesses[curve.index(i - 2)] + excesses[curve.index(i + 2)]) / 2.0
+    curve.points[i] - ripple * 0.25 - hinge * 0.3
   })
 
   Curve(points, is_loop: curve.is_loop)

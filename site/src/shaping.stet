@@ -69,10 +69,15 @@ fn within_dish(shape: Shape) -> List<Shape> {
   }
 
   runs = points.split_where(is_outside).filter(run => run.size >= 2).map(run => Curve(run.list()))
-  runs.filter(run => run.length() >= shortest_piece).map(run => Shape { curve: extended(run) })
+  runs.filter(run => shows(run)).map(run => Shape { curve: extended(run) })
 }
 
 fn is_outside(point: Vector) -> Bool { point.length() >= rim - 1.0 }
+
+// A sliver along the crust isn't worth a strip.
+fn shows(run: Curve) -> Bool {
+  run.length() >= shortest_piece and run.points.any(point => point.length() < filling_radius - step)
+}
 
 fn extended(curve: Curve) -> Curve {
   // The last flick of a pointer says little about where the line was going, so look further back.

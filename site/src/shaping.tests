@@ -41,6 +41,7 @@ test "what's drawn off the pie is trimmed away" {
   expect shapes_of(line([(-500, -300), (1150, -300), (1150, 300), (-500, 300)])).size == 2
   expect shapes_of(arc(700, 0, 450, 360)).map(shape => shape.curve.is_loop) == [false]
   expect shapes_of(line([(900, 900), (1100, 700)])).is_empty()
+  expect shapes_of(line([(-400, 970), (400, 970)])).is_empty()
 }
 
 test "every strip stays in the dish, and is a loop or ends at the crust" (

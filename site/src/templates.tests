@@ -1,0 +1,61 @@
+import ./design { Design, DishCm, WidthMm }
+import ./helpers { Corner, across, arc, down, pie_of, scribble }
+
+// Each row's marks, with where each begins and ends to the nearest millimeter.
+fn described(template: Template) -> List<Text> {
+  template.rows.map(
+    row => row.marks
+      .map(mark => {
+        level = if mark.is_over { "over" } else { "under" }
+        "{mark.number} {level} {mark.from.to_fixed(0)}-{mark.to.to_fixed(0)}"
+      })
+      .join(", ")
+  )
+}
+
+test "a strip across a 20 cm dish is 20 cm long, with its marks where the others cross" {
+  // The others are 2 cm left of the center and 2 cm right of it.
+  design = Design { lines: [across(0), down(-197), down(203)], dish_cm: 20 }
+  template = templates_of(Pie.of(design) else panic("no room"))[0]
+  expect template.length.is_near(200.0, 0.1)
+  expect described(template) == ["1 over 75-85", "2 under 115-125"]
+}
+
+test "a flip swaps over and under on both templates" {
+  var pie = pie_of([across(0), down(0)])
+  expect templates_of(pie).map(template => template.rows[0].marks[0].is_over) == [true, false]
+  pie.flip(0)
+  expect templates_of(pie).map(template => template.rows[0].marks[0].is_over) == [false, true]
+}
+
+test "a loop is opened between crossings, even if it was begun on one" {
+  // The ring is 10 cm across, so its two crossings are 157 mm apart.
+  design = Design { lines: [arc(0, 0, 505, 360), down(0)], dish_cm: 20 }
+  ring = templates_of(Pie.of(design) else panic("no room"))[0]
+  middles = ring.rows.flat_map(row => row.marks).map(mark => (mark.from + mark.to) / 2.0)
+  expect ring.is_loop and middles.size == 2
+  expect middles[0].is_near(78.5, 1.5) and middles[1].is_near(235.5, 1.5)
+}
+
+test "rows fit the paper, add up to the strip, and hold their marks whole" (
+  corners: [Corner; 5],
+  width_mm: WidthMm,
+  dish_cm: DishCm,
+) {
+  set_time_limit(120s)
+  lines = [scribble(corners, 3) else return]
+  for template in templates_of(Pie.of(Design { lines, width_mm, dish_cm }) else panic("no room")) {
+    var reached = 0.0
+    for row in template.rows {
+      expect row.from == reached and 0.0 < row.to - row.from <= longest_row + 0.001
+      for mark in row.marks {
+        expect reached - 0.001 <= mark.from < mark.to <= row.to + 0.001
+        reached = mark.to
+      }
+
+      reached = row.to
+    }
+
+    expect reached == template.length
+  }
+}
