@@ -30,7 +30,7 @@ pub fn nudged(take strips: List<Curve>, width: F64) -> List<Curve> {
 fn part_neighbors(edit pushes: Pushes, strips: [Curve], width: F64) {
   spacing = wanted_spacing * width
   crowding.for_close_beads(strips, spacing, (a, b) => {
-    strength = (crowding.alignment(a, b) - 0.6) * 0.4
+    strength = (crowding.alignment(a, b) - 0.66) * 0.5
     if strength <= 0.0 { return }
     push = (a.at - b.at).with_length((spacing - a.at.distance(b.at)) * strength)
     pushes[a.strip][a.index] += push
