@@ -35,3 +35,15 @@ pub fn scribble(corners: [Corner], copies: Copies) -> Line? {
 pub fn across(y: Int) -> Line { line([(-200, y), (200, y)]) }
 pub fn down(x: Int) -> Line { line([(x, -200), (x, 200)]) }
 pub fn pie_of(lines: List<Line>) -> Pie { Pie.of(Design { lines }) else panic("no room") }
+
+// The corners of an SVG path that's made of straight lines.
+pub fn points_in(path: Str) -> List<Vector> {
+  numbers = path
+    .replace("M", " ")
+    .replace("L", " ")
+    .replace("Z", "")
+    .words()
+    .list()
+    .map(word => word.to_float() else panic("not a number"))
+  List.filled_by(numbers.size / 2, i => Vector { x: numbers[2 * i], y: numbers[2 * i + 1] })
+}

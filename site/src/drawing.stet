@@ -1,0 +1,70 @@
+// Works out the SVG paths that a pie is drawn with.
+import ./curve { Curve }
+import ./pie { Pie }
+import ./templates { overlap_at }
+import ./vector { Vector }
+
+pub fn path_through(points: [Vector]) -> Text {
+  "M" + points.map(point => "{point.x.to_fixed(1)} {point.y.to_fixed(1)}").join("L")
+}
+
+pub fn path_of(curves: [Curve]) -> Text {
+  curves.map(curve => path_through(curve.points) + if curve.is_loop { "Z" } else { "" }).join("")
+}
+
+// The stretch of a strip that goes over another.
+data Bridge { curve: read Curve, from: F64, to: F64 }
+
+fn bridges(pie: Pie) -> List<Bridge> {
+  var found = List<Bridge>()
+  for crossing in 0..pie.crossings().size {
+    top = pie.weave.top(crossing)
+    (from, to) = overlap_at(pie, top)
+    found.push(Bridge {
+      curve: pie.weave.tangle.strips[pie.weave.tangle.place(top).strip],
+      from,
+      to,
+    })
+  }
+
+  found
+}
+
+// The top strand of every crossing, with `margin` added at each end. Its points are evenly spaced,
+// since a very short last segment would skew the end of the stroke.
+pub fn bridges_path(pie: Pie, margin: F64) -> Text {
+  var path = ""
+  for bridge in bridges(pie) {
+    (from, to) = (bridge.from - margin, bridge.to + margin)
+    path += path_through(
+      List.filled_by(11, i => bridge.curve.at(from + (to - from) * F64(i) / 10.0))
+    )
+  }
+
+  path
+}
+
+// The shadows that top strands cast on the ones below: a crescent along each edge, which is
+// `depth` of a strip's width at its thickest.
+pub fn shadows_path(pie: Pie, depth: F64) -> Text {
+  var path = ""
+  for bridge in bridges(pie) {
+    for side in [-1.0, 1.0] { path += crescent(bridge, side * pie.width, depth) }
+  }
+
+  path
+}
+
+fn crescent(bridge: Bridge, width: F64, depth: F64) -> Text {
+  middle = (bridge.from + bridge.to) / 2.0
+  reach = (bridge.to - bridge.from) / 2.0 + 0.3 * width.abs()
+  var inner = List<Vector>(), outer = List<Vector>()
+  for share in [-1.0, -0.8, -0.5, -0.25, 0.0, 0.25, 0.5, 0.8, 1.0] {
+    along = middle + share * reach
+    (at, across) = (bridge.curve.at(along), bridge.curve.heading_at(along).sideways() * width)
+    inner.push(at + across * 0.49)
+    outer.push(at + across * (0.49 + depth * (1.0 - share.powi(4))))
+  }
+
+  path_through(inner + outer.reversed()) + "Z"
+}

@@ -1,0 +1,21 @@
+.layer {
+  --done: calc(var(--doneness, 0) * 100%);
+  --edge: color-mix(in oklab, #c39c62, #8a4412 var(--done));
+  --crown: color-mix(in oklab, #faecc8, #efb65a var(--done));
+  --toasted: color-mix(in oklab, #fff6dc, #c9762a var(--done));
+  fill: none;
+  stroke-linejoin: round;
+}
+
+.dish { fill: #f7f3ea; stroke: #d5cdbb; stroke-width: 6; }
+.dish-band { stroke: #2f5d73; stroke-width: 9; }
+.juice { fill: #650718; }
+.glint { stroke: #ffd9dc; stroke-opacity: 0.45; stroke-width: 9; stroke-linecap: round; }
+.stewed { fill: #4a0210; opacity: calc(var(--doneness, 0) * 0.3); }
+
+.dough { stroke: color-mix(in oklab, var(--edge), var(--crown) var(--paleness)); }
+.cast { stroke: #2e0700; stroke-opacity: 0.2; }
+.shade { fill: #6b2a00; fill-opacity: 0.2; }
+.edge { stop-color: var(--edge); }
+.crown { stop-color: color-mix(in oklab, var(--edge), var(--crown) 88%); }
+.toasted { stop-color: var(--toasted); }
