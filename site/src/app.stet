@@ -1,9 +1,11 @@
-import ./design { Design }
-import ./patterns { Pattern }
-import ./picture
-import ./pie { Pie }
+import site
+import widgets/toasts
+import widgets/tooltips
+import ./panel { Panel }
+import ./stage { Stage }
 
-live pie = Pie.of(Design { lines: Pattern.rosette.lines() }) else panic("the rosette has room")
+// A dense design is nudged about five times as fast in Wasm as in JavaScript.
+const config = site.Config { wasm: ["site/src/nudge"] }
 
 view Page() {
   <div class="app light">
@@ -13,8 +15,11 @@ view Page() {
         <p>"Draw any tangle, and it weaves itself in pastry."</p>
       </hgroup>
     </header>
-    <main class="stage">
-      <div class="board"><picture.Filling/><picture.Pastry pie={@pie}/></div>
+    <main class="workbench">
+      <Stage/>
+      <Panel/>
     </main>
+    <toasts.ToastList/>
+    <tooltips.Tooltips/>
   </div>
 }

@@ -1,13 +1,13 @@
 // A line through a list of points, which is measured by the distance along it.
 import ./vector { Vector }
 
-pub type Curve {
+pub data Curve {
   // A loop doesn't repeat its first point at the end.
-  pub readonly points: List<Vector>,
-  pub readonly is_loop: Bool,
+  points: List<Vector>,
+  is_loop: Bool,
   // How far along each point is. A loop has one more, for the return to its first point.
-  pub readonly distances: List<F64>,
-}
+  distances: List<F64>,
+} where distances.size == points.size + (if is_loop { 1 } else { 0 })
 
 pub fn Curve.new(take points: List<Vector>, is_loop: Bool = false) -> Curve {
   require points.size >= 2

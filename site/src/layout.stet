@@ -89,7 +89,7 @@ fn after_a_round(shapes: [Shape], width: F64) -> List<Shape> {
   var strips = shapes.map(
     shape => big_enough(shape.curve, width).resampled(0.45 * width, repeats: shape.repeats)
   )
-  for _ in 0..nudges_a_round { strips = nudge.nudged(strips, width) }
+  strips = nudge.nudged_repeatedly(strips, width, nudges_a_round)
   List.filled_by(shapes.size, i => Shape { curve: strips[i], repeats: shapes[i].repeats })
 }
 

@@ -16,7 +16,13 @@ const longest_move = 0.15
 // For each strip, how each of its points is being pushed.
 type Pushes = List<List<Vector>>
 
-pub fn nudged(take strips: List<Curve>, width: F64) -> List<Curve> {
+// This is nearly all the work of weaving a pie, so the page runs it as Wasm.
+export fn nudged_repeatedly(take strips: List<Curve>, width: F64, times: Size) -> List<Curve> {
+  for _ in 0..times { strips = nudged(strips, width) }
+  strips
+}
+
+fn nudged(take strips: List<Curve>, width: F64) -> List<Curve> {
   var pushes = strips.map(curve => List.filled(curve.points.size, Vector {}))
   part_neighbors(edit pushes, strips, width)
   tangle = Tangle(strips)

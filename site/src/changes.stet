@@ -1,0 +1,37 @@
+// The changes that a baker can make to a design, and what comes of them.
+import ./design { Design, DishCm, Line, WidthMm, most_lines }
+import ./pie { Pie }
+
+pub type Change =
+  | add(Line)
+  | erase(Line)
+  | start_from(List<Line>)
+  | set_width(WidthMm)
+  | set_dish(DishCm)
+
+// Returns none if there's no room for the result.
+pub fn pie_after(pie: Pie, change: Change) -> Pie? {
+  var design = copy pie.design
+  match change {
+    :add(line) => {
+      if design.lines.size == most_lines { return none }
+      design.lines.push(line)
+    }
+    :erase(line) => if design.lines.find_last(line) is some(i) { design.lines.remove(i) }
+    :start_from(lines) => return Pie.of(Design { ..design, lines, flips: [] })
+    :set_width(mm) => design.width_mm = mm
+    :set_dish(cm) => design.dish_cm = cm
+  }
+
+  pie.changed_to(design)
+}
+
+pub fn Change.refusal(self) -> Str {
+  match self {
+    :add(_) => "There's no room to weave that line in. Try fewer copies, or erase something first."
+    :erase(_) => "The other strips wouldn't settle without that one, so it's been left."
+    :start_from(_) => "There's no room for that pattern."
+    :set_width(_) => "The strips wouldn't settle at that width."
+    :set_dish(_) => "There's no room for this design in that dish."
+  }
+}

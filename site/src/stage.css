@@ -1,0 +1,41 @@
+/* The pie sits on a gingham cloth. */
+.stage {
+  --check: rgb(255 255 255 / 0.055) 0 50%, transparent 0;
+  position: relative;
+  display: grid;
+  place-items: center;
+  container-type: size;
+  overflow: hidden;
+  border-top-right-radius: 1.2rem;
+  background:
+    linear-gradient(0deg, var(--check)) center / 72px 72px,
+    linear-gradient(90deg, var(--check)) center / 72px 72px,
+    var(--cloth);
+}
+
+.board { position: relative; width: 98cqmin; aspect-ratio: 1; }
+.board > :global(svg) { position: absolute; inset: 0; width: 100%; height: 100%; }
+
+.board::before {
+  content: "";
+  position: absolute;
+  inset: 1.8%;
+  border-radius: 50%;
+  box-shadow: 0.4rem 0.9rem 2rem rgb(0 0 0 / 0.45);
+}
+
+.history { position: absolute; top: 0.8rem; left: 0.8rem; display: flex; gap: 0.4rem; }
+.history button { border-radius: 50%; background: var(--paper); }
+
+/* Most pies are woven before this has had time to appear. */
+.busy {
+  position: absolute;
+  margin: 0;
+  padding: 0.4rem 1rem;
+  border-radius: 2rem;
+  background: var(--paper);
+  pointer-events: none;
+  animation: appear 0.2s 0.35s backwards;
+}
+
+@keyframes appear { from { opacity: 0; } }

@@ -1,0 +1,34 @@
+// The table that the pie sits on.
+import icons { Icon }
+import ./kitchen
+import ./picture
+
+pub view Stage() {
+  <div class="stage">
+    <div class="board">
+      <picture.Filling/>
+      <picture.Pastry pie={kitchen.pie}/>
+    </div>
+    <div class="history">
+      <button
+        class="icon"
+        aria-label="Undo"
+        data-tip="Undo"
+        disabled={not kitchen.can_undo}
+        on.click={kitchen.perform(:undo)}
+      >
+        <Icon name={icons.undo_2}/>
+      </button>
+      <button
+        class="icon"
+        aria-label="Redo"
+        data-tip="Redo"
+        disabled={not kitchen.can_redo}
+        on.click={kitchen.perform(:redo)}
+      >
+        <Icon name={icons.redo_2}/>
+      </button>
+    </div>
+    if kitchen.is_weaving { <p class="busy" role="status">"Weaving…"</p> }
+  </div>
+}
