@@ -30,3 +30,8 @@
   grid-template: minmax(0, 1fr) / minmax(0, 1fr) 22rem;
   height: calc(100dvh - var(--masthead-height));
 }
+
+/* A setting has its name and its value on one line, and its slider below. */
+.setting { display: grid; grid-template-columns: 1fr auto; gap: 0.1rem 1rem; }
+.setting output { color: var(--muted-foreground); font-weight: normal; }
+.setting input, .setting small { grid-column: 1 / -1; width: 100%; margin: 0; }

@@ -4,11 +4,13 @@ import ./design { Line }
 import ./drawing
 import ./kitchen
 import ./patterns { Pattern }
+import ./pen
 import ./shaping
 import ./templates
 
 pub view Panel() {
   <aside class="panel" aria-label="Settings">
+    <section><pen.CopiesField/></section>
     <Patterns/>
     <Figures/>
   </aside>

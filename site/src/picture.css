@@ -15,7 +15,8 @@
 
 .dough { stroke: color-mix(in oklab, var(--edge), var(--crown) var(--paleness)); }
 .cast { stroke: #2e0700; stroke-opacity: 0.2; }
-.shade { fill: #6b2a00; fill-opacity: 0.2; }
+.shade { fill: #571c00; fill-opacity: 0.18; }
+.crust-shade { stroke: #571c00; stroke-opacity: 0.35; stroke-width: 64; }
 .edge { stop-color: var(--edge); }
 .crown { stop-color: color-mix(in oklab, var(--edge), var(--crown) 88%); }
 .toasted { stop-color: var(--toasted); }

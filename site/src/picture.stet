@@ -84,9 +84,7 @@ view Crust() {
     <stop class="crown" offset="0.65"/>
     <stop class="edge" offset="1"/>
   </radialGradient>
-  for width in [30, 60, 90] {
-    <circle class="cast" r={filling_radius + 15.0} stroke-width={width}/>
-  }
+  <circle class="crust-shade" r={filling_radius + 15.0} filter="url(#soften)"/>
   <circle class="dough" r="1016" stroke-width="112" style.--paleness="0%"/>
   for i in 0..crimp_count {
     <ellipse

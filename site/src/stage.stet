@@ -1,6 +1,7 @@
 // The table that the pie sits on.
 import icons { Icon }
 import ./kitchen
+import ./pen
 import ./picture
 
 pub view Stage() {
@@ -8,6 +9,7 @@ pub view Stage() {
     <div class="board">
       <picture.Filling/>
       <picture.Pastry pie={kitchen.pie}/>
+      <pen.Pen/>
     </div>
     <div class="history">
       <button
