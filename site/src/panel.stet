@@ -4,13 +4,13 @@ import ./design { Line }
 import ./drawing
 import ./kitchen
 import ./patterns { Pattern }
-import ./pen
 import ./shaping
 import ./templates
+import ./tools
 
 pub view Panel() {
   <aside class="panel" aria-label="Settings">
-    <section><pen.CopiesField/></section>
+    <section><tools.Chooser/></section>
     <Patterns/>
     <Figures/>
   </aside>

@@ -2,6 +2,7 @@
 import ./design { Design, Line, WidthMm, point_near, vector_of }
 import ./layout { Layout }
 import ./tangle { Crossing }
+import ./vector { Vector }
 import ./weave { Weave }
 
 // A crossing may be nudged this far by a later change, and still count as the same one.
@@ -30,10 +31,10 @@ pub fn Pie.of(design: Design) -> Pie? {
     width: fitted.width,
   }
 
-  // No two crossings are within a width of each other, so a flip can only mean one of them.
   for point in design.flips {
-    found = pie.crossings().find_where(it => it.at.distance(vector_of(point)) < pie.width / 2.0)
-    if found is some(crossing) and not pie.weave.flipped[crossing] { pie.flip(crossing) }
+    if pie.crossing_at(vector_of(point)) is some(crossing) and not pie.weave.flipped[crossing] {
+      pie.flip(crossing)
+    }
   }
 
   pie
@@ -44,6 +45,26 @@ pub fn Pie.bare() -> Pie { Pie.of(Design {}) else panic("an empty dish has room"
 pub fn Pie.crossings(self) -> [Crossing] { @weave.tangle.crossings }
 pub fn Pie.strip_count(self) -> Int { @weave.tangle.strips.size }
 pub fn Pie.flip_count(self) -> Int { @design.flips.size }
+
+// No two crossings are within a width of each other, so this can only mean one of them.
+pub fn Pie.crossing_at(self, point: Vector) -> Size? {
+  @crossings().find_where(crossing => crossing.at.distance(point) < @width / 2.0)
+}
+
+pub fn Pie.strips_of_line(self, line: Size) -> List<Size> {
+  var strips = List<Size>()
+  for strip, source in @strip_lines {
+    if source == line { strips.push(strip) }
+  }
+
+  strips
+}
+
+pub fn Pie.unflip_all(edit self) {
+  for crossing in 0..@crossings().size {
+    if @weave.flipped[crossing] { @flip(crossing) }
+  }
+}
 
 pub fn Pie.flip(edit self, crossing: Size) {
   @weave.flip(crossing)

@@ -1,15 +1,15 @@
 // The table that the pie sits on.
 import icons { Icon }
 import ./kitchen
-import ./pen
 import ./picture
+import ./tools
 
 pub view Stage() {
   <div class="stage">
     <div class="board">
       <picture.Filling/>
       <picture.Pastry pie={kitchen.pie}/>
-      <pen.Pen/>
+      <tools.Overlay/>
     </div>
     <div class="history">
       <button

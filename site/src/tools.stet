@@ -1,0 +1,112 @@
+// The three things that a pointer can do on the pie: draw a line, flip a crossing or erase a line.
+import icons { Icon }
+import ./drawing
+import ./kitchen
+import ./pen
+import ./picture { view_box }
+import ./pie { Pie, strip_name }
+
+pub table Tool | label: Str | hint: Str {
+  draw         | "Draw"     | "Drag across the cherries. Loose ends run out to the crust, or finish on a ring to make a loop."
+  flip         | "Flip"     | "Click a crossing to swap which strip is on top. Click it again to swap it back."
+  erase        | "Erase"    | "Click a strip to lift it off, along with its copies."
+}
+
+var tool = Tool.draw
+
+pub fn pick(chosen: Tool) { @tool = chosen }
+
+pub view Chooser() {
+  <div class="segmented" role="group" aria-label="Tool">
+    for each_tool in Tool.all {
+      <button aria-pressed={@tool == each_tool} on.click={pick(each_tool)}>
+        match each_tool {
+          :draw => <Icon name={icons.pen_line}/>
+          :flip => <Icon name={icons.arrow_up_down}/>
+          :erase => <Icon name={icons.eraser}/>
+        }
+        {each_tool.label}
+      </button>
+    }
+  </div>
+  <p class="hint">{@tool.hint}</p>
+  <div class="options">
+    if @tool == :draw { <pen.CopiesField/> }
+    if @tool == :flip {
+      <p class="flip-count">"{kitchen.pie.flip_count()} flipped by hand"</p>
+      <button
+        class="small"
+        disabled={kitchen.pie.flip_count() == 0}
+        on.click={kitchen.perform(:unflip_all)}
+      >
+        "Unflip all"
+      </button>
+    }
+  </div>
+}
+
+pub view Overlay() {
+  match @tool {
+    :draw => <pen.Pen/>
+    :flip => <Flipper pie={kitchen.pie}/>
+    :erase => <Eraser pie={kitchen.pie}/>
+  }
+}
+
+view Flipper(pie: Pie) {
+  <svg viewBox={view_box} role="group" aria-label="Crossings" font-size={0.42 * pie.width}>
+    for i, crossing in pie.crossings() key i {
+      <Target
+        class="crossing"
+        class.flipped={pie.weave.flipped[i]}
+        aria-label={described(pie, i)}
+        transform="translate({crossing.at.x} {crossing.at.y})"
+        on.choose={kitchen.perform(:flip(at: crossing.at))}
+      >
+        <circle class="reach" r={0.75 * pie.width}/>
+        <circle class="button-face" r={0.37 * pie.width}/>
+        <text>{i + 1}</text>
+      </Target>
+    }
+  </svg>
+}
+
+fn described(pie: Pie, crossing: Size) -> Text {
+  top = pie.weave.top(crossing)
+  over = strip_name(pie.weave.tangle.place(top).strip)
+  under = strip_name(pie.weave.tangle.place(top.other()).strip)
+  note = if pie.weave.flipped[crossing] { ", flipped" } else { "" }
+  "Crossing {crossing + 1}: {over} over {under}{note}"
+}
+
+view Eraser(pie: Pie) {
+  <svg viewBox={view_box} role="group" aria-label="Lines" tabindex="-1">
+    for i, line in pie.design.lines key i {
+      strips = pie.strips_of_line(i)
+      <Target
+        class="line"
+        aria-label="Erase {strips.map(strip => strip_name(strip)).join(", ")}"
+        on.choose={kitchen.change(:erase(line))}
+      >
+        <path
+          d={drawing.path_of(strips.map(strip => pie.weave.tangle.strips[strip]))}
+          stroke-width={pie.width}
+        />
+      </Target>
+    }
+  </svg>
+}
+
+// SVG has no buttons of its own.
+view Target(children: view(), on.choose, ...g) {
+  <g
+    role="button"
+    tabindex="0"
+    on.click={on.choose()}
+    on.keydown.enter={on.choose()}
+    on.keydown.space.prevent={on.choose()}
+    ...
+  >
+    children()
+  </g>
+}

@@ -1,0 +1,67 @@
+import test_tabs { BrowserTab, css }
+import ./baker { bridges_path, choose, counts, draw, open_bare_pie, open_page, settle }
+import ./helpers { points_in }
+
+with test_tabs
+
+// Strip A goes across, and B and C go down.
+fn open_ladder() -> BrowserTab {
+  tab = open_bare_pie()
+  draw(tab, [(-200, 0), (200, 0)])
+  draw(tab, [(-300, -200), (-300, 200)])
+  draw(tab, [(300, -200), (300, 200)])
+  tab
+}
+
+// For each crossing, whether the strip that's drawn on top is the one that goes across.
+fn across_on_top(tab: BrowserTab) -> List<Bool> {
+  points_in(bridges_path(tab))
+    .chunks(11)
+    .list()
+    .map(bridge => (bridge[10].x - bridge[0].x).abs() > 80.0)
+}
+
+test "a click flips one crossing, and another flips it back" {
+  tab = open_ladder()
+  tab.click("Flip")
+  expect across_on_top(tab) == [true, false]
+  choose(tab, "Crossing 2: C over A")
+  expect across_on_top(tab) == [true, true] and tab.is_visible("1 flipped by hand")
+  expect tab.texts(css(".flipped")) == ["2"]
+  choose(tab, "Crossing 2: A over C, flipped")
+  expect across_on_top(tab) == [true, false] and tab.is_disabled("Unflip all")
+}
+
+test "crossings can be flipped from the keyboard, and all put back in one step" {
+  tab = open_page()
+  woven = bridges_path(tab)
+  tab.click("Flip")
+  tab.press_in(css(".crossing:nth-child(3)"), "enter")
+  tab.press_in(css(".crossing:nth-child(7)"), "space")
+  expect tab.texts(css(".flipped")) == ["3", "7"] and bridges_path(tab) != woven
+  choose(tab, "Unflip all")
+  expect bridges_path(tab) == woven and tab.is_visible("0 flipped by hand")
+  choose(tab, "Undo")
+  expect tab.texts(css(".flipped")) == ["3", "7"]
+}
+
+test "a flip stays with its crossing when another line is erased" {
+  tab = open_ladder()
+  tab.click("Flip")
+  choose(tab, "Crossing 2: C over A")
+  tab.click("Erase")
+  tab.press_in("Erase B", "enter")
+  settle()
+  tab.click("Flip")
+  expect counts(tab) == ["2", "1"] and tab.texts(css(".flipped")) == ["1"]
+}
+
+test "a click on a strip erases it with all its copies, and a click on the filling erases nothing" {
+  tab = open_bare_pie(copies: 3)
+  draw(tab, [(-150, 300), (150, 300)])
+  tab.click("Erase")
+  draw(tab, [(0, 0)])
+  expect counts(tab) == ["3", "3"] and tab.count("Erase A, B, C") == 1
+  draw(tab, [(0, 300)])
+  expect counts(tab) == ["0", "0"]
+}
