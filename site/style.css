@@ -33,5 +33,6 @@
 
 /* A setting has its name and its value on one line, and its slider below. */
 .setting { display: grid; grid-template-columns: 1fr auto; gap: 0.1rem 1rem; }
-.setting output { color: var(--muted-foreground); font-weight: normal; }
-.setting input, .setting small { grid-column: 1 / -1; width: 100%; margin: 0; }
+.setting span { grid-area: 1 / 1; font-weight: 600; }
+.setting output { grid-area: 1 / 2; color: var(--muted-foreground); font-weight: normal; }
+.setting input { grid-column: 1 / -1; width: 100%; margin: 0; }

@@ -12,6 +12,8 @@ pub const most_copies = 12
 pub const most_lines = 60
 pub const narrowest_mm = 4
 pub const widest_mm = 16
+pub const smallest_dish_cm = 18
+pub const largest_dish_cm = 30
 
 const reach = 1200
 const most_points = 4000
@@ -19,7 +21,7 @@ const shortest_line = 100.0
 
 pub type Copies = Int where 1 <= it <= most_copies
 pub type WidthMm = Int where narrowest_mm <= it <= widest_mm
-pub type DishCm = Int where 18 <= it <= 30
+pub type DishCm = Int where smallest_dish_cm <= it <= largest_dish_cm
 pub type Offset = Int where -reach <= it <= reach
 pub type Point = (Offset, Offset)
 

@@ -46,3 +46,5 @@ h2 { margin: 0; font-size: 1.1rem; }
 
 .figures dt { font-size: 0.8rem; color: var(--muted-foreground); }
 .figures dd { margin: 0; font: 600 1.35rem var(--font-heading); white-space: nowrap; }
+
+.narrowed { margin: -0.4rem 0 0; font-size: 0.85rem; color: var(--primary-text); }

@@ -1,6 +1,8 @@
 // The recipe card beside the pie, which has its settings and its figures.
 import icons { Icon }
-import ./design { Line }
+import ./design {
+  DishCm, Line, WidthMm, largest_dish_cm, narrowest_mm, smallest_dish_cm, widest_mm,
+}
 import ./drawing
 import ./kitchen
 import ./patterns { Pattern }
@@ -12,6 +14,7 @@ pub view Panel() {
   <aside class="panel" aria-label="Settings">
     <section><tools.Chooser/></section>
     <Patterns/>
+    <Sizes/>
     <Figures/>
   </aside>
 }
@@ -48,6 +51,61 @@ view Thumbnail(lines: List<Line>) {
   <svg class="disc" viewBox="-1000 -1000 2000 2000" aria-hidden="true">
     <path d={drawing.path_of(@curves)}/>
   </svg>
+}
+
+view Sizes() {
+  live design = kitchen.pie.design
+
+  <section>
+    <Slider
+      label="Strip width"
+      unit="mm"
+      least={narrowest_mm}
+      most={widest_mm}
+      current={@design.width_mm}
+      on.pick={if WidthMm.of(value) is some(mm) { kitchen.change(:set_width(mm)) }}
+    />
+    if kitchen.pie.width_mm < @design.width_mm {
+      <p class="narrowed" role="status">
+        "Cut to {kitchen.pie.width_mm} mm, so that this design fits."
+      </p>
+    }
+    <Slider
+      label="Dish size"
+      unit="cm"
+      least={smallest_dish_cm}
+      most={largest_dish_cm}
+      current={@design.dish_cm}
+      on.pick={if DishCm.of(value) is some(cm) { kitchen.change(:set_dish(cm)) }}
+    />
+  </section>
+}
+
+// The figure follows the thumb, but the pie is only woven again once that's let go.
+view Slider(label: Str, unit: Str, least: Int, most: Int, current: Int, on.pick: Int) {
+  var shown = current
+
+  // This also puts the thumb back if its change was refused.
+  task follow_the_pie {
+    run while not kitchen.is_weaving
+    restart on current
+
+    @shown = current
+  }
+
+  <label class="setting">
+    <span>{label}</span>
+    <output aria-hidden="true">"{@shown} {unit}"</output>
+    <input
+      type="range"
+      aria-label={label}
+      aria-valuetext="{@shown} {unit}"
+      min={least}
+      max={most}
+      value={edit @shown}
+      on.change={on.pick(@shown)}
+    />
+  </label>
 }
 
 view Figures() {

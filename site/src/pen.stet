@@ -120,7 +120,7 @@ view Dot(at: Vector, ...circle) {<circle cx={at.x} cy={at.y} .../>}
 
 pub view CopiesField() {
   <label class="setting">
-    "Copies of the next line"
+    <span>"Copies of the next line"</span>
     <output aria-hidden="true">
       if @copies == 1 { "just one" } else { "{@copies} round the pie" }
     </output>

@@ -7,7 +7,7 @@ import ./picture { view_box }
 import ./pie { Pie, strip_name }
 
 pub table Tool | label: Str | hint: Str {
-  draw         | "Draw"     | "Drag across the cherries. Loose ends run out to the crust, or finish on a ring to make a loop."
+  draw         | "Draw"     | "Drag across the cherries. Loose ends run out to the crust. End on a white ring to make a loop."
   flip         | "Flip"     | "Click a crossing to swap which strip is on top. Click it again to swap it back."
   erase        | "Erase"    | "Click a strip to lift it off, along with its copies."
 }
