@@ -8,6 +8,7 @@ pub type Change =
   | start_from(List<Line>)
   | set_width(WidthMm)
   | set_dish(DishCm)
+  | open(Design)
 
 // Returns none if there's no room for the result.
 pub fn pie_after(pie: Pie, change: Change) -> Pie? {
@@ -21,6 +22,7 @@ pub fn pie_after(pie: Pie, change: Change) -> Pie? {
     :start_from(lines) => return Pie.of(Design { ..design, lines, flips: [] })
     :set_width(mm) => design.width_mm = mm
     :set_dish(cm) => design.dish_cm = cm
+    :open(other) => return Pie.of(other)
   }
 
   pie.changed_to(design)
@@ -30,7 +32,7 @@ pub fn Change.refusal(self) -> Str {
   match self {
     :add(_) => "There's no room to weave that line in. Try fewer copies, or erase something first."
     :erase(_) => "The other strips wouldn't settle without that one, so it's been left."
-    :start_from(_) => "There's no room for that pattern."
+    :start_from(_) | :open(_) => "There's no room for that design."
     :set_width(_) => "The strips wouldn't settle at that width."
     :set_dish(_) => "There's no room for this design in that dish."
   }

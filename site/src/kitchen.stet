@@ -1,4 +1,5 @@
 // The pie that's being worked on, and its history.
+import storage
 import worker
 import extra/undo
 import widgets/toasts
@@ -8,7 +9,9 @@ import ./patterns { Pattern }
 import ./pie { Pie }
 import ./vector { Vector }
 
-pub var pie = Frozen.of(Pie.of(Design { lines: Pattern.rosette.lines() }) else Pie.bare())
+live saved = storage.slot("design", first_design(), on.outside_change: perform(:catch_up))
+
+pub var pie = Frozen.of(Pie.of(@saved.value) else Pie.bare())
 var history = undo.History<Frozen<Pie>>.new(max_steps: 100)
 
 pub live can_undo = @history.can_undo()
@@ -16,7 +19,7 @@ pub live can_redo = @history.can_redo()
 pub live is_weaving = perform.running
 
 // A flip names its crossing by position, since a job ahead of it may change the numbers.
-pub type Job = change(Change) | flip(at: Vector) | unflip_all | undo | redo
+pub type Job = change(Change) | flip(at: Vector) | unflip_all | undo | redo | catch_up
 
 // A dense design takes a moment to weave, so jobs wait their turn, and each sees the pie that the
 // one before it left.
@@ -27,22 +30,37 @@ pub action perform(job: Job) {
     :change(change) => await make(change)
     :flip(at) => flip(at)
     :unflip_all => unflip_all()
-    :undo => @history.undo(edit @pie)
-    :redo => @history.redo(edit @pie)
+    :undo => if @history.undo(edit @pie) { save() }
+    :redo => if @history.redo(edit @pie) { save() }
+    :catch_up => await catch_up()
   }
 }
 
 pub fn change(change: Change) { perform(:change(change)) }
 
-fn make(change: Change) {
-  before: Pie = @pie
-  woven = await worker.run(() => changes.pie_after(before, change))
-  after = (woven else changes.pie_after(before, change)) else {
-    toasts.show(change.refusal(), kind: :warning)
-    return
-  }
+fn first_design() -> Design { Design { lines: Pattern.rosette.lines() } }
 
-  step_to(after)
+fn woven(change: Change) -> Pie? {
+  before: Pie = @pie
+  found = await worker.run(() => changes.pie_after(before, change))
+
+  // If the worker couldn't be loaded, the page does the work itself.
+  found else changes.pie_after(before, change)
+}
+
+fn make(change: Change) {
+  if await woven(change) is some(after) {
+    step_to(after)
+  } else {
+    toasts.show(change.refusal(), kind: :warning)
+  }
+}
+
+// Takes up what another tab has saved. Undo is forgotten, since it would erase that tab's work.
+fn catch_up() {
+  if @saved.value == @pie.design { return }
+  @pie = Frozen.of(await woven(:open(@saved.value)) else return)
+  @history.clear()
 }
 
 fn flip(at: Vector) {
@@ -61,4 +79,7 @@ fn step_to(take after: Pie) {
   if after.design == @pie.design { return }
   @history.record(@pie)
   @pie = Frozen.of(after)
+  save()
 }
+
+fn save() { @saved.set(@pie.design) }

@@ -9,6 +9,10 @@ import ./shaping { Shape }
 import ./tangle { Crossing, Tangle }
 
 const filling_area = pi * filling_radius * filling_radius
+
+// This is several times what any dish can hold, so it's refused before any work is done.
+const hopeless_length = 500_000.0
+
 const nudges_a_round = 8
 const usual_rounds = 10
 const shortest_strip = 5.5  // This is in strip widths.
@@ -31,6 +35,8 @@ pub spec fn keep_apart(crossings: [Crossing], distance: F64) -> Bool {
 
 // Returns none if even the narrowest strips have no room.
 pub fn Layout.fit(design: Design) -> Layout? {
+  if design.lines.sum(line => line.curve().length() * F64(line.copies)) > hopeless_length { return none }
+
   var shapes = List<Shape>(), lines = List<Size>()
   for i, line in design.lines {
     for shape in shaping.shapes_of(line) {

@@ -1,0 +1,61 @@
+import json
+import test_tabs { css, open_blank_tab }
+import ./baker { bridges_path, choose, counts, open_page, settle }
+import ./design { Line }
+
+with test_tabs
+
+test "the pie is the same after a reload, flips and sizes included" {
+  tab = open_page()
+  choose(tab, "Plait")
+  tab.type("Strip width", "7")
+  settle()
+  tab.click("Flip")
+  choose(tab, css(".crossing:nth-child(5)"))
+  before = bridges_path(tab)
+
+  tab.reload()
+  tab.click("Flip")
+  expect bridges_path(tab) == before and tab.value("Strip width") == "7"
+  expect tab.texts(css(".flipped")) == ["5"]
+}
+
+test "what's undone stays undone" {
+  tab = open_page()
+  choose(tab, "Hearts")
+  choose(tab, "Lattice")
+  choose(tab, "Undo")
+  tab.reload()
+  expect counts(tab) == ["5", "10"]
+}
+
+test "a second tab follows the first, and can't undo its work" {
+  (first, second) = (open_page(), open_page())
+  choose(second, "Hearts")
+  choose(first, "Lattice")
+  expect counts(second) == ["16", "60"] and second.is_disabled("Undo")
+}
+
+test "two tabs that change the pie at the same moment end up agreeing" {
+  (first, second) = (open_page(), open_page())
+  first.click("Hearts")
+  second.click("Lattice")
+  settle()
+  expect counts(first) == counts(second) and counts(first) != ["4", "24"]
+}
+
+test "a saved design that's damaged gives the rosette, and one with no room a bare pie" {
+  zigzag = Line {
+    points: List.filled_by(4000, i => (if i % 2 == 0 { -900 } else { 900 }, i % 900)),
+    copies: 12,
+  }
+
+  (text, expected) = each(
+    (`{"lines":[{"points":[],"copies":0}]}`, "4 24"),
+    (json.encode(Design { lines: [zigzag] }), "0 0"),
+  )
+  tab = open_blank_tab()
+  tab.store(:local, "design", text)
+  tab.visit("/")
+  expect counts(tab).join(" ") == expected
+}
