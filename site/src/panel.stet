@@ -5,6 +5,7 @@ import ./design {
 }
 import ./drawing
 import ./kitchen
+import ./oven
 import ./patterns { Pattern }
 import ./shaping
 import ./templates
@@ -16,6 +17,7 @@ pub view Panel() {
     <Patterns/>
     <Sizes/>
     <Figures/>
+    <oven.BakeButton/>
   </aside>
 }
 

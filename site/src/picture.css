@@ -20,3 +20,31 @@
 .edge { stop-color: var(--edge); }
 .crown { stop-color: color-mix(in oklab, var(--edge), var(--crown) 88%); }
 .toasted { stop-color: var(--toasted); }
+
+.browning, .shine { stroke-linecap: round; }
+.browning { stroke: #b85d17; opacity: calc(var(--doneness) * var(--doneness) * 0.8); }
+.shine { stroke: #fff3d6; opacity: calc(var(--doneness) * 0.65); }
+.sugar { opacity: calc(var(--doneness) * 0.8); }
+.grain { fill: #fffaf0; }
+
+/* With a layer of its own, the pastry isn't painted again as the filling bubbles. */
+.layer + .layer { will-change: transform; }
+
+.bubble {
+  fill: #c21f3d;
+  stroke: #ff9aa8;
+  stroke-width: 4;
+  transform-box: fill-box;
+  transform-origin: center;
+  animation: bubble 1.3s ease-out infinite backwards;
+}
+
+@keyframes bubble {
+  from { transform: scale(0); }
+  80% { opacity: 0.9; }
+  to { transform: scale(1.2); opacity: 0; }
+}
+
+@media (prefers-reduced-motion: reduce) {
+  .bubble { display: none; }
+}

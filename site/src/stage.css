@@ -13,6 +13,20 @@
     var(--cloth);
 }
 
+/* In the oven, the cloth gives way to a rack over a glowing element. */
+.stage::before {
+  content: "";
+  position: absolute;
+  inset: 0;
+  background:
+    linear-gradient(90deg, #170b07 0 2px, #8d6650 3px 5px, #170b07 6px 8px, transparent 0) center / 56px,
+    radial-gradient(circle, #ff8a1f 30cqmin, #a52c05 58cqmin, #210b04 95cqmin);
+  opacity: 0;
+  transition: opacity 0.8s;
+}
+
+.in-oven::before { opacity: 1; }
+
 .board { position: relative; width: 98cqmin; aspect-ratio: 1; }
 .board > :global(svg) { position: absolute; inset: 0; width: 100%; height: 100%; }
 

@@ -1,14 +1,16 @@
 // The table that the pie sits on.
 import icons { Icon }
 import ./kitchen
+import ./oven
 import ./picture
 import ./tools
 
 pub view Stage() {
-  <div class="stage">
-    <div class="board">
-      <picture.Filling/>
-      <picture.Pastry pie={kitchen.pie}/>
+  <div class="stage" class.in-oven={oven.is_baking}>
+    <div class="board" style.--doneness={oven.doneness}>
+      <picture.Filling is_bubbling={oven.is_baking}/>
+      <picture.Pastry pie={kitchen.pie} doneness={oven.doneness}/>
+      <oven.Steam/>
       <tools.Overlay/>
     </div>
     <div class="history">
@@ -31,6 +33,7 @@ pub view Stage() {
         <Icon name={icons.redo_2}/>
       </button>
     </div>
+    <oven.Timer/>
     if kitchen.is_weaving { <p class="busy" role="status">"Weaving…"</p> }
   </div>
 }
