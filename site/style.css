@@ -36,3 +36,15 @@
 .setting span { grid-area: 1 / 1; font-weight: 600; }
 .setting output { grid-area: 1 / 2; color: var(--muted-foreground); font-weight: normal; }
 .setting input { grid-column: 1 / -1; width: 100%; margin: 0; }
+
+.masthead [role="tablist"] { flex: none; border: 0; box-shadow: none; }
+.masthead [role="tab"] { display: flex; align-items: center; gap: 0.4rem; }
+.app [role="tabpanel"] { display: block; margin: 0; padding: 0; }
+
+/* These margins leave room for a 180 mm row on both A4 and Letter, so nothing is shrunk to fit. */
+@page { margin: 14mm; }
+
+@media print {
+  .app { min-height: 0; background: none; }
+  .masthead { display: none; }
+}

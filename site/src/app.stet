@@ -1,23 +1,50 @@
+import icons { Icon }
 import site
+import widgets/tabs
 import widgets/toasts
 import widgets/tooltips
+import ./kitchen
 import ./panel { Panel }
+import ./sheet { Sheet }
 import ./stage { Stage }
 
 // A dense design is nudged about five times as fast in Wasm as in JavaScript.
 const config = site.Config { wasm: ["site/src/nudge"] }
 
+table Screen | label: Str {
+  pie        | "Pie"
+  templates  | "Templates"
+}
+
 view Page() {
+  var screen = Screen.pie
+
   <div class="app light">
     <header class="masthead">
       <hgroup>
         <h1>"The Woven Pie Pen"</h1>
         <p>"Draw any tangle, and it weaves itself in pastry."</p>
       </hgroup>
+      <tabs.Tabs
+        id="screens"
+        aria-label="Screens"
+        items={Screen.all}
+        selected={@screen}
+        on.select={@screen = value}
+      >
+        view label(screen) {
+          if screen == :pie { <Icon name={icons.cherry}/> } else { <Icon name={icons.scissors}/> }
+          {screen.label}
+        }
+      </tabs.Tabs>
     </header>
-    <main class="workbench">
-      <Stage/>
-      <Panel/>
+    <main>
+      <tabs.Panel id="screens">
+        match @screen {
+          :pie => <div class="workbench"><Stage/><Panel/></div>
+          :templates => <Sheet pie={kitchen.pie}/>
+        }
+      </tabs.Panel>
     </main>
     <toasts.ToastList/>
     <tooltips.Tooltips/>

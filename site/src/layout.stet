@@ -35,7 +35,9 @@ pub spec fn keep_apart(crossings: [Crossing], distance: F64) -> Bool {
 
 // Returns none if even the narrowest strips have no room.
 pub fn Layout.fit(design: Design) -> Layout? {
-  if design.lines.sum(line => line.curve().length() * F64(line.copies)) > hopeless_length { return none }
+  if design.lines.sum(line => line.curve().length() * F64(line.copies)) > hopeless_length {
+    return none
+  }
 
   var shapes = List<Shape>(), lines = List<Size>()
   for i, line in design.lines {

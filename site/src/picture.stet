@@ -55,7 +55,13 @@ pub view Filling(is_bubbling: Bool) {
     if is_bubbling {
       for i in 0..70 {
         at = cherries[2 * i].rotated(0.5)
-        <circle class="bubble" cx={at.x} cy={at.y} r={20 + i % 4 * 6} style.animation-delay="{1200 + i * 37 % 70 * 45}ms"/>
+        <circle
+          class="bubble"
+          cx={at.x}
+          cy={at.y}
+          r={20 + i % 4 * 6}
+          style.animation-delay="{1200 + i * 37 % 70 * 45}ms"
+        />
       }
     }
   </svg>
@@ -101,12 +107,26 @@ view Glaze(pie: Pie, strips: Str) {
     <path d={strips} opacity="0.3"/>
     <path d={@humps} opacity="0.7"/>
   </g>
-  <path class="shine" d={@humps} stroke-width={0.09 * pie.width} transform="translate({-0.14 * pie.width} {-0.17 * pie.width})" filter="url(#soften)"/>
+  <path
+    class="shine"
+    d={@humps}
+    stroke-width={0.09 * pie.width}
+    transform="translate({-0.14 * pie.width} {-0.17 * pie.width})"
+    filter="url(#soften)"
+  />
 }
 
 view Sugar(strips: Str, width: F64) {
-  <pattern id="sugar" width="170" height="170" patternUnits="userSpaceOnUse" patternTransform="rotate(23)">
-    for i, grain in sugar_grains key i { <rect class="grain" x={grain.x} y={grain.y} width={3 + i % 3} height="4"/> }
+  <pattern
+    id="sugar"
+    width="170"
+    height="170"
+    patternUnits="userSpaceOnUse"
+    patternTransform="rotate(23)"
+  >
+    for i, grain in sugar_grains key i {
+      <rect class="grain" x={grain.x} y={grain.y} width={3 + i % 3} height="4"/>
+    }
   </pattern>
   <g class="sugar" stroke="url(#sugar)">
     <path d={strips} stroke-width={0.8 * width}/>
@@ -144,7 +164,14 @@ view Dough(path: Str, width: F64, coat: Coat) {
 
 // A filter's usual region is relative to its shape, and would clip a straight or a small one.
 view Blur(id: HtmlName, radius: F64) {
-  <filter id={id} filterUnits="userSpaceOnUse" x={-rim} y={-rim} width={2.0 * rim} height={2.0 * rim}>
+  <filter
+    id={id}
+    filterUnits="userSpaceOnUse"
+    x={-rim}
+    y={-rim}
+    width={2.0 * rim}
+    height={2.0 * rim}
+  >
     <feGaussianBlur stdDeviation={radius}/>
   </filter>
 }

@@ -1,0 +1,10 @@
+.plan { display: block; width: 100%; fill: none; stroke-linejoin: round; }
+.filling { fill: #f6e4e2; }
+.outline { stroke: #33201a; }
+.inside { stroke: #fff; }
+.tint { stroke: #efb65a; stroke-opacity: 0.5; }
+.rim { stroke: #33201a; stroke-width: 8; }
+
+text { fill: #33201a; font-weight: 600; text-anchor: middle; dominant-baseline: central; }
+.start path { fill: #a3122f; }
+.start text { fill: #fff; }

@@ -1,0 +1,53 @@
+.desk {
+  display: flex;
+  flex-wrap: wrap;
+  justify-content: center;
+  align-items: flex-start;
+  align-content: flex-start;
+  gap: 1.2rem;
+  min-height: calc(100dvh - var(--masthead-height));
+  padding: 1.2rem 0.8rem 3rem;
+  background: var(--cloth);
+}
+
+.print-bar { display: flex; justify-content: center; gap: 0.6rem; width: 100%; }
+.print-bar select { width: auto; background-color: #fff; }
+
+.paper {
+  width: min(100%, 180mm + 3.5rem);
+  padding: 1.5rem min(1.75rem, 3vw);
+  border-radius: 3px;
+  background: #fff;
+  color: #33201a;
+  box-shadow: 0 0.4rem 1.2rem rgb(0 0 0 / 0.3);
+}
+
+.laying { flex: 1 1 24rem; max-width: calc(180mm + 3.5rem); position: sticky; top: 1rem; }
+.on-paper { display: none; }
+
+h2 { margin: 0 0 0.3rem; font: 600 1.5rem var(--font-heading); }
+h3 { margin: 1rem 0 0; font-size: 1rem; break-after: avoid; }
+h3 small { font-weight: normal; color: #6b5a52; }
+section p { margin: 0 0 0.5rem; font-size: 0.9rem; }
+.summary { font-weight: 600; }
+
+.row { display: block; max-width: 100%; height: auto; break-inside: avoid; }
+text { fill: #33201a; dominant-baseline: central; }
+.aside { fill: #6b5a52; font-size: 2.9px; }
+.pastry { fill: #fcf1d7; }
+.cut { fill: none; stroke: #33201a; stroke-width: 0.3; }
+.join { stroke-dasharray: 1 0.8; }
+
+.mark rect { fill: #fff; stroke: #33201a; stroke-width: 0.12; }
+.mark text { text-anchor: middle; }
+.crossing-number { font-weight: 700; }
+.under rect { fill: #cdbca6; }
+
+@media print {
+  .desk { display: block; min-height: 0; padding: 0; background: none; }
+  .print-bar, .on-screen { display: none; }
+  .on-paper { display: block; }
+  .paper { width: 180mm; padding: 0; box-shadow: none; }
+  .laying { position: static; margin-top: 8mm; break-inside: avoid; }
+  .row { max-width: none; }
+}

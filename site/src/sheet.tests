@@ -1,0 +1,90 @@
+import test_tabs { BrowserTab, css, role }
+import ./baker { choose, draw, open_bare_pie, open_page, settle }
+
+with test_tabs
+
+// A strip's marks as they're printed, such as "1 over".
+fn marks(tab: BrowserTab, strip: Str) -> List<Text> {
+  numbers = tab.texts(css("[aria-label='Strip {strip}'] .crossing-number"))
+  levels = tab.texts(css("[aria-label='Strip {strip}'] .level"))
+  List.filled_by(numbers.size, i => "{numbers[i]} {levels[i]}")
+}
+
+// In a 20 cm dish, A goes across the middle, and B and C go down 3 cm to each side of it.
+fn open_ladder() -> BrowserTab {
+  tab = open_bare_pie()
+  tab.type("Dish size", "20")
+  settle()
+  draw(tab, [(-200, 0), (200, 0)])
+  draw(tab, [(-300, -200), (-300, 200)])
+  draw(tab, [(300, -200), (300, 200)])
+  tab
+}
+
+test "in every pattern, each number is printed once as over and once as under, in turn" {
+  (pattern, crossings) = each(("Plait", 27), ("Swirl", 24), ("Lattice", 60))
+  tab = open_page()
+  choose(tab, pattern)
+  tab.click("Templates")
+  var printed = List<Text>()
+  for strip in 0..tab.count(css(".template")) {
+    own = marks(tab, strip_name(strip))
+    for i in 1..own.size {
+      expect own[i].ends_with("over") != own[i - 1].ends_with("over")
+    }
+
+    printed.append(own)
+  }
+
+  wanted = List.filled_by(crossings, i => i + 1).flat_map(n => ["{n} over", "{n} under"])
+  expect printed.sorted() == wanted.sorted()
+  expect tab.count(css(".on-screen .crossing-number")) == crossings
+}
+
+test "the templates say what the pie shows, and follow a flip" {
+  tab = open_ladder()
+  tab.click("Templates")
+  expect ["A", "B", "C"].map(strip => marks(tab, strip).join(", "))
+    == ["1 over, 2 under", "1 under", "2 over"]
+  tab.click("Pie")
+  tab.click("Flip")
+  choose(tab, "Crossing 2: C over A")
+  tab.click("Templates")
+  expect ["A", "B", "C"].map(strip => marks(tab, strip).join(", "))
+    == ["1 over, 2 over", "1 under", "2 under"]
+  expect tab.texts(css(".under .crossing-number")) == ["1", "2"]
+}
+
+test "on paper, a template is at its true size" {
+  tab = open_ladder()
+  tab.click("Templates")
+  tab.type("Strips to print", "Only strip A")
+  expect tab.texts(css("h3")) == ["Strip A 20.0 cm, crust to crust"]
+  expect tab.is_visible(role(:button, "Print"))
+  tab.set_printing(true)
+  expect not tab.is_visible(role(:button, "Print")) and tab.count(css(".on-paper .tint")) == 1
+
+  // Crossing 1 is 70 mm from the start, and crossing 2 is 70 mm from the end, in the second row.
+  pixels_a_mm = 96.0 / 25.4
+  (rows, bands) = (tab.bounding_boxes(css(".pastry")), tab.bounding_boxes(css(".mark rect")))
+  expect (rows.sum(row => row.width) / pixels_a_mm).is_near(200.0, 0.5)
+  expect (rows[0].height / pixels_a_mm).is_near(10.0, 0.1)
+  expect ((bands[0].x - rows[0].x) / pixels_a_mm).is_near(65.0, 1.0)
+  expect ((rows[1].x + rows[1].width - bands[1].x) / pixels_a_mm).is_near(75.0, 1.0)
+}
+
+test "the sheet gives the width that the strips were really cut to" {
+  tab = open_page()
+  tab.type("Strip width", "16")
+  choose(tab, "Lattice")
+  mm = tab.texts(css(".narrowed"))[0].words().list()[2].to_int() else panic("no width")
+  tab.click("Templates")
+  expect mm < 16 and tab.is_visible("Strips {mm} mm wide, for a 23 cm dish.")
+  expect tab.attribute(css("[aria-label='Strip A'] svg:first-of-type .pastry"), "height") == "{mm}"
+}
+
+test "a bare pie has nothing to print" {
+  tab = open_bare_pie()
+  tab.click("Templates")
+  expect tab.count(css(".empty")) == 1 and tab.count(role(:button, "Print")) == 0
+}
