@@ -1,4 +1,5 @@
 // Works out the SVG paths that a pie is drawn with.
+import ./crowding
 import ./curve { Curve }
 import ./pie { Pie }
 import ./templates { overlap_at }
@@ -12,19 +13,25 @@ pub fn path_of(curves: [Curve]) -> Text {
   curves.map(curve => path_through(curve.points) + if curve.is_loop { "Z" } else { "" }).join("")
 }
 
-// The stretch of a strip that goes over another.
-data Bridge { curve: read Curve, from: F64, to: F64 }
+// The stretch of a strip that goes over another. On a bend the overlap is a little longer than
+// this, so a bridge is drawn out into the free pastry before and after it.
+data Bridge { curve: read Curve, from: F64, to: F64, free_before: F64, free_after: F64 }
 
 fn bridges(pie: Pie) -> List<Bridge> {
+  tangle = pie.weave.tangle
+  most = 0.4 * pie.width
   var found = List<Bridge>()
-  for crossing in 0..pie.crossings().size {
+  for crossing in 0..tangle.crossings.size {
     top = pie.weave.top(crossing)
     (from, to) = overlap_at(pie, top)
-    found.push(Bridge {
-      curve: pie.weave.tangle.strips[pie.weave.tangle.place(top).strip],
-      from,
-      to,
-    })
+    curve = tangle.strips[tangle.place(top).strip]
+    found.push(Bridge { curve, from, to, free_before: most, free_after: most })
+  }
+
+  for gap in crowding.gaps(tangle, pie.width) {
+    share = min(gap.length / 2.0, most)
+    if pie.weave.is_over(gap.from) { found[gap.from.crossing].free_after = share }
+    if pie.weave.is_over(gap.to) { found[gap.to.crossing].free_before = share }
   }
 
   found
@@ -35,7 +42,7 @@ fn bridges(pie: Pie) -> List<Bridge> {
 pub fn bridges_path(pie: Pie, margin: F64) -> Text {
   var path = ""
   for bridge in bridges(pie) {
-    (from, to) = (bridge.from - margin, bridge.to + margin)
+    (from, to) = (bridge.from - bridge.free_before - margin, bridge.to + bridge.free_after + margin)
     path += path_through(
       List.filled_by(11, i => bridge.curve.at(from + (to - from) * F64(i) / 10.0))
     )

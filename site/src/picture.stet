@@ -79,11 +79,7 @@ pub view Pastry(pie: Pie, doneness: F64) {
     // Each coat is a little longer than the one below, so that no seam shows at a bridge's ends.
     <g class="bridges">
       for i, coat in coats key i {
-        <Dough
-          path={drawing.bridges_path(pie, 0.04 * pie.width + 1.5 * F64(i))}
-          width={@puffed}
-          coat={coat}
-        />
+        <Dough path={drawing.bridges_path(pie, 1.5 * F64(i))} width={@puffed} coat={coat}/>
       }
     </g>
     <Blur id="soften" radius={0.04 * pie.width}/>
@@ -100,7 +96,7 @@ pub view Pastry(pie: Pie, doneness: F64) {
 
 // The egg wash browns and shines most where a strip is lifted over another.
 view Glaze(pie: Pie, strips: Str) {
-  live humps = drawing.bridges_path(pie, -0.1 * pie.width)
+  live humps = drawing.bridges_path(pie, -0.3 * pie.width)
 
   <Blur id="blush" radius={0.15 * pie.width}/>
   <g class="browning" stroke-width={0.45 * pie.width} filter="url(#blush)">

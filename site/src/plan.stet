@@ -18,12 +18,8 @@ pub view Plan(pie: Pie, only: Size?) {
     <circle class="filling" r={rim}/>
     <path class="outline" d={@strips} stroke-width={pie.width}/>
     <path class="inside" d={@strips} stroke-width={pie.width - 9.0}/>
-    <path class="outline" d={drawing.bridges_path(pie, 0.04 * pie.width)} stroke-width={pie.width}/>
-    <path
-      class="inside"
-      d={drawing.bridges_path(pie, 0.04 * pie.width + 3.0)}
-      stroke-width={pie.width - 9.0}
-    />
+    <path class="outline" d={drawing.bridges_path(pie, 0.0)} stroke-width={pie.width}/>
+    <path class="inside" d={drawing.bridges_path(pie, 3.0)} stroke-width={pie.width - 9.0}/>
     if only is some(strip) {
       <path
         class="tint"
@@ -47,7 +43,10 @@ view Start(pie: Pie, strip: Size) {
   at = curve.at(along) - curve.heading_at(along) * (if curve.is_loop { 0.0 } else { 0.7 * size })
 
   <g class="start" transform="translate({at.x} {at.y}) scale({size / 100.0})">
-    <path d="M-46 -34H20L66 0 20 34H-46L-36 0Z" transform="rotate({curve.heading_at(along).degrees()})"/>
+    <path
+      d="M-46 -34H20L66 0 20 34H-46L-36 0Z"
+      transform="rotate({curve.heading_at(along).degrees()})"
+    />
     <text font-size="46">{strip_name(strip)}</text>
   </g>
 }
