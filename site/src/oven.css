@@ -1,5 +1,3 @@
-.bake { flex: none; height: 2.8rem; font-size: 1rem; }
-
 .timer { position: absolute; top: 0.8rem; right: 0.8rem; pointer-events: none; }
 
 .timer p {

@@ -39,7 +39,6 @@ pub view BakeButton() {
   live is_raw = not @is_baking and not @is_baked
 
   <button
-    class="bake"
     class.primary={@is_raw}
     on.click={if @is_raw { bake() } else { back_to_dough() }}
   >

@@ -48,3 +48,6 @@ h2 { margin: 0; font-size: 1.1rem; }
 .figures dd { margin: 0; font: 600 1.35rem var(--font-heading); white-space: nowrap; }
 
 .narrowed { margin: -0.4rem 0 0; font-size: 0.85rem; color: var(--primary-text); }
+
+.finish { display: grid; grid-template-columns: 1fr auto; gap: 0.5rem; }
+.finish :global(button) { height: 2.8rem; }

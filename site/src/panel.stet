@@ -8,6 +8,7 @@ import ./kitchen
 import ./oven
 import ./patterns { Pattern }
 import ./shaping
+import ./sharing
 import ./templates
 import ./tools
 
@@ -17,7 +18,7 @@ pub view Panel() {
     <Patterns/>
     <Sizes/>
     <Figures/>
-    <oven.BakeButton/>
+    <div class="finish"><oven.BakeButton/><sharing.ShareButton/></div>
   </aside>
 }
 

@@ -1,0 +1,30 @@
+import test_tabs { css, open_tab }
+import ./baker { bridges_path, choose, counts, open_page, settle }
+
+with test_tabs
+
+test "a link opens the same pie for a friend, who can go back to their own" {
+  tab = open_page()
+  choose(tab, "Star")
+  tab.click("Flip")
+  choose(tab, css(".crossing:nth-child(2)"))
+  choose(tab, "Copy link")
+  (_, fragment) = (tab.copied() else "").cut('#')
+
+  friend = open_tab("/", browser: "friend")
+  choose(friend, "Hearts")
+  friend.visit("/#{fragment else ""}")
+  settle()
+  expect bridges_path(friend) == bridges_path(tab)
+  choose(friend, "Undo")
+  friend.reload()
+  settle()
+  expect counts(friend) == ["5", "10"]
+}
+
+test "a damaged link says so, and leaves the pie alone" {
+  tab = open_tab("/#eyJsaW5lcyI6W3")
+  settle()
+  expect tab.is_visible("That link is damaged, so here is your own pie.")
+  expect counts(tab) == ["4", "24"] and tab.address() == "/"
+}
