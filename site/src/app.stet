@@ -3,6 +3,7 @@ import site
 import widgets/tabs
 import widgets/toasts
 import widgets/tooltips
+import ./keys
 import ./kitchen
 import ./panel { Panel }
 import ./sheet { Sheet }
@@ -19,7 +20,7 @@ table Screen | label: Str {
 view Page() {
   var screen = Screen.pie
 
-  <div class="app light">
+  <div class="app light" on.keydown={if @screen == :pie { keys.press(event) }}>
     <header class="masthead">
       <hgroup>
         <h1>"The Woven Pie Pen"</h1>

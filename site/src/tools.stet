@@ -6,10 +6,16 @@ import ./pen
 import ./picture { view_box }
 import ./pie { Pie, strip_name }
 
-pub table Tool | label: Str | hint: Str {
-  draw         | "Draw"     | "Drag across the cherries. Loose ends run out to the crust. End on a white ring to make a loop."
-  flip         | "Flip"     | "Click a crossing to swap which strip is on top. Click it again to swap it back."
-  erase        | "Erase"    | "Click a strip to lift it off, along with its copies."
+pub table Tool | label: Str | key: Str {
+  draw | "Draw" | "d"
+  flip | "Flip" | "f"
+  erase | "Erase" | "e"
+}
+
+table hint(chosen: Tool) -> Str {
+  :draw => "Drag across the cherries. Loose ends run out to the crust. End on a white ring to make a loop."
+  :flip => "Click a crossing to swap which strip is on top. Click it again to swap it back."
+  :erase => "Click a strip to lift it off, along with the others that were drawn with it."
 }
 
 var tool = Tool.draw
@@ -19,7 +25,7 @@ pub fn pick(chosen: Tool) { @tool = chosen }
 pub view Chooser() {
   <div class="segmented" role="group" aria-label="Tool">
     for each_tool in Tool.all {
-      <button aria-pressed={@tool == each_tool} on.click={pick(each_tool)}>
+      <button aria-pressed={@tool == each_tool} data-tip={each_tool.label} data-tip-keys={each_tool.key.upper_ascii()} on.click={pick(each_tool)}>
         match each_tool {
           :draw => <Icon name={icons.pen_line}/>
           :flip => <Icon name={icons.arrow_up_down}/>
@@ -29,7 +35,7 @@ pub view Chooser() {
       </button>
     }
   </div>
-  <p class="hint">{@tool.hint}</p>
+  <p class="hint">{hint(@tool)}</p>
   <div class="options">
     if @tool == :draw { <pen.CopiesField/> }
     if @tool == :flip {
