@@ -10,7 +10,7 @@
   --masthead-height: 4rem;
 }
 
-.app { min-height: 100dvh; background: var(--paper); }
+.app { --muted: #efe4cd; --secondary: #efe4cd; min-height: 100dvh; background: var(--paper); }
 
 .masthead {
   display: flex;
@@ -31,6 +31,9 @@
   height: calc(100dvh - var(--masthead-height));
 }
 
+/* Toasts go over the cloth, where they don't cover the buttons. */
+.toasts { --toasts-inset: auto auto 1rem 1rem; }
+
 /* A setting has its name and its value on one line, and its slider below. */
 .setting { display: grid; grid-template-columns: 1fr auto; gap: 0.1rem 1rem; }
 .setting span { grid-area: 1 / 1; font-weight: 600; }
@@ -41,10 +44,27 @@
 .masthead [role="tab"] { display: flex; align-items: center; gap: 0.4rem; }
 .app [role="tabpanel"] { display: block; margin: 0; padding: 0; }
 
+@media (max-width: 54rem) {
+  :root { --masthead-height: 3.2rem; }
+  .masthead { gap: 0 0.6rem; padding: 0 0.8rem; }
+  .masthead h1 { font-size: min(1.6rem, 5vw); }
+  .masthead p { display: none; }
+  .workbench { grid-template-columns: minmax(0, 1fr) 19rem; }
+}
+
+/* On a phone, the pie stays in view while the settings scroll below it. */
+@media (max-width: 54rem) and (orientation: portrait) {
+  .workbench { grid-template: min(100vw, 58dvh) minmax(0, 1fr) / minmax(0, 1fr); }
+}
+
+@media (max-width: 26rem) {
+  .masthead [role="tab"] svg { display: none; }
+}
+
 /* These margins leave room for a 180 mm row on both A4 and Letter, so nothing is shrunk to fit. */
 @page { margin: 14mm; }
 
 @media print {
   .app { min-height: 0; background: none; }
-  .masthead { display: none; }
+  .masthead, .toasts { display: none; }
 }

@@ -49,3 +49,17 @@ test "each surprise is different" {
   choose(tab, "Surprise")
   expect not first.is_empty() and bridges_path(tab) != first
 }
+
+test "both screens fit a phone" {
+  tab = open_page()
+  tab.resize(360, 740)
+  expect not tab.overflows_horizontally(css("html"))
+  expect tab.bounding_box(css(".board")).width > 340.0
+  tab.click("Templates")
+  expect not tab.overflows_horizontally(css("html"))
+}
+
+test "no run of clicks breaks the page" {
+  set_time_limit(120s)
+  open_page().run_random_steps(60)
+}

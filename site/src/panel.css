@@ -2,12 +2,12 @@
   display: flex;
   flex-direction: column;
   gap: 1.1rem;
-  padding: 0.5rem 1.4rem 1.2rem;
+  padding: 0.7rem min(1.4rem, 4vw) 0;
   overflow-y: auto;
 }
 
 section { display: grid; gap: 0.6rem; }
-h2 { margin: 0; font-size: 1.1rem; }
+h2 { margin: 0; font-size: inherit; font-weight: 600; }
 
 .patterns { display: grid; grid-template-columns: repeat(4, 1fr); gap: 0.5rem 0.25rem; }
 
@@ -49,5 +49,16 @@ h2 { margin: 0; font-size: 1.1rem; }
 
 .narrowed { margin: -0.4rem 0 0; font-size: 0.85rem; color: var(--primary-text); }
 
-.finish { display: grid; grid-template-columns: 1fr auto; gap: 0.5rem; }
+/* These stay in reach when the card has to scroll. */
+.finish {
+  position: sticky;
+  bottom: 0;
+  display: grid;
+  grid-template-columns: 1fr auto;
+  gap: 0.5rem;
+  margin-top: -0.6rem;
+  padding: 0.6rem 0 0.9rem;
+  background: var(--paper);
+}
+
 .finish :global(button) { height: 2.8rem; }

@@ -53,3 +53,8 @@
 }
 
 @keyframes appear { from { opacity: 0; } }
+
+@media (max-width: 54rem) {
+  .stage { border-radius: 0; }
+  .history { top: 0.4rem; left: 0.4rem; gap: 0.25rem; }
+}
