@@ -103,14 +103,15 @@ pub fn start_of(pie: Pie, strip: Size) -> F64 {
 fn rows_of(marks: [Mark], length: F64) -> List<Row> {
   claim identical(marks_in(result), marks)
 
-  usual = min(length / (length / longest_row).ceil() + 15.0, longest_row)
   var rows = List<Row>(), from = 0.0, done = 0
   while length - from > longest_row {
     invariant 0 <= done <= marks.size and identical(marks_in(rows), marks[..done])
 
+    rows_left = ((length - from) / longest_row).ceil()
+    aim = from + min((length - from) / rows_left + 15.0, longest_row)
     rest = marks[done..]
-    fitting = rest.find_where(mark => mark.to > from + usual) else rest.size
-    to = if rest.get(fitting) is some(next) { min(next.from, from + usual) } else { from + usual }
+    fitting = rest.find_where(mark => mark.to > aim) else rest.size
+    to = if rest.get(fitting) is some(next) { min(next.from, aim) } else { aim }
     rows.push(Row { from, to, marks: rest[..fitting].list() })
     (from, done) = (to, done + fitting)
   }

@@ -37,6 +37,11 @@ test "a loop is opened between crossings, even if it was begun on one" {
   expect middles[0].is_near(78.5, 1.5) and middles[1].is_near(235.5, 1.5)
 }
 
+test "a strip that just misses three rows doesn't end in a sliver" {
+  marks = [165.0, 325.0].map(from => Mark { number: 1, is_over: true, from, to: from + 20.0 })
+  expect rows_of(marks, 504.0).map(row => row.to - row.from) == [165.0, 160.0, 104.5, 74.5]
+}
+
 test "rows fit the paper, add up to the strip, and hold their marks whole" (
   corners: [Corner; 5],
   width_mm: WidthMm,
