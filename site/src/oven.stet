@@ -38,10 +38,7 @@ task start_again {
 pub view BakeButton() {
   live is_raw = not @is_baking and not @is_baked
 
-  <button
-    class.primary={@is_raw}
-    on.click={if @is_raw { bake() } else { back_to_dough() }}
-  >
+  <button class.primary={@is_raw} on.click={if @is_raw { bake() } else { back_to_dough() }}>
     if @is_raw {
       <Icon name={icons.flame}/>
       "Bake the pie"

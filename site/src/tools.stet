@@ -7,14 +7,14 @@ import ./picture { view_box }
 import ./pie { Pie, strip_name }
 
 pub table Tool | label: Str | key: Str {
-  draw | "Draw" | "d"
-  flip | "Flip" | "f"
-  erase | "Erase" | "e"
+  draw         | "Draw"     | "d"
+  flip         | "Flip"     | "f"
+  erase        | "Erase"    | "e"
 }
 
 table hint(chosen: Tool) -> Str {
-  :draw => "Drag across the cherries. Loose ends run out to the crust. End on a white ring to make a loop."
-  :flip => "Click a crossing to swap which strip is on top. Click it again to swap it back."
+  :draw  => "Drag across the cherries. Loose ends run out to the crust. End on a white ring to make a loop."
+  :flip  => "Click a crossing to swap which strip is on top. Click it again to swap it back."
   :erase => "Click a strip to lift it off, along with the others that were drawn with it."
 }
 
@@ -25,7 +25,12 @@ pub fn pick(chosen: Tool) { @tool = chosen }
 pub view Chooser() {
   <div class="segmented" role="group" aria-label="Tool">
     for each_tool in Tool.all {
-      <button aria-pressed={@tool == each_tool} data-tip={each_tool.label} data-tip-keys={each_tool.key.upper_ascii()} on.click={pick(each_tool)}>
+      <button
+        aria-pressed={@tool == each_tool}
+        data-tip={each_tool.label}
+        data-tip-keys={each_tool.key.upper_ascii()}
+        on.click={pick(each_tool)}
+      >
         match each_tool {
           :draw => <Icon name={icons.pen_line}/>
           :flip => <Icon name={icons.arrow_up_down}/>
