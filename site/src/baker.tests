@@ -19,7 +19,7 @@ pub fn open_page() -> BrowserTab {
 pub fn counts(tab: BrowserTab) -> List<Text> { tab.texts(css(".figures dd"))[..2].list() }
 
 pub fn bridges_path(tab: BrowserTab) -> Text {
-  tab.attribute(css(".bridges path:first-child"), "d") else panic("no bridges")
+  tab.attribute(css(".raw .bridges path:first-child"), "d") else panic("no bridges")
 }
 
 // A bare pie, on which each line is drawn `copies` times.

@@ -32,7 +32,7 @@ test "the pastry browns as the minutes pass" {
   tab = open_page()
   tab.click("Bake the pie")
   wait(1400ms)
-  expect (tab.attribute(css(".board"), "style") else "").contains("--doneness: 0.2")
+  expect (tab.attribute(css(".baked"), "style") else "").contains("opacity: 0.2")
   wait(6s)
-  expect (tab.attribute(css(".board"), "style") else "").contains("--doneness: 1")
+  expect (tab.attribute(css(".baked"), "style") else "").contains("opacity: 1")
 }

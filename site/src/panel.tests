@@ -10,7 +10,7 @@ fn slide(tab: BrowserTab, label: Str, to: Int) {
 
 // How wide the strips are drawn, on a pie that's 2000 across.
 fn drawn_width(tab: BrowserTab) -> F64 {
-  width = tab.attribute(css(".bridges path:first-child"), "stroke-width") else ""
+  width = tab.attribute(css(".raw .bridges path:first-child"), "stroke-width") else ""
   (width.to_float() else panic("no width")).round()
 }
 

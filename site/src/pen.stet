@@ -4,7 +4,7 @@ import ./curve { Curve }
 import ./design { Copies, Line, most_copies }
 import ./drawing
 import ./kitchen
-import ./picture { board_reach, view_box }
+import ./dish { board_reach, view_box }
 import ./shaping
 import ./vector { Vector }
 

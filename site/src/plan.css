@@ -8,3 +8,4 @@
 text { fill: #33201a; font-weight: 600; text-anchor: middle; dominant-baseline: central; }
 .start path { fill: #a3122f; }
 .start text { fill: #fff; }
+.crossing-number { stroke: #fff; stroke-width: 0.15em; paint-order: stroke; }

@@ -28,10 +28,10 @@ pub view Plan(pie: Pie, only: Size?) {
       />
     }
     <circle class="rim" r={rim}/>
+    for strip in 0..pie.strip_count() { <Start pie={pie} strip={strip}/> }
     for i, crossing in pie.crossings() key i {
       <text class="crossing-number" x={crossing.at.x} y={crossing.at.y}>{i + 1}</text>
     }
-    for strip in 0..pie.strip_count() { <Start pie={pie} strip={strip}/> }
   </svg>
 }
 

@@ -1,15 +1,17 @@
 // The table that the pie sits on.
 import icons { Icon }
+import ./dish
 import ./kitchen
 import ./oven
-import ./picture
+import ./pastry { Pastry }
 import ./tools
 
 pub view Stage() {
   <div class="stage" class.in-oven={oven.is_baking}>
-    <div class="board" style.--doneness={oven.doneness}>
-      <picture.Filling is_bubbling={oven.is_baking}/>
-      <picture.Pastry pie={kitchen.pie} doneness={oven.doneness}/>
+    <div class="board">
+      <dish.Filling/>
+      if oven.is_baking { <dish.Bubbles/> }
+      <Pastry pie={kitchen.pie} doneness={oven.doneness}/>
       <oven.Steam/>
       <tools.Overlay/>
     </div>

@@ -3,7 +3,7 @@ import icons { Icon }
 import ./drawing
 import ./kitchen
 import ./pen
-import ./picture { view_box }
+import ./dish { view_box }
 import ./pie { Pie, strip_name }
 
 pub table Tool | label: Str | key: Str {
