@@ -83,6 +83,19 @@ fn has_graze(strips: [Curve], width: F64) -> Bool {
   found
 }
 
+// Whether strips meet where no crossing was found. That happens if a corner of one lies exactly on
+// the other, so that none of their segments properly cross.
+fn has_touch(tangle: Tangle, width: F64) -> Bool {
+  var found = false
+  for_close_beads(tangle.strips, 0.3 * width, (a, _) => {
+    if not tangle.crossings.any(crossing => crossing.at.distance(a.at) < 0.75 * width) {
+      found = true
+    }
+  })
+
+  found
+}
+
 fn has_kink(curve: Curve, width: F64) -> Bool {
   if curve.is_loop and curve.length() < 3.0 * width { return true }
   for i in 0..curve.points.size {
@@ -97,4 +110,5 @@ pub fn is_roomy(tangle: Tangle, width: F64) -> Bool {
     and tangle.crossings.all(crossing => crossing.at.length() <= filling_radius - width / 2.0)
     and not tangle.strips.any(curve => has_kink(curve, width))
     and not has_graze(tangle.strips, width)
+    and not has_touch(tangle, width)
 }

@@ -30,3 +30,8 @@ test "a sharp corner, a tiny ring and a crossing under the crust have no room ei
   expect not is_roomy(tangle_of([polygon([(0, 0), (20, 0), (0, 20)])]), 50.0)
   expect not is_roomy(tangle_of([down(940), polyline([(0, 1), (1000, 1)])]), 50.0)
 }
+
+test "strips that meet exactly at one's corner aren't taken to be apart" {
+  tangle = Tangle([across(0), down(3)].map(curve => curve.resampled(10.0)))
+  expect tangle.crossings.is_empty() and not is_roomy(tangle, 50.0)
+}
