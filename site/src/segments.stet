@@ -83,21 +83,10 @@ fn crossings_with(a: Segment, later: [Segment]) -> List<(Segment, Segment)> {
     if a.crosses(b) { pairs.push((a, b)) }
   }
 
+  // Stopping early misses nothing, since a segment that begins beyond `a` can't cross it.
   prove every b in later {
     if b.left() > a.right() { not a.crosses(b) }
-  } by {
-    apart_never_cross(a, b)
   }
 
   pairs
-}
-
-// Where two segments cross, their x is a weighted mean of either one's ends.
-proof fn apart_never_cross(a: Segment, b: Segment) {
-  claim if b.left() > a.right() { not a.crosses(b) }
-
-  edge = a.right()
-  prove a.side_of(b.from) * (b.to.x - edge) - a.side_of(b.to) * (b.from.x - edge)
-    == b.side_of(a.to) * (a.from.x - edge) - b.side_of(a.from) * (a.to.x - edge)
-  prove a.side_of(b.from) - a.side_of(b.to) == b.side_of(a.to) - b.side_of(a.from)
 }

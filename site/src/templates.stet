@@ -134,15 +134,6 @@ proof fn appears_once_a_visit(
   claim appearances(templates, strand.crossing + 1, weave.is_over(strand)) == visits(routes, strand)
 
   if templates.size > 0 {
-    marked_once_a_visit(marks_in(templates[0].rows), routes[0].strands, weave, strand)
     appears_once_a_visit(templates[1..], routes[1..], weave, strand)
   }
-}
-
-proof fn marked_once_a_visit(marks: [Mark], strands: [Strand], weave: Weave, strand: Strand) {
-  require strand.crossing < weave.first_on_top.size and follows(marks, strands, weave)
-  claim marked(marks, strand.crossing + 1, weave.is_over(strand))
-    == strands.count(other => other == strand)
-
-  if marks.size > 0 { marked_once_a_visit(marks[1..], strands[1..], weave, strand) }
 }

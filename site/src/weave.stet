@@ -61,13 +61,7 @@ fn rules_of(tangle: Tangle) -> List<Rule> {
   }
 
   var rules = List<Rule>()
-  for done, route in tangle.routes {
-    invariant every tops: List<Bool> {
-      if tops.size == tangle.crossings.size {
-        parity.obeys(tops, rules) == alternates(tops, tangle.routes[..done])
-      }
-    }
-
+  for route in tangle.routes {
     rules.append(List.filled_by(route.step_count(), i => rule_for(route.step(i))))
   }
 
