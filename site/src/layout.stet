@@ -50,13 +50,14 @@ pub fn Layout.fit(design: Design) -> Layout? {
   for width_mm in widths_to_try(design, shapes.sum(shape => shape.curve.length())) {
     width = F64(width_mm) * design.units_per_mm()
     for round in 0..rounds_for(width_mm) {
-      if round >= usual_rounds { shapes = shapes.map(shape => swollen(shape)) }
       shapes = after_a_round(shapes, width)
       tangle = Tangle(shapes.map(shape => shape.curve.rounded()))
       if F64(tangle.crossings.size) * width * width > filling_area / 3.0 { break }
       if round > 0 and crowding.is_roomy(tangle, width) and are_apart(tangle.crossings, width) {
         return Layout { tangle, lines, width_mm, width }
       }
+
+      if round >= usual_rounds { shapes = unjammed(shapes, tangle.crossings) }
     }
   }
 
@@ -87,10 +88,16 @@ fn rounds_for(width_mm: WidthMm) -> Int {
   if width_mm == narrowest_mm { 3 * usual_rounds } else { usual_rounds }
 }
 
-// As a last resort, a knot that's jammed in the middle is spread toward the crust.
-fn swollen(shape: Shape) -> Shape {
-  points = shape.curve.points.map(point => point * (1.0 + 0.05 * (1.0 - point.length() / rim)))
-  Shape { ..shape, curve: Curve(points, is_loop: shape.curve.is_loop) }
+// As a last resort, a knot that's jammed in the middle is spread toward the crust, and one that's
+// jammed against the crust is drawn in.
+fn unjammed(shapes: [Shape], crossings: [Crossing]) -> List<Shape> {
+  is_central = 2 * crossings.count(crossing => crossing.at.length() < 0.6 * rim) > crossings.size
+  shapes.map(shape => {
+    points = shape.curve.points.map(
+      point => point * (if is_central { 1.05 - 0.05 * point.length() / rim } else { 0.98 })
+    )
+    Shape { ..shape, curve: Curve(points, is_loop: shape.curve.is_loop) }
+  })
 }
 
 fn after_a_round(shapes: [Shape], width: F64) -> List<Shape> {

@@ -87,6 +87,12 @@ test "a narrow hook in from the crust is widened, and doesn't shrink to nothing"
   expect_sound(layout)
 }
 
+test "a knot that's jammed against the crust is drawn in" {
+  knot = scribble([(-39, 104), (-63, -97), (-42, 107), (-76, 0), (0, -7)], 3) else panic("a dot")
+  layout = Layout.fit(Design { lines: [knot], width_mm: 4, dish_cm: 18 }) else panic("no room")
+  expect_sound(layout)
+}
+
 type FewCopies = Int where 1 <= it <= 4
 
 test "any scribble finds room, and can be woven" (
