@@ -25,5 +25,5 @@ test "shadows fall beside the top strip, and not on it" {
 
 test "a bridge stops halfway to a crossing that's close by" {
   bridge = points_in(bridges_path(pie_of([across(0), down(0), down(130)]), 0.0))
-  expect bridge[10].x.is_near(62.0, 2.0)
+  expect bridge[10].x.is_near(63.0, 1.0)
 }

@@ -42,7 +42,7 @@ pub fn Layout.fit(design: Design) -> Layout? {
   var shapes = List<Shape>(), lines = List<Size>()
   for i, line in design.lines {
     for shape in shaping.shapes_of(line) {
-      shapes.push(Shape { ..shape, curve: shifted(shape.curve, 2.0 + 0.7 * F64(i)) })
+      shapes.push(Shape { ..shape, curve: shifted(shape.curve, 2.0 + 0.1 * F64(i)) })
       lines.push(i)
     }
   }

@@ -15,7 +15,7 @@ fn described(template: Template) -> List<Text> {
 
 test "a strip across a 20 cm dish is 20 cm long, with its marks where the others cross" {
   // The others are 2 cm left of the center and 2 cm right of it.
-  design = Design { lines: [across(0), down(-197), down(203)], dish_cm: 20 }
+  design = Design { lines: [across(0), down(-198), down(202)], dish_cm: 20 }
   template = templates_of(Pie.of(design) else panic("no room"))[0]
   expect template.length.is_near(200.0, 0.1)
   expect described(template) == ["1 over 75-85", "2 under 115-125"]
