@@ -22,7 +22,8 @@
   box-shadow: 0 0.4rem 1.2rem rgb(0 0 0 / 0.3);
 }
 
-.laying { flex: 1 1 24rem; max-width: calc(180mm + 3.5rem); position: sticky; top: 1rem; }
+/* The plan stays beside the templates as they scroll, so it has to fit the window's height. */
+.laying { flex: 1 1 24rem; max-width: max(24rem, 100dvh - 8rem); position: sticky; top: 1rem; }
 .on-paper { display: none; }
 
 h2 { margin: 0 0 0.3rem; font: 600 1.5rem var(--font-heading); }
@@ -48,6 +49,6 @@ text { fill: #33201a; dominant-baseline: central; }
   .print-bar, .on-screen { display: none; }
   .on-paper { display: block; }
   .paper { width: 180mm; padding: 0; box-shadow: none; }
-  .laying { position: static; margin-top: 8mm; break-inside: avoid; }
+  .laying { position: static; max-width: none; margin-top: 8mm; break-inside: avoid; }
   .row { max-width: none; }
 }

@@ -73,6 +73,34 @@ test "on paper, a template is at its true size" {
   expect ((rows[1].x + rows[1].width - bands[1].x) / pixels_a_mm).is_near(75.0, 1.0)
 }
 
+test "only the ends that are to be taped together are dashed" {
+  tab = open_ladder()
+  tab.click("Templates")
+  expect tab.attribute(css("[aria-label='Strip A'] svg:first-of-type .join"), "d") != "M0 0v10"
+  expect tab.attribute(css("[aria-label='Strip A'] svg:last-of-type .join"), "d") == "M0 0v10"
+}
+
+// The middles of some things on the laying plan, in whole centimeters from the 20 cm dish's center.
+fn centimeters(tab: BrowserTab, selector: Str) -> List<(Int, Int)> {
+  dish = tab.bounding_box(css(".on-screen .filling"))
+  tab.bounding_boxes(css(".on-screen {selector}")).map(box => {
+    x = (box.x + box.width / 2.0 - dish.x) / dish.width * 20.0 - 10.0
+    y = (box.y + box.height / 2.0 - dish.y) / dish.height * 20.0 - 10.0
+    (x.round().to_int_clamped(), y.round().to_int_clamped())
+  })
+}
+
+test "the laying plan has each number at its crossing, and each letter just before its strip" {
+  tab = open_ladder()
+  tab.click("Templates")
+  expect tab.texts(css(".on-screen .crossing-number")) == ["1", "2"]
+  expect centimeters(tab, ".crossing-number") == [(-3, 0), (3, 0)]
+  expect tab.texts(css(".on-screen .start")) == ["A", "B", "C"]
+
+  // B and C bend outward as they near the crust.
+  expect centimeters(tab, ".start text") == [(-11, 0), (-4, -10), (4, -10)]
+}
+
 test "the sheet gives the width that the strips were really cut to" {
   tab = open_page()
   tab.type("Strip width", "16")
