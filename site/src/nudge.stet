@@ -49,18 +49,10 @@ fn part_crossings(edit pushes: Pushes, tangle: Tangle, width: F64) {
   for gap in crowding.gaps(tangle, width) {
     shortfall = min(wanted_gap * width - gap.length, width)
     if shortfall <= 0.0 { continue }
-    push_at(
-      edit pushes,
-      tangle,
-      tangle.place(gap.from.other()),
-      tangle.place(gap.from).heading * -shortfall,
-    )
-    push_at(
-      edit pushes,
-      tangle,
-      tangle.place(gap.to.other()),
-      tangle.place(gap.to).heading * shortfall,
-    )
+    for (strand, distance) in [(gap.from, -shortfall), (gap.to, shortfall)] {
+      push = tangle.place(strand).heading * distance
+      push_at(edit pushes, tangle, tangle.place(strand.other()), push)
+    }
   }
 }
 
@@ -112,15 +104,11 @@ fn pushed(curve: Curve, pushes: [Vector], width: F64) -> Curve {
     )
   }
 
-  points = List.filled_by(
-    shared.size,
-    i => kept_in_dish(
-      curve,
-      i,
-      curve.points[i] + shared[i].limited_to(longest_move * width),
-      width,
-    ),
-  )
+  points = List.filled_by(shared.size, i => {
+    moved = curve.points[i] + shared[i].limited_to(longest_move * width)
+    kept_in_dish(curve, i, moved, width)
+  })
+
   Curve(points, is_loop: curve.is_loop)
 }
 
@@ -128,7 +116,7 @@ fn pushed(curve: Curve, pushes: [Vector], width: F64) -> Curve {
 fn kept_in_dish(curve: Curve, i: Int, point: Vector, width: F64) -> Vector {
   clear = filling_radius - 0.7 * width
   if curve.is_loop { return point.limited_to(clear) }
-  if i == 0 or i == curve.points.size - 1 { return point.with_length(rim) }
+  if curve.is_end(i) { return point.with_length(rim) }
 
   from_end = min(curve.distances[i], curve.length() - curve.distances[i])
   point.limited_to(max(clear, rim - 0.5 * from_end))
