@@ -33,3 +33,10 @@
 @media (prefers-reduced-motion: reduce) {
   .steam { display: none; }
 }
+
+/* On a phone, this has to fit in the corner that the dish leaves. */
+@media (max-width: 40rem) {
+  .timer { top: 0.4rem; right: 0.4rem; }
+  .timer p { max-width: 5.4rem; padding: 0.2rem 0.45rem; font-size: 0.8rem; line-height: 1.15; text-align: right; }
+  .timer span { font-size: 0.7rem; }
+}
