@@ -55,17 +55,49 @@ pub fn crossing_pairs(segments: [Segment]) -> List<(Segment, Segment)> {
     }
   }
 
+  claim if are_distinct(segments) { has_no_repeats(result) }
+
   sorted = segments.sorted_by(segment => segment.left())
+  prove if are_distinct(segments) { are_distinct(sorted) }
   var pairs = List<(Segment, Segment)>()
   for i, a in sorted {
+    invariant every pair in pairs { sorted[..i].has(pair.0) }
+    invariant if are_distinct(sorted) { has_no_repeats(pairs) }
     invariant every first in 0..i {
       every second in first + 1..sorted.size { is_noted(sorted[first], sorted[second], pairs) }
     }
 
-    pairs.append(crossings_with(a, sorted[i + 1..]))
+    found = crossings_with(a, sorted[i + 1..])
+    prove if are_distinct(sorted) { are_distinct(sorted[i + 1..]) }
+    prove if are_distinct(sorted) {
+      every pair in pairs { pair.0 != a and not sorted[i + 1..].has(pair.0) }
+    }
+
+    prove if are_distinct(sorted) {
+      every pair in pairs {
+        every new in found { pair != new and pair != (new.1, new.0) }
+      }
+    }
+
+    pairs.append(found)
   }
 
   pairs
+}
+
+pub spec fn are_distinct(segments: [Segment]) -> Bool {
+  every j in 0..segments.size {
+    every i in 0..j { segments[i] != segments[j] }
+  }
+}
+
+// No pair is there twice, either way round.
+pub spec fn has_no_repeats(pairs: [(Segment, Segment)]) -> Bool {
+  every j in 0..pairs.size {
+    every i in 0..j {
+      pairs[i] != pairs[j] and pairs[i] != (pairs[j].1, pairs[j].0)
+    }
+  }
 }
 
 spec fn is_noted(a: Segment, b: Segment, pairs: [(Segment, Segment)]) -> Bool {
@@ -76,6 +108,7 @@ fn crossings_with(a: Segment, later: [Segment]) -> List<(Segment, Segment)> {
   proved require later.is_sorted_by(segment => segment.left())
   claim every pair in result { pair.0 == a and later.has(pair.1) and a.crosses(pair.1) }
   claim every b in later { is_noted(a, b, result) }
+  claim if are_distinct(later) { has_no_repeats(result) }
 
   var pairs = List<(Segment, Segment)>()
   for b in later {
