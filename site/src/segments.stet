@@ -2,6 +2,8 @@
 // can't hide a crossing or count one twice.
 import ./vector { Vector }
 
+part proofs/segments
+
 const steps_per_unit = 1000.0
 const grid_limit = 2_000_000
 
