@@ -1,10 +1,10 @@
 // A set of strips, the places where they cross, and the order in which each strip meets those.
 import ./curve { Curve }
-import ./segments { Segment, Spot, crossing_pairs }
+import ./segments { Segment, Spot, are_distinct, crossing_pairs }
 import ./vector { Vector }
 
 // Where a strip goes through a crossing, and which way it's heading.
-pub data Place { strip: Size, along: F64, heading: Vector }
+pub data Place { strip: Size, segment: Size, along: F64, heading: Vector }
 
 // Both places are on the same strip if it crosses itself.
 pub data Crossing { at: Vector, first: Place, second: Place }
@@ -33,6 +33,10 @@ pub type Tangle {
   pub readonly crossings: List<Crossing>,
   pub readonly routes: List<Route>,
 }
+  // There's one crossing wherever two of the strips' segments cross, and there are no others.
+  claim every crossing in @crossings { is_real(@strips, crossing) }
+  claim misses_none(@strips, @crossings)
+  claim @crossings.all_distinct(segments_at)
   claim @routes.size == @strips.size
   claim every route in @routes {
     every strand in route.strands { strand.crossing < @crossings.size }
@@ -42,12 +46,60 @@ pub type Tangle {
     if strand.crossing < @crossings.size { visits(@routes, strand) == 1 }
   }
 
+// A segment joins one of a strip's points to the next, and a loop's last point to its first.
+spec fn has_segment(strips: [Curve], strip: Size, index: Size) -> Bool {
+  strip < strips.size
+    and index < strips[strip].points.size - (if strips[strip].is_loop { 0 } else { 1 })
+}
+
+spec fn segment_at(strips: [Curve], strip: Size, index: Size) -> Segment {
+  points = strips[strip].points
+  next = if index + 1 < points.size { index + 1 } else { 0 }
+  Segment { from: Spot.near(points[index]), to: Spot.near(points[next]), strip, index }
+}
+
+spec fn is_on(strips: [Curve], segment: Segment) -> Bool {
+  has_segment(strips, segment.strip, segment.index)
+    and segment == segment_at(strips, segment.strip, segment.index)
+}
+
+spec fn comes_before(a: Segment, b: Segment) -> Bool {
+  a.strip < b.strip or (a.strip == b.strip and a.index < b.index)
+}
+
+spec fn segments_at(crossing: Crossing) -> (Size, Size, Size, Size) {
+  (crossing.first.strip, crossing.first.segment, crossing.second.strip, crossing.second.segment)
+}
+
+spec fn is_real(strips: [Curve], crossing: Crossing) -> Bool {
+  (first, second) = (crossing.first, crossing.second)
+  if not has_segment(strips, first.strip, first.segment) { return false }
+  if not has_segment(strips, second.strip, second.segment) { return false }
+  a = segment_at(strips, first.strip, first.segment)
+  b = segment_at(strips, second.strip, second.segment)
+  comes_before(a, b) and a.crosses(b)
+}
+
+spec fn misses_none(strips: [Curve], crossings: [Crossing]) -> Bool {
+  every a: Segment {
+    every b: Segment {
+      if is_on(strips, a) and is_on(strips, b) and comes_before(a, b) and a.crosses(b) {
+        any crossing in crossings {
+          segments_at(crossing) == (a.strip, a.index, b.strip, b.index)
+        }
+      }
+    }
+  }
+}
+
 pub spec fn visits(routes: [Route], strand: Strand) -> Int {
   routes.sum(route => route.strands.count(other => other == strand))
 }
 
 pub fn Tangle.new(take strips: List<Curve>) -> Tangle {
-  var crossings = crossing_pairs(segments_of(strips)).map(((a, b)) => crossing_of(strips, a, b))
+  claim identical(result.strips, old strips)
+
+  var crossings = crossings_of(strips)
 
   // This numbers the crossings in the order that someone who lays the strips first meets them.
   crossings.sort_by(crossing => (crossing.first.strip, crossing.first.along))
@@ -62,11 +114,32 @@ fn place_of(crossings: [Crossing], strand: Strand) -> Place {
   if strand.is_first { crossing.first } else { crossing.second }
 }
 
+fn crossings_of(strips: [Curve]) -> List<Crossing> {
+  claim every crossing in result { is_real(strips, crossing) }
+  claim misses_none(strips, result)
+  claim result.all_distinct(segments_at)
+
+  crossing_pairs(segments_of(strips)).map(((a, b)) => crossing_of(strips, a, b))
+}
+
 fn segments_of(strips: [Curve]) -> List<Segment> {
+  claim every segment in result { is_on(strips, segment) }
+  claim every segment: Segment {
+    if is_on(strips, segment) { result.has(segment) }
+  }
+
+  claim are_distinct(result)
+
   var segments = List<Segment>()
   for strip, curve in strips {
+    invariant are_distinct(segments) and every segment in segments { segment.strip < strip }
+
     spots = curve.points.map(point => Spot.near(point))
     for index in 0..curve.segment_count() {
+      invariant are_distinct(segments) and every segment in segments {
+        segment.strip < strip or (segment.strip == strip and segment.index < index)
+      }
+
       segments.push(Segment { from: spots[index], to: spots[curve.index(index + 1)], strip, index })
     }
   }
@@ -75,6 +148,13 @@ fn segments_of(strips: [Curve]) -> List<Segment> {
 }
 
 fn crossing_of(strips: [Curve], a: Segment, b: Segment) -> Crossing {
+  claim segments_at(result)
+    == if comes_before(a, b) {
+      (a.strip, a.index, b.strip, b.index)
+    } else {
+      (b.strip, b.index, a.strip, a.index)
+    }
+
   (on_a, on_b) = (place_on(strips[a.strip], a, b), place_on(strips[b.strip], b, a))
   (first, second) = if (a.strip, a.index) < (b.strip, b.index) {
     (on_a, on_b)
@@ -88,7 +168,7 @@ fn crossing_of(strips: [Curve], a: Segment, b: Segment) -> Crossing {
 fn place_on(curve: Curve, own: Segment, other: Segment) -> Place {
   (start, end) = (curve.distances[own.index], curve.distances[own.index + 1])
   along = start + (end - start) * own.share_before(other)
-  Place { strip: own.strip, along, heading: curve.heading_at(along) }
+  Place { strip: own.strip, segment: own.index, along, heading: curve.heading_at(along) }
 }
 
 fn routes_of(strips: [Curve], crossings: [Crossing]) -> List<Route> {
