@@ -45,6 +45,26 @@ pub type Tangle {
   claim every strand: Strand {
     if strand.crossing < @crossings.size { visits(@routes, strand) == 1 }
   }
+  // Each route has its own strip's strands, in order along it, and is a loop just when that is.
+  claim every strip, route in @routes {
+    route.is_loop == @strips[strip].is_loop
+      and belong_to(strip, route.strands, @crossings)
+      and are_in_order(route.strands, @crossings)
+  }
+
+spec fn belong_to(strip: Size, strands: [Strand], crossings: [Crossing]) -> Bool {
+  every strand in strands {
+    strand.crossing < crossings.size and place_of(crossings, strand).strip == strip
+  }
+}
+
+spec fn are_in_order(strands: [Strand], crossings: [Crossing]) -> Bool {
+  every later in 0..strands.size {
+    every earlier in 0..later {
+      not (place_of(crossings, strands[later]).along < place_of(crossings, strands[earlier]).along)
+    }
+  }
+}
 
 // A segment joins one of a strip's points to the next, and a loop's last point to its first.
 spec fn has_segment(strips: [Curve], strip: Size, index: Size) -> Bool {
@@ -110,6 +130,9 @@ pub fn Tangle.new(take strips: List<Curve>) -> Tangle {
 pub fn Tangle.place(self, strand: Strand) -> Place { place_of(@crossings, strand) }
 
 fn place_of(crossings: [Crossing], strand: Strand) -> Place {
+  require strand.crossing < crossings.size
+  claim never panics
+
   crossing = crossings[strand.crossing]
   if strand.is_first { crossing.first } else { crossing.second }
 }
@@ -181,19 +204,38 @@ fn routes_of(strips: [Curve], crossings: [Crossing]) -> List<Route> {
     if strand.crossing < crossings.size { visits(result, strand) == 1 }
   }
 
+  claim every strip, route in result {
+    route.is_loop == strips[strip].is_loop
+      and belong_to(strip, route.strands, crossings)
+      and are_in_order(route.strands, crossings)
+  }
+
   var routes = strips.map(curve => Route { strands: [], is_loop: curve.is_loop })
   for i, crossing in crossings {
     invariant every strand: Strand {
       visits(routes, strand) == if strand.crossing < i { 1 } else { 0 }
     }
 
+    invariant every strip, route in routes { belong_to(strip, route.strands, crossings) }
+
     routes[crossing.first.strip].strands.push(Strand { crossing: i, is_first: true })
     routes[crossing.second.strip].strands.push(Strand { crossing: i, is_first: false })
   }
 
-  for edit route in routes {
-    route.strands.sort_by(strand => place_of(crossings, strand).along)
+  for done, edit route in routes {
+    invariant every earlier in routes[..done] { are_in_order(earlier.strands, crossings) }
+    invariant every strip, each_one in routes { belong_to(strip, each_one.strands, crossings) }
+
+    put_in_order(edit route.strands, crossings)
   }
 
   routes
+}
+
+fn put_in_order(edit strands: List<Strand>, crossings: [Crossing]) {
+  proved require every strand in strands { strand.crossing < crossings.size }
+  claim is_permutation(strands, old strands)
+  claim are_in_order(strands, crossings)
+
+  strands.sort_by(strand => place_of(crossings, strand).along)
 }
