@@ -17,6 +17,10 @@ const nudges_a_round = 8
 const usual_rounds = 10
 const shortest_strip = 5.5  // This is in strip widths.
 
+// These allow only for rounding.
+const farthest = rim + 0.001
+const nearest_end = rim - 0.001
+
 pub type Layout {
   pub readonly tangle: Tangle,
   // For each strip, which of the design's lines it comes from.
@@ -25,11 +29,23 @@ pub type Layout {
   pub readonly width: F64,
 }
   claim keep_apart(@tangle.crossings, @width)
+  claim have_no_loose_ends(@tangle.strips)
 
 // A third strand through a crossing would make more crossings in the same place.
 pub spec fn keep_apart(crossings: [Crossing], distance: F64) -> Bool {
   every i, a in crossings {
     every b in crossings[..i] { a.at.distance(b.at) >= distance }
+  }
+}
+
+// Each strip is a loop, or runs from crust to crust, and none goes outside, where it could pass
+// round another's end. That's what an alternating weave needs.
+pub spec fn have_no_loose_ends(strips: [Curve]) -> Bool {
+  every curve in strips {
+    every i, point in curve.points {
+      is_end = not curve.is_loop and (i == 0 or i == curve.points.size - 1)
+      point.length() <= farthest and (if is_end { point.length() >= nearest_end })
+    }
   }
 }
 
@@ -53,9 +69,7 @@ pub fn Layout.fit(design: Design) -> Layout? {
       shapes = after_a_round(shapes, width)
       tangle = Tangle(shapes.map(shape => shape.curve.rounded()))
       if F64(tangle.crossings.size) * width * width > filling_area / 3.0 { break }
-      if round > 0 and crowding.is_roomy(tangle, width) and are_apart(tangle.crossings, width) {
-        return Layout { tangle, lines, width_mm, width }
-      }
+      if round > 0 and is_sound(tangle, width) { return Layout { tangle, lines, width_mm, width } }
 
       if round >= usual_rounds { shapes = unjammed(shapes, tangle.crossings) }
     }
@@ -117,6 +131,29 @@ fn big_enough(curve: Curve, width: F64) -> Curve {
   center = curve.at(0.0).mixed(curve.at(if curve.is_loop { length / 2.0 } else { length }), 0.5)
   scale = shortest_strip * width / max(length, 1.0)
   Curve(curve.points.map(point => center.mixed(point, scale)), is_loop: curve.is_loop)
+}
+
+fn is_sound(tangle: Tangle, width: F64) -> Bool {
+  claim if result {
+    keep_apart(tangle.crossings, width) and have_no_loose_ends(tangle.strips)
+  }
+
+  crowding.is_roomy(tangle, width)
+    and are_apart(tangle.crossings, width)
+    and are_anchored(tangle.strips)
+}
+
+fn are_anchored(strips: [Curve]) -> Bool {
+  claim result == have_no_loose_ends(strips)
+
+  for curve in strips {
+    for i, point in curve.points {
+      if not (point.length() <= farthest) { return false }
+      if curve.is_end(i) and not (point.length() >= nearest_end) { return false }
+    }
+  }
+
+  true
 }
 
 fn are_apart(crossings: [Crossing], distance: F64) -> Bool {

@@ -1,5 +1,5 @@
 import ./design { Line }
-import ./helpers { Corner, arc, line, scribble }
+import ./helpers { Corner, arc, line, polyline, scribble }
 import ./weave { Weave }
 
 fn fitted(lines: List<Line>) -> Layout { Layout.fit(Design { lines }) else panic("no room") }
@@ -91,6 +91,22 @@ test "a knot that's jammed against the crust is drawn in" {
   knot = scribble([(-39, 104), (-63, -97), (-42, 107), (-76, 0), (0, -7)], 3) else panic("a dot")
   layout = Layout.fit(Design { lines: [knot], width_mm: 4, dish_cm: 18 }) else panic("no room")
   expect_sound(layout)
+}
+
+fn is_accepted(strips: [Curve]) -> Bool {
+  is_sound(Tangle(strips.map(curve => curve.resampled(10.0))), 50.0)
+}
+
+test "a strip that stops short of the crust, or runs past it, isn't accepted" {
+  expect is_accepted([polyline([(-1000, 0), (1000, 0)])])
+  (start, end) = each((-999, 1000), (-1000, 999), (-1001, 1000), (-1000, 1001))
+  expect not is_accepted([polyline([(start, 0), (end, 0)])])
+}
+
+test "a loop needn't reach the crust, but mustn't cross it" {
+  ring = shaping.shapes_of(arc(0, 0, 500, 360))[0].curve
+  expect is_accepted([ring])
+  expect not is_accepted([Curve(ring.points.map(point => point * 2.1), is_loop: true)])
 }
 
 type FewCopies = Int where 1 <= it <= 4

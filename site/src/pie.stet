@@ -18,14 +18,15 @@ pub type Pie {
   pub readonly width: F64,
 }
   claim layout.keep_apart(@weave.tangle.crossings, @width)
+  claim layout.have_no_loose_ends(@weave.tangle.strips)
 
-// Returns none if there's no room for the design's strips.
+// Returns none if there's no room for the design's strips. Strips with no loose ends can always
+// alternate, but that isn't proved, so any that can't are refused too.
 pub fn Pie.of(design: Design) -> Pie? {
   fitted = try Layout.fit(design)
   var pie = Pie {
     design: Design { ..design, flips: [] },
-    weave: Weave.settle(fitted.tangle)
-      else panic("strips that reach the crust can always alternate"),
+    weave: try Weave.settle(fitted.tangle),
     strip_lines: fitted.lines,
     width_mm: fitted.width_mm,
     width: fitted.width,
