@@ -1,12 +1,10 @@
 // A design, together with the woven strips that it comes to.
-import ./design { Design, Line, WidthMm, point_near, vector_of }
+import ./design { Design, WidthMm, point_near, vector_of }
 import ./layout { Layout }
+import ./matching { counterpart }
 import ./tangle { Crossing }
 import ./vector { Vector }
 import ./weave { Weave }
-
-// A crossing may be nudged this far by a later change, and still count as the same one.
-const farthest_drift = 250.0
 
 pub type Pie {
   pub readonly design: Design,
@@ -82,33 +80,10 @@ pub fn Pie.flip(edit self, crossing: Size) {
 pub fn Pie.changed_to(self, design: Design) -> Pie? {
   var next = try Pie.of(Design { ..design, flips: [] })
   for i, is_flipped in @weave.flipped {
-    if is_flipped and @counterpart(i, next) is some(found) and next.counterpart(found, self) == i {
-      next.flip(found)
-    }
+    if is_flipped and counterpart(self, i, next) is some(found) { next.flip(found) }
   }
 
   next
-}
-
-// The nearest crossing of the same two lines on another pie.
-fn Pie.counterpart(self, crossing: Size, other: Pie) -> Size? {
-  own = @crossings()[crossing]
-  var nearest: Size? = none, least = farthest_drift
-  for i, candidate in other.crossings() {
-    distance = candidate.at.distance(own.at)
-    if distance < least and other.lines_at(candidate) == @lines_at(own) {
-      (nearest, least) = (i, distance)
-    }
-  }
-
-  nearest
-}
-
-fn Pie.lines_at(self, crossing: Crossing) -> (Line, Line) {
-  (
-    @design.lines[@strip_lines[crossing.first.strip]],
-    @design.lines[@strip_lines[crossing.second.strip]],
-  )
 }
 
 // Strips have letters, as a spreadsheet's columns do, which leaves numbers to mean crossings.

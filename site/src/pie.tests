@@ -1,4 +1,5 @@
-import ./helpers { across, down, pie_of }
+import ./design { Line }
+import ./helpers { across, down, line, pie_of }
 
 expect [0, 25, 26, 27, 701, 702].map(i => strip_name(i)) == ["A", "Z", "AA", "AB", "ZZ", "AAA"]
 
@@ -37,4 +38,37 @@ test "a flip goes with its line, and doesn't jump to a neighbor" {
 
 test "a flip survives the erasing of an earlier line" {
   expect redrawn(flipped_on_the_right(), [across(0), down(100)]).weave.flipped == [true]
+}
+
+// For each flip, its two strips, and how many times those have crossed before.
+fn flips_by_strip(pie: Pie) -> List<(Size, Size, Int)> {
+  pairs = pie.crossings().map(crossing => (crossing.first.strip, crossing.second.strip))
+  var found = List<(Size, Size, Int)>()
+  for i, pair in pairs {
+    if pie.weave.flipped[i] {
+      found.push((pair.0, pair.1, pairs[..i].count(other => other == pair)))
+    }
+  }
+
+  found
+}
+
+// Narrow strips are nudged less, so another crossing ends up nearest to where the flip was. In the
+// first pie it's of other copies, and in the second it's of the same two.
+test "a flip doesn't jump to a neighbor when the strips are cut narrower" {
+  drawn = each(
+    line([(-360, 360), (360, -270)], copies: 5),
+    line([(-450, -360), (180, 90), (810, -810)], copies: 5),
+  )
+  var pie = pie_of([drawn])
+  pie.flip(1)
+  narrow = pie.changed_to(Design { ..pie.design, width_mm: 4 }) else panic("no room")
+  expect flips_by_strip(narrow) == flips_by_strip(pie)
+}
+
+test "a flip on a line that's drawn twice goes with its own strip" {
+  var pie = pie_of([across(0), down(0), down(0)])
+  strip = each(1, 2)
+  pie.flip(pie.weave.tangle.routes[strip].strands[0].crossing)
+  expect redrawn(pie, [across(0), down(0)]).weave.flipped == [strip == 1]
 }

@@ -1,0 +1,34 @@
+import ./curve { Curve }
+import ./helpers { across, down, pie_of, polygon, polyline }
+
+// Which of the second tangle's crossings are made the way that the first one's first crossing is.
+fn alike(before: List<Curve>, after: List<Curve>) -> List<Bool> {
+  (tangle, other) = (Tangle(before.map(fine)), Tangle(after.map(fine)))
+  other.crossings.map(crossing => cross_the_same_way(tangle, tangle.crossings[0], other, crossing))
+}
+
+fn fine(curve: Curve) -> Curve { curve.resampled(7.0) }
+
+test "the four crossings of two hairpins are told apart" {
+  hairpins: List<Curve> = [
+    polyline([(-100, -20), (100, -20), (100, 20), (-100, 20)]),
+    polyline([(-30, -100), (-30, 100), (30, 100), (30, -100)]),
+  ]
+
+  expect alike(hairpins, hairpins) == [true, false, false, false]
+}
+
+test "a loop's crossing is the same one after the loop's start has slipped past it" {
+  rest = [(100, 100), (100, -100), (-100, 100), (-100, -100)].list()
+  begun_at = each(-20, 20)
+  expect alike(
+    [polygon([(-30, -30)].list() + rest)],
+    [polygon([(begun_at, begun_at)].list() + rest)],
+  ) == [true]
+}
+
+test "a crossing is recognized on the same pie, but not where other lines cross" {
+  pie = pie_of([across(0), down(0)])
+  expect counterpart(pie, 0, pie) == some(0)
+  expect counterpart(pie, 0, pie_of([across(0), down(10)])) is none
+}
