@@ -59,3 +59,8 @@ pub data Design {
 pub Design is Json
 
 pub fn Design.units_per_mm(self) -> F64 { 2.0 * rim / F64(@dish_cm * 10) }
+
+// The two designs differ in nothing but their flips.
+pub spec fn Design.is_drawn_like(self, other: Design) -> Bool {
+  @lines == other.lines and @width_mm == other.width_mm and @dish_cm == other.dish_cm
+}

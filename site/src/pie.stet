@@ -1,5 +1,5 @@
 // A design, together with the woven strips that it comes to.
-import ./design { Design, WidthMm, point_near, vector_of }
+import ./design { Design, Point, WidthMm, point_near, vector_of }
 import ./layout { Layout }
 import ./matching { counterpart }
 import ./tangle { Crossing }
@@ -17,10 +17,34 @@ pub type Pie {
 }
   claim layout.keep_apart(@weave.tangle.crossings, @width)
   claim layout.have_no_loose_ends(@weave.tangle.strips)
+  // The flips that are saved are just those of the weave.
+  claim @design.flips == flip_points(@weave.tangle.crossings, @weave.flipped)
+
+spec fn flip_points(crossings: [Crossing], flipped: [Bool]) -> [Point] {
+  range_list(0, crossings.size).filter(i => flipped[i]).map(i => point_near(crossings[i].at))
+}
+
+// The two pies differ in nothing but their flips.
+pub spec fn Pie.is_laid_like(self, other: Pie) -> Bool {
+  identical(@weave.tangle, other.weave.tangle)
+    and identical(@strip_lines, other.strip_lines)
+    and identical(@width, other.width)
+    and @width_mm == other.width_mm
+    and @design.is_drawn_like(other.design)
+}
 
 // Returns none if there's no room for the design's strips. Strips with no loose ends can always
 // alternate, but that isn't proved, so any that can't are refused too.
 pub fn Pie.of(design: Design) -> Pie? {
+  claim if result is some(pie) { pie.design.is_drawn_like(design) }
+
+  // A crossing is flipped just when one of the design's flips is on it.
+  claim if result is some(pie) {
+    every i, is_flipped in pie.weave.flipped {
+      is_flipped == any point in design.flips { pie.crossing_at(vector_of(point)) == i }
+    }
+  }
+
   fitted = try Layout.fit(design)
   var pie = Pie {
     design: Design { ..design, flips: [] },
@@ -47,6 +71,10 @@ pub fn Pie.flip_count(self) -> Int { @design.flips.size }
 
 // No two crossings are within a width of each other, so this can only mean one of them.
 pub fn Pie.crossing_at(self, point: Vector) -> Size? {
+  claim if result is some(i) {
+    i < @crossings().size and @crossings()[i].at.distance(point) < @width / 2.0
+  }
+
   @crossings().find_where(crossing => crossing.at.distance(point) < @width / 2.0)
 }
 
@@ -60,15 +88,28 @@ pub fn Pie.strips_of_line(self, line: Size) -> List<Size> {
 }
 
 pub fn Pie.unflip_all(edit self) {
+  claim @is_laid_like(old self) and not @weave.flipped.has(true)
+
   for crossing in 0..@crossings().size {
     if @weave.flipped[crossing] { @flip(crossing) }
   }
 }
 
 pub fn Pie.flip(edit self, crossing: Size) {
+  require crossing < @crossings().size
+  claim @is_laid_like(old self)
+  claim every i in 0..@crossings().size {
+    (@weave.flipped[i] != (old self).weave.flipped[i]) == (i == crossing)
+      and (@weave.first_on_top[i] != (old self).weave.first_on_top[i]) == (i == crossing)
+  }
+
   @weave.flip(crossing)
-  var flips = List<design.Point>()
+  var flips = List<Point>()
   for i, each_one in @weave.tangle.crossings {
+    invariant flips == range_list(0, i)
+      .filter(k => @weave.flipped[k])
+      .map(k => point_near(@weave.tangle.crossings[k].at))
+
     if @weave.flipped[i] { flips.push(point_near(each_one.at)) }
   }
 
