@@ -12,6 +12,17 @@ pub type Change =
 
 // Returns none if there's no room for the result.
 pub fn pie_after(pie: Pie, change: Change) -> Pie? {
+  claim if result is some(after) { is_as_asked(pie.design, change, after.design) }
+
+  // No change makes a flip of its own.
+  claim if result is some(after) {
+    match change {
+      :start_from(_) => not after.weave.flipped.has(true)
+      :open(other) => after.has_the_flips_of(other)
+      else => after.has_flips_only_from(pie)
+    }
+  }
+
   var design = copy pie.design
   match change {
     :add(line) => {
@@ -26,6 +37,23 @@ pub fn pie_after(pie: Pie, change: Change) -> Pie? {
   }
 
   pie.changed_to(design)
+}
+
+spec fn is_as_asked(before: Design, change: Change, after: Design) -> Bool {
+  keeps_sizes = after.width_mm == before.width_mm and after.dish_cm == before.dish_cm
+  match change {
+    :add(line) => keeps_sizes and after.lines == before.lines + [line]
+    :erase(line) => keeps_sizes
+      and if before.lines.has(line) {
+        any i, erased in before.lines { erased == line and after.lines == before.lines.without(i) }
+      } else {
+        after.lines == before.lines
+      }
+    :start_from(lines) => keeps_sizes and after.lines == lines
+    :set_width(mm) => after.is_drawn_like(Design { ..before, width_mm: mm })
+    :set_dish(cm) => after.is_drawn_like(Design { ..before, dish_cm: cm })
+    :open(other) => after.is_drawn_like(other)
+  }
 }
 
 pub fn Change.refusal(self) -> Str {

@@ -29,6 +29,7 @@ test "a loop's crossing is the same one after the loop's start has slipped past 
 
 test "a crossing is recognized on the same pie, but not where other lines cross" {
   pie = pie_of([across(0), down(0)])
-  expect counterpart(pie, 0, pie) == some(0)
-  expect counterpart(pie, 0, pie_of([across(0), down(10)])) is none
+  expect counterpart(pie.outline(), 0, pie.outline()) == some(0)
+  other = pie_of([across(0), down(10)])
+  expect counterpart(pie.outline(), 0, other.outline()) is none
 }

@@ -1,7 +1,7 @@
 // A design, together with the woven strips that it comes to.
 import ./design { Design, Point, WidthMm, point_near, vector_of }
 import ./layout { Layout }
-import ./matching { counterpart }
+import ./matching { Outline, could_be, counterpart }
 import ./tangle { Crossing }
 import ./vector { Vector }
 import ./weave { Weave }
@@ -36,13 +36,8 @@ pub spec fn Pie.is_laid_like(self, other: Pie) -> Bool {
 // Returns none if there's no room for the design's strips. Strips with no loose ends can always
 // alternate, but that isn't proved, so any that can't are refused too.
 pub fn Pie.of(design: Design) -> Pie? {
-  claim if result is some(pie) { pie.design.is_drawn_like(design) }
-
-  // A crossing is flipped just when one of the design's flips is on it.
   claim if result is some(pie) {
-    every i, is_flipped in pie.weave.flipped {
-      is_flipped == any point in design.flips { pie.crossing_at(vector_of(point)) == i }
-    }
+    pie.design.is_drawn_like(design) and pie.has_the_flips_of(design)
   }
 
   fitted = try Layout.fit(design)
@@ -61,6 +56,13 @@ pub fn Pie.of(design: Design) -> Pie? {
   }
 
   pie
+}
+
+// A crossing is flipped just when one of the design's flips is on it.
+pub spec fn Pie.has_the_flips_of(self, design: Design) -> Bool {
+  every i, is_flipped in @weave.flipped {
+    is_flipped == any point in design.flips { @crossing_at(vector_of(point)) == i }
+  }
 }
 
 pub fn Pie.bare() -> Pie { Pie.of(Design {}) else panic("an empty dish has room") }
@@ -119,12 +121,46 @@ pub fn Pie.flip(edit self, crossing: Size) {
 // Makes the pie for a changed design. Each flip follows its crossing to wherever that has been
 // nudged, and is dropped if the crossing has gone.
 pub fn Pie.changed_to(self, design: Design) -> Pie? {
+  claim if result is some(next) { next.design.is_drawn_like(design) }
+  claim if result is some(next) {
+    every j, is_flipped in next.weave.flipped {
+      is_flipped == any i, was_flipped in @weave.flipped {
+        was_flipped and counterpart(@outline(), i, next.outline()) == j
+      }
+    }
+  }
+
+  // No crossing is flipped unless the baker had flipped one of the same two strips, close by.
+  claim if result is some(next) { next.has_flips_only_from(self) }
+
   var next = try Pie.of(Design { ..design, flips: [] })
+  spec fresh = next
   for i, is_flipped in @weave.flipped {
-    if is_flipped and counterpart(self, i, next) is some(found) { next.flip(found) }
+    invariant next.is_laid_like(fresh) and identical(next.outline(), fresh.outline())
+    invariant every j, is_carried in next.weave.flipped {
+      is_carried == any k in 0..i {
+        @weave.flipped[k] and counterpart(@outline(), k, fresh.outline()) == j
+      }
+    }
+
+    if is_flipped and counterpart(@outline(), i, next.outline()) is some(found) { next.flip(found) }
   }
 
   next
+}
+
+pub fn Pie.outline(self) -> Outline {
+  Outline { tangle: @weave.tangle, lines: @design.lines, strip_lines: @strip_lines }
+}
+
+pub spec fn Pie.has_flips_only_from(self, before: Pie) -> Bool {
+  every j, is_flipped in @weave.flipped {
+    if is_flipped {
+      any i, was_flipped in before.weave.flipped {
+        was_flipped and could_be(before.outline(), i, @outline(), j)
+      }
+    }
+  }
 }
 
 // Strips have letters, as a spreadsheet's columns do, which leaves numbers to mean crossings.
