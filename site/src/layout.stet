@@ -29,6 +29,7 @@ pub type Layout {
   pub readonly width: F64,
 }
   claim keep_apart(@tangle.crossings, @width)
+  claim are_on_the_filling(@tangle.crossings) and is_usable(@width)
   claim have_no_loose_ends(@tangle.strips)
 
 // A third strand through a crossing would make more crossings in the same place.
@@ -37,6 +38,13 @@ pub spec fn keep_apart(crossings: [Crossing], distance: F64) -> Bool {
     every b in crossings[..i] { a.at.distance(b.at) >= distance }
   }
 }
+
+pub spec fn are_on_the_filling(crossings: [Crossing]) -> Bool {
+  every crossing in crossings { crossing.at.length() <= filling_radius }
+}
+
+// Any strip in any dish is between these widths, in the pie's units.
+pub spec fn is_usable(width: F64) -> Bool { 20.0 <= width <= 200.0 }
 
 // Each strip is a loop, or runs from crust to crust, and none goes outside, where it could pass
 // round another's end. That's what an alternating weave needs.

@@ -6,6 +6,8 @@ import ./tangle { Crossing }
 import ./vector { Vector }
 import ./weave { Weave }
 
+part proofs/pie
+
 pub type Pie {
   pub readonly design: Design,
   pub readonly weave: Weave,
@@ -16,6 +18,7 @@ pub type Pie {
   pub readonly width: F64,
 }
   claim layout.keep_apart(@weave.tangle.crossings, @width)
+  claim layout.are_on_the_filling(@weave.tangle.crossings) and layout.is_usable(@width)
   claim layout.have_no_loose_ends(@weave.tangle.strips)
   // The flips that are saved are just those of the weave.
   claim @design.flips == flip_points(@weave.tangle.crossings, @weave.flipped)
