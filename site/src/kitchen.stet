@@ -5,9 +5,9 @@ import extra/undo
 import widgets/toasts
 import ./changes { Change }
 import ./design { Design }
+import ./matching
 import ./patterns { Pattern }
 import ./pie { Pie }
-import ./vector { Vector }
 
 live saved = storage.slot("design", first_design(), on.outside_change: perform(:catch_up))
 
@@ -18,8 +18,8 @@ pub live can_undo = @history.can_undo()
 pub live can_redo = @history.can_redo()
 pub live is_weaving = perform.running
 
-// A flip names its crossing by position, since a job ahead of it may change the numbers.
-pub type Job = change(Change) | flip(at: Vector) | unflip_all | undo | redo | catch_up
+// A flip has the pie that was clicked on, since a job ahead of it may move and renumber the crossings.
+pub type Job = change(Change) | flip(on: Frozen<Pie>, crossing: Size) | unflip_all | undo | redo | catch_up
 
 // A dense design takes a moment to weave, so jobs wait their turn, and each sees the pie that the
 // one before it left.
@@ -28,7 +28,7 @@ pub action perform(job: Job) {
 
   match job {
     :change(change) => await make(change)
-    :flip(at) => flip(at)
+    :flip(on, crossing) => flip_counterpart(on, crossing)
     :unflip_all => unflip_all()
     :undo => if @history.undo(edit @pie) { save() }
     :redo => if @history.redo(edit @pie) { save() }
@@ -37,6 +37,7 @@ pub action perform(job: Job) {
 }
 
 pub fn change(change: Change) { perform(:change(change)) }
+pub fn flip(crossing: Size) { perform(:flip(on: @pie, crossing: crossing)) }
 
 fn first_design() -> Design { Design { lines: Pattern.rosette.lines() } }
 
@@ -63,9 +64,10 @@ fn catch_up() {
   @history.clear()
 }
 
-fn flip(at: Vector) {
+fn flip_counterpart(clicked: Pie, crossing: Size) {
+  found = matching.counterpart(clicked.outline(), crossing, @pie.outline()) else return
   var after: Pie = @pie
-  after.flip(after.crossing_at(at) else return)
+  after.flip(found)
   step_to(after)
 }
 

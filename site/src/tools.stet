@@ -72,7 +72,7 @@ view Flipper(pie: Pie) {
         class.flipped={pie.weave.flipped[i]}
         aria-label={described(pie, i)}
         transform="translate({crossing.at.x} {crossing.at.y})"
-        on.choose={kitchen.perform(:flip(at: crossing.at))}
+        on.choose={kitchen.flip(i)}
       >
         <circle class="reach" r={0.75 * pie.width}/>
         <circle class="button-face" r={0.37 * pie.width}/>

@@ -65,3 +65,24 @@ test "a click on a strip erases it with all its copies, and a click on the filli
   draw(tab, [(0, 300)])
   expect counts(tab) == ["0", "0"]
 }
+
+test "a flip that has to wait for a change follows the crossing that was clicked" {
+  tab = open_bare_pie(copies: 5)
+  draw(tab, [(-360, 360), (360, -270)])
+  tab.click("Flip")
+  tab.type("Strip width", "4")
+  tab.press_in("Crossing 2: B over A", "enter")
+  expect tab.count(css(".busy")) == 1
+  settle()
+  expect tab.attribute(css(".flipped"), "aria-label") == "Crossing 2: A over B, flipped"
+}
+
+test "a flip that has to wait for an erasure goes with its line" {
+  tab = open_ladder()
+  tab.click("Erase")
+  tab.press_in("Erase B", "enter")
+  tab.click("Flip")
+  tab.press_in("Crossing 1: A over B", "enter")
+  settle()
+  expect counts(tab) == ["2", "1"] and tab.is_visible("0 flipped by hand")
+}
