@@ -6,11 +6,16 @@ import widgets/tooltips
 import ./keys
 import ./kitchen
 import ./panel { Panel }
+import ./pie { Pie }
 import ./sheet { Sheet }
 import ./stage { Stage }
 
 // A dense design is nudged about five times as fast in Wasm as in JavaScript.
 const config = site.Config { wasm: ["site/src/nudge"] }
+
+// The page flips a crossing in just one place, and the pie's own uses have claims.
+claim never uses Pie.flip except [kitchen.flip_counterpart, Pie.of, Pie.changed_to, Pie.unflip_all]
+claim never uses Storage.set except [kitchen.save]
 
 table Screen | label: Str {
   pie        | "Pie"

@@ -18,8 +18,15 @@ pub live can_undo = @history.can_undo()
 pub live can_redo = @history.can_redo()
 pub live is_weaving = perform.running
 
-// A flip has the pie that was clicked on, since a job ahead of it may move and renumber the crossings.
-pub type Job = change(Change) | flip(on: Frozen<Pie>, crossing: Size) | unflip_all | undo | redo | catch_up
+// A flip has the pie that was clicked on, since a job ahead of it may move and renumber the
+// crossings.
+pub type Job =
+  | change(Change)
+  | flip(on: Frozen<Pie>, crossing: Size)
+  | unflip_all
+  | undo
+  | redo
+  | catch_up
 
 // A dense design takes a moment to weave, so jobs wait their turn, and each sees the pie that the
 // one before it left.

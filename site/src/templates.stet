@@ -35,6 +35,19 @@ spec fn follows(marks: [Mark], strands: [Strand], weave: Weave) -> Bool {
   }
 }
 
+// Read along a template, and on round the seam of a loop, "over" and "under" take turns, except
+// between a flipped crossing and one that isn't.
+spec fn alternates(marks: [Mark], is_loop: Bool, flipped: [Bool]) -> Bool {
+  (every i in 1..marks.size { take_turns(marks[i - 1], marks[i], flipped) })
+    and (if is_loop and marks.size > 0 { take_turns(marks[marks.size - 1], marks[0], flipped) })
+}
+
+spec fn take_turns(a: Mark, b: Mark, flipped: [Bool]) -> Bool {
+  1 <= a.number <= flipped.size
+    and 1 <= b.number <= flipped.size
+    and (a.is_over != b.is_over) == (flipped[a.number - 1] == flipped[b.number - 1])
+}
+
 pub fn templates_of(pie: Pie) -> List<Template> {
   // Each crossing's number appears exactly twice, once as over and once as under.
   claim every number in 1..=pie.crossings().size {
@@ -44,6 +57,14 @@ pub fn templates_of(pie: Pie) -> List<Template> {
   claim result.size == pie.strip_count()
   claim every i, template in result {
     follows(marks_in(template.rows), pie.weave.tangle.routes[i].strands, pie.weave)
+  }
+
+  claim every i, template in result {
+    template.strip == i and template.is_loop == pie.weave.tangle.strips[i].is_loop
+  }
+
+  claim every template in result {
+    alternates(marks_in(template.rows), template.is_loop, pie.weave.flipped)
   }
 
   templates = List.filled_by(pie.strip_count(), strip => template_of(pie, strip))
@@ -60,6 +81,8 @@ pub fn templates_of(pie: Pie) -> List<Template> {
 
 fn template_of(pie: Pie, strip: Size) -> Template {
   claim follows(marks_in(result.rows), pie.weave.tangle.routes[strip].strands, pie.weave)
+  claim result.strip == strip and result.is_loop == pie.weave.tangle.strips[strip].is_loop
+  claim alternates(marks_in(result.rows), result.is_loop, pie.weave.flipped)
 
   route = pie.weave.tangle.routes[strip]
   start = start_of(pie, strip)
