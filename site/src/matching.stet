@@ -97,7 +97,7 @@ pub proof fn origins_differ(pie: Outline, earlier: Size, later: Size) {
 }
 
 // Two strips may cross several times close together. Then one of them comes from the other side, or
-// both have turned back.
+// both have turned back. Nudging alone can turn a crossing through more than a right angle.
 fn cross_the_same_way(tangle: Tangle, own: Crossing, other: Tangle, candidate: Crossing) -> Bool {
   (a, b) = (own.first.heading, own.second.heading)
   (c, d) = if have_swapped(tangle, own, other, candidate) {
@@ -106,7 +106,7 @@ fn cross_the_same_way(tangle: Tangle, own: Crossing, other: Tangle, candidate: C
     (candidate.first.heading, candidate.second.heading)
   }
 
-  a.cross(b) * c.cross(d) > 0.0 and a.dot(c) + b.dot(d) > 0.0
+  a.cross(b) * c.cross(d) > 0.0 and a.dot(c) + b.dot(d) > -1.0
 }
 
 // Where a loop crosses itself, its first strand becomes its second if its start slips past.

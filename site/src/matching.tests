@@ -18,6 +18,12 @@ test "the four crossings of two hairpins are told apart" {
   expect alike(hairpins, hairpins) == [true, false, false, false]
 }
 
+test "a crossing is the same one after it has been turned through a hundred degrees" {
+  strips: List<Curve> = [polyline([(-100, 1), (100, 1)]), polyline([(1, -100), (1, 100)])]
+  turned = strips.map(curve => Curve(curve.points.map(point => point.rotated(1.75))))
+  expect alike(strips, turned) == [true]
+}
+
 test "a loop's crossing is the same one after the loop's start has slipped past it" {
   rest = [(100, 100), (100, -100), (-100, 100), (-100, -100)].list()
   begun_at = each(-20, 20)
