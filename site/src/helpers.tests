@@ -1,7 +1,9 @@
-// Shapes that several files' tests share.
+// Shapes and measurements that several files' tests share.
 import ./curve { Curve }
-import ./design { Copies, Design, Line }
+import ./design { Copies, Design, Line, rim }
 import ./pie { Pie }
+import ./tangle { Tangle }
+import ./templates { longest_row, templates_of }
 import ./vector { Vector }
 
 pub fn points(pairs: [(Int, Int)]) -> List<Vector> {
@@ -46,4 +48,44 @@ pub fn points_in(path: Str) -> List<Vector> {
     .list()
     .map(word => word.to_float() else panic("not a number"))
   List.filled_by(numbers.size / 2, i => Vector { x: numbers[2 * i], y: numbers[2 * i + 1] })
+}
+
+// Measures the finished strips directly, without any of the code that nudges or checks them.
+pub fn expect_sound_strips(tangle: Tangle, width: F64) {
+  strips = tangle.strips
+  for curve in strips {
+    expect curve.points.all(point => point.length() < rim + 0.001)
+    expect curve.is_loop or curve.at(0.0).length() > rim - 0.001
+    expect curve.is_loop or curve.at(curve.length()).length() > rim - 0.001
+  }
+
+  for crossing in tangle.crossings {
+    expect strips[crossing.second.strip].at(crossing.second.along).distance(crossing.at) < 0.1
+    for strip, curve in strips {
+      for i, point in curve.points {
+        if point.distance(crossing.at) >= 0.75 * width { continue }
+        expect [crossing.first, crossing.second].any(
+          place => place.strip == strip and curve.between(place.along, curve.distances[i]) < width
+        )
+      }
+    }
+  }
+}
+
+// Rows fit the paper, add up to the strip, and hold their marks whole.
+pub fn expect_sound_rows(pie: Pie) {
+  for template in templates_of(pie) {
+    var reached = 0.0
+    for row in template.rows {
+      expect row.from == reached and 0.0 < row.to - row.from <= longest_row + 0.001
+      for mark in row.marks {
+        expect reached - 0.001 <= mark.from < mark.to <= row.to + 0.001
+        reached = mark.to
+      }
+
+      reached = row.to
+    }
+
+    expect reached == template.length
+  }
 }

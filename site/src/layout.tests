@@ -1,31 +1,11 @@
 import ./design { Line }
-import ./helpers { Corner, arc, line, polyline, scribble }
+import ./helpers { Corner, arc, expect_sound_strips, line, polyline, scribble }
 import ./weave { Weave }
 
 fn fitted(lines: List<Line>) -> Layout { Layout.fit(Design { lines }) else panic("no room") }
 
-// Measures the finished strips directly, without any of the code that nudges or checks them.
 fn expect_sound(layout: Layout) {
-  strips = layout.tangle.strips
-  for curve in strips {
-    expect curve.points.all(point => point.length() < rim + 0.001)
-    expect curve.is_loop or curve.at(0.0).length() > rim - 0.001
-    expect curve.is_loop or curve.at(curve.length()).length() > rim - 0.001
-  }
-
-  for crossing in layout.tangle.crossings {
-    expect strips[crossing.second.strip].at(crossing.second.along).distance(crossing.at) < 0.1
-    for strip, curve in strips {
-      for i, point in curve.points {
-        if point.distance(crossing.at) >= 0.75 * layout.width { continue }
-        expect [crossing.first, crossing.second].any(
-          place => place.strip == strip
-            and curve.between(place.along, curve.distances[i]) < layout.width
-        )
-      }
-    }
-  }
-
+  expect_sound_strips(layout.tangle, layout.width)
   expect Weave.settle(layout.tangle) is not none
 }
 

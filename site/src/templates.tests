@@ -1,5 +1,5 @@
 import ./design { Design, DishCm, WidthMm }
-import ./helpers { Corner, across, arc, down, pie_of, scribble }
+import ./helpers { Corner, across, arc, down, expect_sound_rows, pie_of, scribble }
 
 // Each row's marks, with where each begins and ends to the nearest millimeter.
 fn described(template: Template) -> List<Text> {
@@ -49,18 +49,5 @@ test "rows fit the paper, add up to the strip, and hold their marks whole" (
 ) {
   set_time_limit(120s)
   lines = [scribble(corners, 3) else return]
-  for template in templates_of(Pie.of(Design { lines, width_mm, dish_cm }) else panic("no room")) {
-    var reached = 0.0
-    for row in template.rows {
-      expect row.from == reached and 0.0 < row.to - row.from <= longest_row + 0.001
-      for mark in row.marks {
-        expect reached - 0.001 <= mark.from < mark.to <= row.to + 0.001
-        reached = mark.to
-      }
-
-      reached = row.to
-    }
-
-    expect reached == template.length
-  }
+  expect_sound_rows(Pie.of(Design { lines, width_mm, dish_cm }) else panic("no room"))
 }

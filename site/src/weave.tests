@@ -1,5 +1,8 @@
+import math { tau }
+import random
 import ./curve { Curve }
 import ./helpers { polygon, polyline }
+import ./vector { Vector }
 
 // Each strip's crossings, as "o" for over and "u" for under.
 fn levels(weave: Weave) -> List<Text> {
@@ -35,4 +38,25 @@ test "a flip changes one crossing on both of its strips, and a second flip undoe
 test "a strip that stops inside a loop can't alternate" {
   ring = polygon([(0, 0), (40, 0), (40, 40), (0, 40)])
   expect Weave.settle(Tangle([ring, polyline([(-10, 20), (20, 20)])])) is none
+}
+
+// This is the part that isn't proved. The strips aren't nudged, so they're more tangled than a
+// pie's.
+test "loops and strips from rim to rim can always alternate" (seed: u32) {
+  var rng = random.new(seed), strips = List<Curve>()
+  for _ in 0..rng.between(1, 8) {
+    is_loop = rng.chance(0.5)
+    count = rng.between(3, 6)
+    var corners = List<Vector>()
+    for i in 0..count {
+      is_end = not is_loop and (i == 0 or i == count - 1)
+      corners.push(
+        Vector.toward(tau * rng.float()) * if is_end { 1000.0 } else { 990.0 * rng.float() }
+      )
+    }
+
+    strips.push(Curve(corners, is_loop: is_loop))
+  }
+
+  expect Weave.settle(Tangle(strips)) is not none
 }
