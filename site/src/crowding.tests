@@ -35,3 +35,30 @@ test "strips that meet exactly at one's corner aren't taken to be apart" {
   tangle = Tangle([across(0), down(3)].map(curve => curve.resampled(10.0)))
   expect tangle.crossings.is_empty() and not is_roomy(tangle, 50.0)
 }
+
+test "the search for close beads finds what trying every pair does" (
+  first: [(i8, i8); 6],
+  second: [(i8, i8); 6],
+  distance: u8,
+) {
+  strips = [first, second].map(corners => polyline(corners.map(((x, y)) => (Int(x), Int(y)))))
+  var found = List<(Int, Int)>(), wanted = List<(Int, Int)>()
+  for_close_beads(strips, F64(distance), (a, b) => {
+    if a.strip < b.strip { found.push((a.index, b.index)) }
+    if a.strip > b.strip { found.push((b.index, a.index)) }
+  })
+
+  for i, a in strips[0].points {
+    for j, b in strips[1].points {
+      if a.distance(b) < F64(distance) { wanted.push((i, j)) }
+    }
+  }
+
+  expect found.sorted() == wanted
+}
+
+test "a strip that doubles back along itself is crowded" {
+  expect not has_graze([polyline([(0, 0), (300, 0)]).resampled(7.0)], 50.0)
+  hairpin = polyline([(0, 0), (300, 0), (300, 40), (0, 40)]).resampled(7.0)
+  expect has_graze([hairpin], 50.0) and not has_graze([hairpin], 30.0)
+}

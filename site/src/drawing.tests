@@ -1,4 +1,5 @@
 import ./helpers { across, down, pie_of, points, points_in, polygon, polyline }
+import ./patterns { Pattern }
 
 test "a loop's path is closed" {
   curves = [polyline([(0, 0), (5, 0)]), polygon([(1, 1), (2, 1), (2, 2)])]
@@ -26,4 +27,26 @@ test "shadows fall beside the top strip, and not on it" {
 test "a bridge stops halfway to a crossing that's close by" {
   bridge = points_in(bridges_path(pie_of([across(0), down(0), down(130)]), 0.0))
   expect bridge[10].x.is_near(63.0, 1.0)
+}
+
+test "in every pattern, each bridge lies along the strand that the templates call over" {
+  var pie = pie_of(Pattern.all[each(0..Pattern.all.size)].lines())
+  for crossing in 0..pie.crossings().size by 3 { pie.flip(crossing) }
+  drawn = points_in(bridges_path(pie, 0.0)).chunks(11).list()
+  expect drawn.size == pie.crossings().size
+  for template in templates.templates_of(pie) {
+    curve = pie.weave.tangle.strips[template.strip]
+    for mark in template.rows.flat_map(row => row.marks) {
+      middle = (mark.from + mark.to) / 2.0 * pie.design.units_per_mm()
+      along = templates.start_of(pie, template.strip) + middle
+      expect curve.at(along).distance(pie.crossings()[mark.number - 1].at) < 0.1
+
+      // Half a width from the crossing, only the top strand is still under the bridge's middle.
+      beyond = curve.at(along + pie.width / 2.0)
+      is_covered = Curve(drawn[mark.number - 1].list())
+        .resampled(1.0).points
+        .any(point => point.distance(beyond) < 3.0)
+      expect is_covered == mark.is_over
+    }
+  }
 }
