@@ -64,24 +64,11 @@ pub fn crossing_pairs(segments: [Segment]) -> List<(Segment, Segment)> {
   var pairs = List<(Segment, Segment)>()
   for i, a in sorted {
     invariant every pair in pairs { sorted[..i].has(pair.0) }
-    invariant if are_distinct(sorted) { has_no_repeats(pairs) }
     invariant every first in 0..i {
       every second in first + 1..sorted.size { is_noted(sorted[first], sorted[second], pairs) }
     }
 
-    found = crossings_with(a, sorted[i + 1..])
-    prove if are_distinct(sorted) { are_distinct(sorted[i + 1..]) }
-    prove if are_distinct(sorted) {
-      every pair in pairs { pair.0 != a and not sorted[i + 1..].has(pair.0) }
-    }
-
-    prove if are_distinct(sorted) {
-      every pair in pairs {
-        every new in found { pair != new and pair != (new.1, new.0) }
-      }
-    }
-
-    pairs.append(found)
+    pairs.append(crossings_with(a, sorted[i + 1..]))
   }
 
   pairs

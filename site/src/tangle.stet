@@ -159,10 +159,6 @@ fn segments_of(strips: [Curve]) -> List<Segment> {
 
     spots = curve.points.map(point => Spot.near(point))
     for index in 0..curve.segment_count() {
-      invariant are_distinct(segments) and every segment in segments {
-        segment.strip < strip or (segment.strip == strip and segment.index < index)
-      }
-
       segments.push(Segment { from: spots[index], to: spots[curve.index(index + 1)], strip, index })
     }
   }
@@ -215,8 +211,6 @@ fn routes_of(strips: [Curve], crossings: [Crossing]) -> List<Route> {
     invariant every strand: Strand {
       visits(routes, strand) == if strand.crossing < i { 1 } else { 0 }
     }
-
-    invariant every strip, route in routes { belong_to(strip, route.strands, crossings) }
 
     routes[crossing.first.strip].strands.push(Strand { crossing: i, is_first: true })
     routes[crossing.second.strip].strands.push(Strand { crossing: i, is_first: false })

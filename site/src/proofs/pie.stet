@@ -36,7 +36,6 @@ proof fn finds_its_crossing(pie: Pie, i: Size) {
   prove every other in pie.crossings()[..i] {
     not (other.at.distance(point) < pie.width / 2.0)
   } by {
-    filling_is_on_the_board(other.at)
     other_is_far(at, other.at, point, pie.width)
   }
 }

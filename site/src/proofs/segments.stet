@@ -32,6 +32,7 @@ pub proof fn segments_that_meet_cross(a: Segment, b: Segment, on_a: Int, on_b: I
   require meet_inside(a, b, on_a, on_b, whole) and not are_parallel(a, b)
   claim a.crosses(b)
 
+  // The same argument serves for each segment.
   ends_are_separated(a, b, on_a, on_b, whole)
   ends_are_separated(b, a, on_b, on_a, whole)
 }
@@ -42,19 +43,11 @@ proof fn ends_are_separated(a: Segment, b: Segment, on_a: Int, on_b: Int, whole:
 
   (ax, ay) = (a.to.x - a.from.x, a.to.y - a.from.y)
   (bx, by) = (b.to.x - b.from.x, b.to.y - b.from.y)
-  (dx, dy) = (b.from.x - a.from.x, b.from.y - a.from.y)
-  prove dx * whole == ax * on_a - bx * on_b
-  prove dy * whole == ay * on_a - by * on_b
-  prove ay * (dx * whole) == ay * (ax * on_a - bx * on_b)
-  prove ax * (dy * whole) == ax * (ay * on_a - by * on_b)
-  prove (ax * dy - ay * dx) * whole == -(ax * by - ay * bx) * on_b
-  prove a.side_of(b.to) == a.side_of(b.from) + (ax * by - ay * bx)
   signs_differ(a.side_of(b.from), ax * by - ay * bx, on_b, whole)
 }
 
+// `side` starts at b's first end, changes by `turn` along it, and is zero where the two meet.
 proof fn signs_differ(side: Int, turn: Int, part: Int, whole: Int) {
   require 0 < part < whole and turn != 0 and side * whole == -turn * part
   claim (side < 0 and side + turn > 0) or (side > 0 and side + turn < 0)
-
-  prove (side + turn) * whole == turn * (whole - part)
 }
