@@ -14,12 +14,12 @@ pub type Change =
 pub fn pie_after(pie: Pie, change: Change) -> Pie? {
   claim if result is some(after) { is_as_asked(pie.design, change, after.design) }
 
-  // No change makes a flip of its own.
+  // A change carries the baker's flips over, and makes none of its own.
   claim if result is some(after) {
     match change {
       :start_from(_) => not after.weave.flipped.has(true)
       :open(other) => after.has_the_flips_of(other)
-      else => after.has_flips_only_from(pie)
+      else => after.has_carried_flips(pie) and after.has_flips_only_from(pie)
     }
   }
 

@@ -125,13 +125,7 @@ pub fn Pie.flip(edit self, crossing: Size) {
 // nudged, and is dropped if the crossing has gone.
 pub fn Pie.changed_to(self, design: Design) -> Pie? {
   claim if result is some(next) { next.design.is_drawn_like(design) }
-  claim if result is some(next) {
-    every j, is_flipped in next.weave.flipped {
-      is_flipped == any i, was_flipped in @weave.flipped {
-        was_flipped and counterpart(@outline(), i, next.outline()) == j
-      }
-    }
-  }
+  claim if result is some(next) { next.has_carried_flips(self) }
 
   // No crossing is flipped unless the baker had flipped one of the same two strips, close by.
   claim if result is some(next) { next.has_flips_only_from(self) }
@@ -154,6 +148,15 @@ pub fn Pie.changed_to(self, design: Design) -> Pie? {
 
 pub fn Pie.outline(self) -> Outline {
   Outline { tangle: @weave.tangle, lines: @design.lines, strip_lines: @strip_lines }
+}
+
+// A crossing is flipped just when it's the counterpart of one that was.
+pub spec fn Pie.has_carried_flips(self, before: Pie) -> Bool {
+  every j, is_flipped in @weave.flipped {
+    is_flipped == any i, was_flipped in before.weave.flipped {
+      was_flipped and counterpart(before.outline(), i, @outline()) == j
+    }
+  }
 }
 
 pub spec fn Pie.has_flips_only_from(self, before: Pie) -> Bool {
