@@ -1,5 +1,6 @@
 import ./design { Line }
 import ./helpers { across, down, line, pie_of }
+import ./patterns
 
 expect [0, 25, 26, 27, 701, 702].map(i => strip_name(i)) == ["A", "Z", "AA", "AB", "ZZ", "AAA"]
 
@@ -71,4 +72,15 @@ test "a flip on a line that's drawn twice goes with its own strip" {
   strip = each(1, 2)
   pie.flip(pie.weave.tangle.routes[strip].strands[0].crossing)
   expect redrawn(pie, [across(0), down(0)]).weave.flipped == [strip == 1]
+}
+
+// Each of these is one strip, so all of its crossings are of the same two. Neither change makes or
+// undoes a crossing, so they keep their numbers.
+test "a flip on a knot stays on its crossing when the strips are cut to another width" {
+  five_lobes: List<Line> = [line([(0, -748), (-389, -132), (125, -73), (-711, -231)], copies: 5)]
+  (lines, from, to) = each((five_lobes, 13, 5), (patterns.surprise(10), 10, 16))
+  var pie = Pie.of(Design { lines, width_mm: WidthMm(from) }) else panic("no room")
+  pie.flip(2)
+  after = pie.changed_to(Design { ..pie.design, width_mm: WidthMm(to) }) else panic("no room")
+  expect after.weave.flipped == pie.weave.flipped
 }
