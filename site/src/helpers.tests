@@ -1,7 +1,9 @@
 // Shapes and measurements that several files' tests share.
+import random { Rng }
 import ./curve { Curve }
 import ./design { Copies, Design, Line, rim }
 import ./pie { Pie }
+import ./shaping
 import ./tangle { Tangle }
 import ./templates { longest_row, templates_of }
 import ./vector { Vector }
@@ -32,6 +34,29 @@ pub type Corner = (i8, i8)
 
 pub fn scribble(corners: [Corner], copies: Copies) -> Line? {
   Line.traced(corners.map(((x, y)) => Vector { x: F64(x), y: F64(y) } * 9.0), copies)
+}
+
+// A line that ends at the start of one of its copies, so that they're joined into a knot.
+pub fn random_knot(edit rng: Rng) -> Line {
+  copies = Copies(rng.between(3, 7))
+  start = Vector { y: -F64(rng.between(200, 850)) }
+  var path: List<Vector> = [start]
+  for _ in 0..rng.between(1, 2) {
+    path.push(Vector { x: F64(rng.between(-600, 600)), y: F64(rng.between(-600, 600)) })
+  }
+
+  path.push(shaping.turned(start, rng.between(1, copies - 1), copies))
+  Line.traced(path, copies) else panic("the line is too short")
+}
+
+// Whether each strip meets the same crossings in the same order, and from the same side. If so,
+// they're the same crossings, wherever they've been nudged to.
+pub fn are_knotted_alike(a: Pie, b: Pie) -> Bool {
+  a.weave.tangle.routes == b.weave.tangle.routes and sides(a) == sides(b)
+}
+
+fn sides(pie: Pie) -> List<Bool> {
+  pie.crossings().map(crossing => crossing.first.heading.cross(crossing.second.heading) > 0.0)
 }
 
 pub fn across(y: Int) -> Line { line([(-200, y), (200, y)]) }

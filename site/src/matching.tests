@@ -1,5 +1,8 @@
+import random
 import ./curve { Curve }
-import ./helpers { across, down, pie_of, polygon, polyline }
+import ./design { Design, WidthMm }
+import ./helpers { across, are_knotted_alike, down, pie_of, polygon, polyline, random_knot }
+import ./pie { Pie }
 
 // Which of the second tangle's crossings are made the way that the first one's first crossing is.
 fn alike(before: List<Curve>, after: List<Curve>) -> List<Bool> {
@@ -38,4 +41,18 @@ test "a crossing is recognized on the same pie, but not where other lines cross"
   expect counterpart(pie.outline(), 0, pie.outline()) == some(0)
   other = pie_of([across(0), down(10)])
   expect counterpart(pie.outline(), 0, other.outline()) is none
+}
+
+test "each crossing of a knot is recognized at another width, unless it has moved far" (seed: u32) {
+  set_time_limit(2m)
+  var rng = random.new(seed)
+  lines = [random_knot(edit rng)]
+  before = Pie.of(Design { lines, width_mm: WidthMm(rng.between(4, 16)) }) else panic("no room")
+  after = Pie.of(Design { lines, width_mm: WidthMm(rng.between(4, 16)) }) else panic("no room")
+  if not are_knotted_alike(before, after) { return }
+
+  for i, crossing in before.crossings() {
+    is_near = crossing.at.distance(after.crossings()[i].at) < 250.0
+    expect counterpart(before.outline(), i, after.outline()) == if is_near { some(i) } else { none }
+  }
 }
