@@ -1,10 +1,13 @@
 // Recognizes a crossing on the pie that a change has made, where it has been numbered and nudged
 // afresh. Being near isn't enough, since a neighbor may have been nudged into its place.
 import ./design { Line }
-import ./tangle { Crossing, Tangle }
+import ./tangle { Crossing, Place, Tangle }
 
 // A crossing may be nudged this far by a later change, and still count as the same one.
 const farthest_drift = 250.0
+
+// Strips stretch unevenly, so a move along one counts for less than a move across the pie.
+const slip_weight = 0.3
 
 // As much of a pie as is needed to recognize its crossings. `strip_lines` has an index into `lines`
 // for each strip.
@@ -33,16 +36,18 @@ pub spec fn could_be(pie: Outline, i: Size, other: Outline, j: Size) -> Bool {
     and cross_the_same_way(pie.tangle, own, other.tangle, candidate)
 }
 
-// Of the crossings that it could be, this is the nearest.
+// Of the crossings that are made the same way, however far off, this one has moved the least.
 spec fn is_best(pie: Outline, i: Size, other: Outline, j: Size) -> Bool {
   could_be(pie, i, other, j) and every k, rival in other.tangle.crossings {
-    at = pie.tangle.crossings[i].at
-    if k != j and could_be(pie, i, other, k) {
-      other.tangle.crossings[j].at.distance(at) < rival.at.distance(at)
+    own = pie.tangle.crossings[i]
+    if k != j and are_alike(pie, own, other, rival) {
+      movement(pie.tangle, own, other.tangle, other.tangle.crossings[j])
+        < movement(pie.tangle, own, other.tangle, rival)
     }
   }
 }
 
+// If the best match is too far off, the second best isn't taken in its place.
 fn nearest_alike(pie: Outline, crossing: Size, other: Outline) -> Size? {
   require crossing < pie.tangle.crossings.size
   claim if result is some(found) { could_be(pie, crossing, other, found) }
@@ -50,27 +55,39 @@ fn nearest_alike(pie: Outline, crossing: Size, other: Outline) -> Size? {
     if is_best(pie, crossing, other, i) { result == i }
   }
 
-  own = pie.tangle.crossings[crossing]
-  var nearest: Size? = none, least = farthest_drift
-  for i, candidate in other.tangle.crossings {
-    invariant match nearest {
-      some(found) => found < i
-        and could_be(pie, crossing, other, found)
-        and identical(least, other.tangle.crossings[found].at.distance(own.at))
-      none => least == farthest_drift
+  (own, candidates) = (pie.tangle.crossings[crossing], other.tangle.crossings[..])
+  var nearest: Size? = none, least = 0.0
+  for i, candidate in candidates {
+    invariant if nearest is some(found) {
+      found < i
+        and are_alike(pie, own, other, candidates[found])
+        and identical(least, movement(pie.tangle, own, other.tangle, candidates[found]))
     }
 
     invariant every k in 0..i {
       if is_best(pie, crossing, other, k) { nearest == k }
     }
 
-    distance = candidate.at.distance(own.at)
-    if distance < least and are_alike(pie, own, other, candidate) {
-      (nearest, least) = (i, distance)
-    }
+    if not are_alike(pie, own, other, candidate) { continue }
+    moved = movement(pie.tangle, own, other.tangle, candidate)
+    if nearest is none or moved < least { (nearest, least) = (i, moved) }
   }
 
-  nearest
+  if candidates[try nearest].at.distance(own.at) < farthest_drift { nearest } else { none }
+}
+
+// How far a crossing would have moved to become the candidate, both across the pie and along its
+// strips. In a knot, a neighbor may be nearer, but it's on quite another part of the strip.
+fn movement(tangle: Tangle, own: Crossing, other: Tangle, candidate: Crossing) -> F64 {
+  (first, second) = matching_places(tangle, own, other, candidate)
+  slipped = slip(tangle, own.first, other, first) + slip(tangle, own.second, other, second)
+  candidate.at.distance(own.at) + slip_weight * slipped
+}
+
+// How far apart two places are along a strip, allowing for its change of length.
+fn slip(tangle: Tangle, own: Place, other: Tangle, candidate: Place) -> F64 {
+  curve = other.strips[candidate.strip]
+  curve.between(own.along * curve.length() / tangle.strips[own.strip].length(), candidate.along)
 }
 
 fn are_alike(pie: Outline, own: Crossing, other: Outline, candidate: Crossing) -> Bool {
@@ -99,23 +116,30 @@ pub proof fn origins_differ(pie: Outline, earlier: Size, later: Size) {
 // Two strips may cross several times close together. Then one of them comes from the other side, or
 // both have turned back. Nudging alone can turn a crossing through more than a right angle.
 fn cross_the_same_way(tangle: Tangle, own: Crossing, other: Tangle, candidate: Crossing) -> Bool {
-  (a, b) = (own.first.heading, own.second.heading)
-  (c, d) = if have_swapped(tangle, own, other, candidate) {
-    (candidate.second.heading, candidate.first.heading)
-  } else {
-    (candidate.first.heading, candidate.second.heading)
-  }
-
+  (first, second) = matching_places(tangle, own, other, candidate)
+  (a, b, c, d) = (own.first.heading, own.second.heading, first.heading, second.heading)
   a.cross(b) * c.cross(d) > 0.0 and a.dot(c) + b.dot(d) > -1.0
+}
+
+// The candidate's places, in the order of those that they would have come from.
+fn matching_places(
+  tangle: Tangle,
+  own: Crossing,
+  other: Tangle,
+  candidate: Crossing,
+) -> (Place, Place) {
+  if have_swapped(tangle, own, other, candidate) {
+    (candidate.second, candidate.first)
+  } else {
+    (candidate.first, candidate.second)
+  }
 }
 
 // Where a loop crosses itself, its first strand becomes its second if its start slips past.
 fn have_swapped(tangle: Tangle, own: Crossing, other: Tangle, candidate: Crossing) -> Bool {
-  curve = other.strips[candidate.first.strip]
-  if not curve.is_loop or candidate.first.strip != candidate.second.strip { return false }
+  (first, second) = (candidate.first, candidate.second)
+  if not other.strips[first.strip].is_loop or first.strip != second.strip { return false }
 
-  scale = curve.length() / tangle.strips[own.first.strip].length()
-  (first, second) = (own.first.along * scale, own.second.along * scale)
-  curve.between(first, candidate.second.along) + curve.between(second, candidate.first.along)
-    < curve.between(first, candidate.first.along) + curve.between(second, candidate.second.along)
+  slip(tangle, own.first, other, second) + slip(tangle, own.second, other, first)
+    < slip(tangle, own.first, other, first) + slip(tangle, own.second, other, second)
 }
