@@ -84,3 +84,17 @@ test "a flip on a knot stays on its crossing when the strips are cut to another 
   after = pie.changed_to(Design { ..pie.design, width_mm: WidthMm(to) }) else panic("no room")
   expect after.weave.flipped == pie.weave.flipped
 }
+
+fn top_heading(pie: Pie, crossing: Size) -> Vector {
+  pie.weave.tangle.place(pie.weave.top(crossing)).heading
+}
+
+// At the new width the knot's start has slipped past a crossing, so the weaving begins elsewhere.
+test "the strand that the baker put on top stays there when the strips are cut a little wider" {
+  var pie = pie_of(patterns.surprise(16))
+  crossing = each(14, 20)
+  pie.flip(crossing)
+  after = pie.changed_to(Design { ..pie.design, width_mm: 11 }) else panic("no room")
+  carried = after.weave.flipped.find(true) else panic("the flip was lost")
+  expect top_heading(after, carried).dot(top_heading(pie, crossing)) > 0.9
+}
