@@ -9,8 +9,8 @@ import ./shaping
 import ./tangle { Crossing }
 
 // Generated numbers lean toward zero, so a seed is used to spread lines over the whole pie.
-fn random_line(edit rng: Rng) -> Line {
-  copies = Copies(rng.between(1, most_copies))
+fn random_line(edit rng: Rng, most: Copies = most_copies) -> Line {
+  copies = Copies(rng.between(1, most))
   (x, y) = (rng.between(-700, 700), rng.between(-700, 700))
   if rng.chance(0.3) { return arc(x, y, rng.between(80, 400), 360, copies: copies) }
 
@@ -22,9 +22,9 @@ fn random_line(edit rng: Rng) -> Line {
   line(corners, copies: copies)
 }
 
-fn random_change(edit rng: Rng, lines: [Line]) -> Change {
+fn random_change(edit rng: Rng, lines: [Line], most: Copies = most_copies) -> Change {
   match if lines.size < 2 { 0 } else { rng.below(5) } {
-    0 | 1 => :add(random_line(edit rng))
+    0 | 1 => :add(random_line(edit rng, most: most))
     2 => :erase(lines[rng.below(lines.size)])
     3 => :set_width(WidthMm(rng.between(narrowest_mm, widest_mm)))
     else => :set_dish(DishCm(rng.between(smallest_dish_cm, largest_dish_cm)))
@@ -127,6 +127,29 @@ fn expect_too_crowded(before: Design, change: Change) {
 test "a pie stays sound and keeps its flips through any history, and a reload" (seed: u32) {
   set_time_limit(5m)
   expect_sound_history(seed, 6)
+}
+
+fn top_strip(pie: Pie, crossing: Size) -> Size {
+  pie.weave.tangle.place(pie.weave.top(crossing)).strip
+}
+
+test "the strip that the baker put on top stays there through any changes, and a reload" (
+  seed: u32,
+) {
+  set_time_limit(2m)
+  var rng = random.new(seed)
+  var pie = pie_of(List.filled_by(2, _ => random_line(edit rng, most: 3)))
+  pie.flip(pie.crossings().find_where(it => it.first.strip != it.second.strip) else return)
+  for _ in 0..3 {
+    change = random_change(edit rng, pie.design.lines, most: 3)
+    after = pie_after(pie, change) else panic("no room")
+    (from, to) =
+      (pie.weave.flipped.find(true) else return, after.weave.flipped.find(true) else return)
+    expect renumbering(pie, change)[top_strip(pie, from)] == Int(top_strip(after, to))
+    pie = after
+  }
+
+  expect reloaded(pie) == pie
 }
 
 fn changed(pie: Pie, change: Change) -> Pie {
