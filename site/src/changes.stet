@@ -30,7 +30,7 @@ pub fn pie_after(pie: Pie, change: Change) -> Pie? {
       design.lines.push(line)
     }
     :erase(line) => if design.lines.find_last(line) is some(i) { design.lines.remove(i) }
-    :start_from(lines) => return Pie.of(Design { ..design, lines, flips: [] })
+    :start_from(lines) => return Pie.of(Design { ..design.unflipped(), lines })
     :set_width(mm) => design.width_mm = mm
     :set_dish(cm) => design.dish_cm = cm
     :open(other) => return Pie.of(other)

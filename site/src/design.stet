@@ -52,6 +52,8 @@ pub data Design {
   lines: List<Line> = [],
   // Where the crossings are that have been flipped by hand.
   flips: List<Point> = [],
+  // Where a crossing is in each piece of the weave that has been inverted to suit those flips.
+  inversions: List<Point> = [],
   width_mm: WidthMm = 10,
   dish_cm: DishCm = 23,
 } where lines.size <= most_lines
@@ -60,7 +62,9 @@ pub Design is Json
 
 pub fn Design.units_per_mm(self) -> F64 { 2.0 * rim / F64(@dish_cm * 10) }
 
-// The two designs differ in nothing but their flips.
+pub fn Design.unflipped(self) -> Design { Design { ..self, flips: [], inversions: [] } }
+
+// The two designs differ in nothing but their flips and inversions.
 pub spec fn Design.is_drawn_like(self, other: Design) -> Bool {
   @lines == other.lines and @width_mm == other.width_mm and @dish_cm == other.dish_cm
 }

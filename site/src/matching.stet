@@ -136,7 +136,7 @@ fn matching_places(
 }
 
 // Where a loop crosses itself, its first strand becomes its second if its start slips past.
-fn have_swapped(tangle: Tangle, own: Crossing, other: Tangle, candidate: Crossing) -> Bool {
+pub fn have_swapped(tangle: Tangle, own: Crossing, other: Tangle, candidate: Crossing) -> Bool {
   (first, second) = (candidate.first, candidate.second)
   if not other.strips[first.strip].is_loop or first.strip != second.strip { return false }
 

@@ -10,10 +10,18 @@ pub spec fn obeys(answer: [Bool], rules: [Rule]) -> Bool {
 // Unknowns that the rules so far have tied together share a group.
 data Unknown { group: Size, value: Bool }
 
+// All the values in a group can be inverted together, and the rules are still obeyed.
+pub data Solution { values: List<Bool>, groups: List<Size> }
+
 // Gives a value to each of `count` unknowns, or returns none if the rules contradict each other.
-pub fn solve(count: Size, rules: [Rule]) -> List<Bool>? {
+pub fn solve(count: Size, rules: [Rule]) -> Solution? {
   proved require every rule in rules { rule.a < count and rule.b < count }
-  claim if result is some(answer) { answer.size == count and obeys(answer, rules) }
+  claim if result is some(found) {
+    found.values.size == found.groups.size == count
+      and obeys(found.values, rules)
+      and every rule in rules { found.groups[rule.a] == found.groups[rule.b] }
+  }
+
   claim if result is none {
     every answer: List<Bool> {
       if answer.size == count { not obeys(answer, rules) }
@@ -41,7 +49,10 @@ pub fn solve(count: Size, rules: [Rule]) -> List<Bool>? {
     }
   }
 
-  unknowns.map(unknown => unknown.value)
+  Solution {
+    values: unknowns.map(unknown => unknown.value),
+    groups: unknowns.map(unknown => unknown.group),
+  }
 }
 
 // Inverting a whole group keeps every rule inside it.

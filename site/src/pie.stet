@@ -1,7 +1,7 @@
 // A design, together with the woven strips that it comes to.
 import ./design { Design, Point, WidthMm, point_near, vector_of }
 import ./layout { Layout }
-import ./matching { Outline, could_be, counterpart }
+import ./matching { Outline, could_be, counterpart, have_swapped }
 import ./tangle { Crossing }
 import ./vector { Vector }
 import ./weave { Weave }
@@ -27,7 +27,7 @@ spec fn flip_points(crossings: [Crossing], flipped: [Bool]) -> [Point] {
   range_list(0, crossings.size).filter(i => flipped[i]).map(i => point_near(crossings[i].at))
 }
 
-// The two pies differ in nothing but their flips.
+// The two pies differ in nothing but which strands are on top.
 pub spec fn Pie.is_laid_like(self, other: Pie) -> Bool {
   identical(@weave.tangle, other.weave.tangle)
     and identical(@strip_lines, other.strip_lines)
@@ -45,11 +45,15 @@ pub fn Pie.of(design: Design) -> Pie? {
 
   fitted = try Layout.fit(design)
   var pie = Pie {
-    design: Design { ..design, flips: [] },
+    design: design.unflipped(),
     weave: try Weave.settle(fitted.tangle),
     strip_lines: fitted.lines,
     width_mm: fitted.width_mm,
     width: fitted.width,
+  }
+
+  for point in design.inversions {
+    if pie.crossing_at(vector_of(point)) is some(crossing) { pie.invert(crossing) }
   }
 
   for point in design.flips {
@@ -121,6 +125,14 @@ pub fn Pie.flip(edit self, crossing: Size) {
   @design.flips = flips
 }
 
+fn Pie.invert(edit self, crossing: Size) {
+  require crossing < @crossings().size
+  claim @is_laid_like(old self) and identical(@weave.flipped, (old self).weave.flipped)
+
+  @weave.invert(crossing)
+  @design.inversions.push(point_near(@weave.tangle.crossings[crossing].at))
+}
+
 // Makes the pie for a changed design. Each flip follows its crossing to wherever that has been
 // nudged, and is dropped if the crossing has gone.
 pub fn Pie.changed_to(self, design: Design) -> Pie? {
@@ -130,7 +142,7 @@ pub fn Pie.changed_to(self, design: Design) -> Pie? {
   // No crossing is flipped unless the baker had flipped one of the same two strips, close by.
   claim if result is some(next) { next.has_flips_only_from(self) }
 
-  var next = try Pie.of(Design { ..design, flips: [] })
+  var next = try Pie.of(design.unflipped())
   spec fresh = next
   for i, is_flipped in @weave.flipped {
     invariant next.is_laid_like(fresh) and identical(next.outline(), fresh.outline())
@@ -143,8 +155,29 @@ pub fn Pie.changed_to(self, design: Design) -> Pie? {
     if is_flipped and counterpart(@outline(), i, next.outline()) is some(found) { next.flip(found) }
   }
 
+  for crossing in next.upside_down_pieces(self) { next.invert(crossing) }
+
   next
 }
+
+// Gives a crossing in each piece where most of the flips that were carried over from `before` have
+// ended up with the other strand on top.
+fn Pie.upside_down_pieces(self, before: Pie) -> List<Size> {
+  (own, earlier) = (@weave.tangle, before.weave.tangle)
+  var tallies = Map<Size, Tally>()
+  for i, was_flipped in before.weave.flipped {
+    if not was_flipped { continue }
+    found = counterpart(before.outline(), i, @outline()) else continue
+    is_swapped = have_swapped(earlier, earlier.crossings[i], own, own.crossings[found])
+    is_kept = @weave.first_on_top[found] == (before.weave.first_on_top[i] != is_swapped)
+    edit tally = tallies.get_or_insert(@weave.pieces[found], Tally { crossing: found })
+    if is_kept { tally.kept += 1 } else { tally.reversed += 1 }
+  }
+
+  tallies.values().filter(tally => tally.reversed > tally.kept).map(tally => tally.crossing)
+}
+
+data Tally { crossing: Size, kept: Int = 0, reversed: Int = 0 }
 
 pub fn Pie.outline(self) -> Outline {
   Outline { tangle: @weave.tangle, lines: @design.lines, strip_lines: @strip_lines }

@@ -98,3 +98,15 @@ test "the strand that the baker put on top stays there when the strips are cut a
   carried = after.weave.flipped.find(true) else panic("the flip was lost")
   expect top_heading(after, carried).dot(top_heading(pie, crossing)) > 0.9
 }
+
+// A line across the middle of another must invert the weave on one side of it.
+test "a new line between flips inverts the side that has fewer, and a reload keeps that" {
+  lines: List<Line> = [across(0), down(-400), down(0), down(400)]
+  var pie = pie_of(lines)
+  for crossing in 0..3 { pie.flip(crossing) }
+  expect pie.weave.first_on_top == [false, true, false]
+
+  (x, wanted) = each((-200, [true, true, true, false]), (200, [false, true, true, true]))
+  after = redrawn(pie, lines + [down(x)])
+  expect after.weave.first_on_top == wanted.list() and Pie.of(after.design) == after
+}

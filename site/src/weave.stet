@@ -1,5 +1,5 @@
 // Settles which strand goes on top at each crossing.
-import ./parity { Rule }
+import ./parity { Rule, Solution }
 import ./tangle { Route, Strand, Tangle }
 
 pub type Weave {
@@ -8,8 +8,11 @@ pub type Weave {
   pub readonly first_on_top: List<Bool>,
   // For each crossing, whether the baker has turned it over by hand.
   pub readonly flipped: List<Bool>,
+  // For each crossing, its piece of the weave. Strips that are woven together make one piece.
+  pub readonly pieces: List<Size>,
 }
-  claim @first_on_top.size == @flipped.size == @tangle.crossings.size
+  claim @first_on_top.size == @flipped.size == @pieces.size == @tangle.crossings.size
+  claim stay_in_their_pieces(@pieces, @tangle.routes)
   // Along every strip, over and under alternate, except between a flipped crossing and one that
   // isn't.
   claim every route in @tangle.routes {
@@ -22,6 +25,14 @@ pub type Weave {
 spec fn changes_level(first_on_top: [Bool], step: (Strand, Strand)) -> Bool {
   (a, b) = step
   (first_on_top[a.crossing] == a.is_first) != (first_on_top[b.crossing] == b.is_first)
+}
+
+spec fn stay_in_their_pieces(pieces: [Size], routes: [Route]) -> Bool {
+  every route in routes {
+    every i in 0..route.step_count() {
+      pieces[route.step(i).0.crossing] == pieces[route.step(i).1.crossing]
+    }
+  }
 }
 
 spec fn alternates(first_on_top: [Bool], routes: [Route]) -> Bool {
@@ -45,8 +56,8 @@ pub fn Weave.settle(take tangle: Tangle) -> Weave? {
   }
 
   count = tangle.crossings.size
-  first_on_top = try parity.solve(count, rules_of(tangle))
-  Weave { tangle, first_on_top, flipped: List.filled(count, false) }
+  Solution { values, groups } = try parity.solve(count, rules_of(tangle))
+  Weave { tangle, first_on_top: values, flipped: List.filled(count, false), pieces: groups }
 }
 
 fn rules_of(tangle: Tangle) -> List<Rule> {
@@ -58,6 +69,10 @@ fn rules_of(tangle: Tangle) -> List<Rule> {
     if tops.size == tangle.crossings.size {
       parity.obeys(tops, result) == alternates(tops, tangle.routes)
     }
+  }
+
+  claim every route in tangle.routes {
+    every i in 0..route.step_count() { result.has(rule_for(route.step(i))) }
   }
 
   var rules = List<Rule>()
@@ -94,4 +109,16 @@ pub fn Weave.flip(edit self, crossing: Size) {
 
   @first_on_top[crossing] = not @first_on_top[crossing]
   @flipped[crossing] = not @flipped[crossing]
+}
+
+// A piece can alternate in two ways. This changes the crossing's whole piece to the other way.
+pub fn Weave.invert(edit self, crossing: Size) {
+  require crossing < @flipped.size
+  claim identical(@tangle, old @tangle) and identical(@flipped, old @flipped)
+  claim every i in 0..@flipped.size {
+    (@first_on_top[i] != (old @first_on_top)[i]) == ((old @pieces)[i] == (old @pieces)[crossing])
+  }
+
+  @first_on_top =
+    List.filled_by(@pieces.size, i => @first_on_top[i] != (@pieces[i] == @pieces[crossing]))
 }

@@ -34,6 +34,14 @@ test "a flip changes one crossing on both of its strips, and a second flip undoe
   expect weave == basket()
 }
 
+test "inverting turns over one piece, with its flips, and leaves the others" {
+  aside = [polyline([(50, 10), (70, 10)]), polyline([(60, 0), (60, 20)])]
+  var weave = woven(basket().tangle.strips + aside.list())
+  weave.flip(1)
+  weave.invert(4)
+  expect levels(weave) == ["uuu", "ouo", "ou", "oo", "ou", "o", "u"]
+}
+
 // This is why loose ends are extended to the crust.
 test "a strip that stops inside a loop can't alternate" {
   ring = polygon([(0, 0), (40, 0), (40, 40), (0, 40)])
