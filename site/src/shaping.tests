@@ -37,6 +37,13 @@ test "a line that ends at a copy's start joins it" {
   expect triangles.map(shape => (shape.curve.is_loop, shape.repeats)) == [(true, 3), (true, 3)]
 }
 
+test "a line joins the copy whose ring it ends on, even if it's short or its own start is near" {
+  side = line([(0, -500), (250, -433)], copies: 12)
+  petal = line([(0, -150), (0, -800), (400, -693), (75, -130)], copies: 12)
+  found = shapes_of(each(petal, side))
+  expect found.map(shape => (shape.curve.is_loop, shape.repeats)) == [(true, 12)]
+}
+
 test "what's drawn off the pie is trimmed away" {
   expect shapes_of(line([(-500, -300), (1150, -300), (1150, 300), (-500, 300)])).size == 2
   expect shapes_of(arc(700, 0, 450, 360)).map(shape => shape.curve.is_loop) == [false]
