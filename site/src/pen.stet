@@ -80,11 +80,7 @@ pub view Pen() {
     if @stroke is some(held) {
       if Line.traced(held.path, @copies) is some(line) { <Preview line={line}/> }
       for i in 0..@copies {
-        <Dot
-          class="start"
-          at={shaping.turned(held.path[0], i, @copies)}
-          r={0.5 * shaping.join_distance}
-        />
+        <Dot class="start" at={shaping.turned(held.path[0], i, @copies)} r={shaping.ring_radius}/>
       }
     } else if @hover is some(at) and at.length() < design.rim {
       for i in 0..@copies {

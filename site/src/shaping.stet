@@ -6,7 +6,10 @@ import ./design { Line, filling_radius, rim }
 import ./vector { Vector }
 
 // A line that ends this near to its start, or to a copy's start, is joined to it.
-pub const join_distance = 90.0
+const join_distance = 90.0
+
+// While a line is being drawn, there's a ring of this radius round each of those starts.
+pub const ring_radius = 45.0
 
 const step = 25.0
 const shortest_piece = 90.0
@@ -39,12 +42,32 @@ pub fn turned(point: Vector, copy_index: Int, copies: Int) -> Vector {
 
 // Which copy's start the line ends at, if any. Copy 0 is the line itself.
 pub fn joined_copy(line: Line) -> Int? {
-  curve = line.curve()
-  (start, end) = (curve.at(0.0), curve.at(curve.length()))
-  if curve.length() < 3.0 * join_distance or start.length() > filling_radius { return none }
+  // A line that ends inside any rings is joined at one of those.
+  claim every i in 0..line.copies {
+    if can_join(line.curve()) and gap_to(line.curve(), i, line.copies) < ring_radius {
+      result is some(joined) and gap_to(line.curve(), joined, line.copies) < ring_radius
+    }
+  }
 
-  gaps = List.filled_by(line.copies, i => end.distance(turned(start, i, line.copies)))
+  claim if result is some(joined) {
+    0 <= joined < line.copies and gap_to(line.curve(), joined, line.copies) < join_distance
+  }
+
+  curve = line.curve()
+  if curve.length() < 3.0 * join_distance or curve.at(0.0).length() > filling_radius { return none }
+
+  gaps = List.filled_by(line.copies, i => gap_to(curve, i, line.copies))
   gaps.find_where(gap => gap < join_distance)
+}
+
+// A dot is no line, and one that begins on the crust is already anchored there.
+spec fn can_join(curve: Curve) -> Bool {
+  curve.length() >= shortest_piece and curve.at(0.0).length() <= filling_radius
+}
+
+// How far a curve ends from the start of one of its copies.
+fn gap_to(curve: Curve, copy_index: Int, copies: Int) -> F64 {
+  curve.at(curve.length()).distance(turned(curve.at(0.0), copy_index, copies))
 }
 
 // Follows the copies from end to start until they come back round. Each is shortened a little, so
