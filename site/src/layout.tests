@@ -36,6 +36,9 @@ test "awkward lines are woven at full width" {
     arc(0, 0, 500, 360, copies: 6),
     arc(0, -400, 50, 360, copies: 6),
     arc(0, 0, 940, 360),
+    arc(0, -400, 25, 360, copies: 6),
+    line([(0, -400), (70, -400), (0, -400)], copies: 4),
+    line([(0, -250), (125, -217)], copies: 12),
     line([(-500, -300), (500, -300), (-400, -305)]),
     line([(-500, 10), (500, 30)], copies: 12),
   )

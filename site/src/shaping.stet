@@ -54,14 +54,18 @@ pub fn joined_copy(line: Line) -> Int? {
   }
 
   curve = line.curve()
-  if curve.length() < 3.0 * join_distance or curve.at(0.0).length() > filling_radius { return none }
+  if not can_join(curve) { return none }
 
   gaps = List.filled_by(line.copies, i => gap_to(curve, i, line.copies))
+  if gaps.find_where(gap => gap < ring_radius) is some(on_ring) { return on_ring }
+
+  // A near miss counts too, unless the line is so short that it could hardly end anywhere else.
+  if curve.length() < 3.0 * join_distance { return none }
   gaps.find_where(gap => gap < join_distance)
 }
 
 // A dot is no line, and one that begins on the crust is already anchored there.
-spec fn can_join(curve: Curve) -> Bool {
+fn can_join(curve: Curve) -> Bool {
   curve.length() >= shortest_piece and curve.at(0.0).length() <= filling_radius
 }
 
@@ -73,7 +77,8 @@ fn gap_to(curve: Curve, copy_index: Int, copies: Int) -> F64 {
 // Follows the copies from end to start until they come back round. Each is shortened a little, so
 // that an end which overshoots leaves no kink.
 fn chained(drawn: Curve, stride: Int, copies: Int) -> Shape {
-  link = drawn.section(0.6 * join_distance, drawn.length() - 0.6 * join_distance)
+  trim = min(0.6 * join_distance, drawn.length() / 5.0)
+  link = drawn.section(trim, drawn.length() - trim)
   repeats = copies / stride.gcd(copies)
   var points = List<Vector>()
   for i in 0..repeats {
