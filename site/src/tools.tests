@@ -86,3 +86,10 @@ test "a flip that has to wait for an erasure goes with its line" {
   settle()
   expect counts(tab) == ["2", "1"] and tab.is_visible("0 flipped by hand")
 }
+
+test "a click where two strips cross erases the one on top" {
+  tab = open_ladder()
+  tab.click("Erase")
+  draw(tab, [(-300, 0)])
+  expect counts(tab) == ["2", "0"]
+}
