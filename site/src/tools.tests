@@ -1,6 +1,9 @@
-import test_tabs { BrowserTab, css }
+import json
+import test_tabs { BrowserTab, css, open_blank_tab }
 import ./baker { bridges_path, choose, counts, draw, open_bare_pie, open_page, settle }
-import ./helpers { points_in }
+import ./design { point_near }
+import ./helpers { across, arc, down, line, pie_of, points_in }
+import ./vector { Vector }
 
 with test_tabs
 
@@ -92,4 +95,44 @@ test "a click where two strips cross erases the one on top" {
   tab.click("Erase")
   draw(tab, [(-300, 0)])
   expect counts(tab) == ["2", "0"]
+}
+
+fn open_with(pie: Pie, chosen: Tool) -> BrowserTab {
+  tab = open_blank_tab()
+  tab.store(:local, "design", json.encode(pie.design))
+  tab.visit("/")
+  tab.click(chosen.label)
+  tab
+}
+
+fn click_at(tab: BrowserTab, at: Vector) {
+  (x, y) = point_near(at)
+  draw(tab, [(x, y)])
+}
+
+test "at every crossing, flipped or not, a click erases the line that shows there" {
+  set_time_limit(2m)
+  var pie = pie_of([line([(-150, 300), (150, 300)], copies: 3), arc(0, 0, 450, 360)])
+  pie.flip(0)
+  tab = open_with(pie, :erase)
+  for i, crossing in pie.crossings() {
+    is_ring_on_top = pie.weave.tangle.place(pie.weave.top(i)).strip == 3
+    click_at(tab, crossing.at)
+    expect counts(tab)[0] == if is_ring_on_top { "3" } else { "1" }
+    choose(tab, "Undo")
+  }
+}
+
+test "a click between two crowded crossings flips the nearer one" {
+  set_time_limit(2m)
+  pie = pie_of([across(0), across(20), down(0), down(20)])
+  tab = open_with(pie, :flip)
+  for i, crossing in pie.crossings() {
+    for j, neighbor in pie.crossings() {
+      if j == i or neighbor.at.distance(crossing.at) > 1.5 * pie.width { continue }
+      click_at(tab, crossing.at.mixed(neighbor.at, 0.465))
+      expect tab.texts(css(".flipped")) == ["{i + 1}"]
+      choose(tab, "Undo")
+    }
+  }
 }
