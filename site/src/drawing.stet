@@ -15,7 +15,7 @@ pub fn path_of(curves: [Curve]) -> Text {
 
 // The stretch of a strip that goes over another. On a bend the overlap is a little longer than
 // this, so a bridge is drawn out into the free pastry before and after it.
-data Bridge { curve: read Curve, from: F64, to: F64, free_before: F64, free_after: F64 }
+data Bridge { strip: Size, curve: read Curve, from: F64, to: F64, free_before: F64, free_after: F64 }
 
 fn bridges(pie: Pie) -> List<Bridge> {
   tangle = pie.weave.tangle
@@ -24,8 +24,8 @@ fn bridges(pie: Pie) -> List<Bridge> {
   for crossing in 0..tangle.crossings.size {
     top = pie.weave.top(crossing)
     (from, to) = overlap_at(pie, top)
-    curve = tangle.strips[tangle.place(top).strip]
-    found.push(Bridge { curve, from, to, free_before: most, free_after: most })
+    strip = tangle.place(top).strip
+    found.push(Bridge { strip, curve: tangle.strips[strip], from, to, free_before: most, free_after: most })
   }
 
   for gap in crowding.gaps(tangle, pie.width) {
@@ -37,18 +37,20 @@ fn bridges(pie: Pie) -> List<Bridge> {
   found
 }
 
-// The top strand of every crossing, with `margin` added at each end. Its points are evenly spaced,
-// since a very short last segment would skew the end of the stroke.
+// The top strand of every crossing, with `margin` added at each end.
 pub fn bridges_path(pie: Pie, margin: F64) -> Text {
-  var path = ""
-  for bridge in bridges(pie) {
-    (from, to) = (bridge.from - bridge.free_before - margin, bridge.to + bridge.free_after + margin)
-    path += path_through(
-      List.filled_by(11, i => bridge.curve.at(from + (to - from) * F64(i) / 10.0))
-    )
-  }
+  bridges(pie).map(bridge => bridge.path(margin)).join("")
+}
 
-  path
+// Wherever one of these strips is on top.
+pub fn bridges_of(pie: Pie, strips: [Size]) -> Text {
+  bridges(pie).filter(bridge => strips.has(bridge.strip)).map(bridge => bridge.path(0.0)).join("")
+}
+
+// The points are evenly spaced, since a very short last segment would skew the end of the stroke.
+fn Bridge.path(self, margin: F64) -> Text {
+  (from, to) = (@from - @free_before - margin, @to + @free_after + margin)
+  path_through(List.filled_by(11, i => @curve.at(from + (to - from) * F64(i) / 10.0)))
 }
 
 // The shadows that top strands cast on the ones below: a crescent along each edge, which is

@@ -6,7 +6,7 @@
 .options > :global(label), .flip-count { flex: 1; margin: 0; }
 
 svg, [role="button"] { outline: none; }
-[role="button"] { cursor: pointer; }
+[role="button"], .line { cursor: pointer; }
 
 .crossing text { fill: #3d0410; font-weight: 600; text-anchor: middle; dominant-baseline: central; user-select: none; }
 .reach { fill: transparent; stroke-width: 8; }
@@ -16,4 +16,7 @@ svg, [role="button"] { outline: none; }
 .flipped text { fill: #fff; }
 
 .line path { fill: none; stroke: transparent; stroke-linejoin: round; pointer-events: stroke; }
-.line:is(:hover, :focus-visible) path { stroke: rgb(20 135 179 / 0.55); }
+.line:is(:hover, :focus-visible) path:not(.tops) { stroke: rgb(20 135 179 / 0.55); }
+
+/* This is only there to light up while the pointer is on one of the line's top strands. */
+.line .whole { pointer-events: none; }

@@ -74,12 +74,24 @@ view Flipper(pie: Pie) {
         transform="translate({crossing.at.x} {crossing.at.y})"
         on.choose={kitchen.flip(i)}
       >
-        <circle class="reach" r={0.75 * pie.width}/>
+        <circle class="reach" r={reach(pie, i)}/>
         <circle class="button-face" r={0.37 * pie.width}/>
         <text>{i + 1}</text>
       </Target>
     }
   </svg>
+}
+
+// A crossing's target stops half way to its nearest neighbor, so that neither covers the other.
+fn reach(pie: Pie, crossing: Size) -> F64 {
+  var radius = 0.75 * pie.width
+  for i, other in pie.crossings() {
+    if i != crossing {
+      radius = min(radius, other.at.distance(pie.crossings()[crossing].at) / 2.0)
+    }
+  }
+
+  radius
 }
 
 fn described(pie: Pie, crossing: Size) -> Text {
@@ -99,13 +111,26 @@ view Eraser(pie: Pie) {
         aria-label="Erase {strips.map(strip => strip_name(strip)).join(", ")}"
         on.choose={kitchen.change(:erase(line))}
       >
-        <path
-          d={drawing.path_of(strips.map(strip => pie.weave.tangle.strips[strip]))}
-          stroke-width={pie.width}
-        />
+        <path d={path_of_line(pie, i)} stroke-width={pie.width}/>
       </Target>
     }
+
+    // As in the pastry, the top strand of each crossing goes over all the whole strips.
+    for i, line in pie.design.lines key i {
+      <g class="line" role="presentation" on.click={kitchen.change(:erase(line))}>
+        <path class="whole" d={path_of_line(pie, i)} stroke-width={pie.width}/>
+        <path
+          class="tops"
+          d={drawing.bridges_of(pie, pie.strips_of_line(i))}
+          stroke-width={pie.width}
+        />
+      </g>
+    }
   </svg>
+}
+
+fn path_of_line(pie: Pie, line: Size) -> Text {
+  drawing.path_of(pie.strips_of_line(line).map(strip => pie.weave.tangle.strips[strip]))
 }
 
 // SVG has no buttons of its own.
