@@ -1,5 +1,6 @@
 import test_tabs { css, open_tab }
 import ./baker { bridges_path, choose, counts, open_page, settle }
+import ./patterns { Pattern }
 
 with test_tabs
 
@@ -27,4 +28,17 @@ test "a damaged link says so, and leaves the pie alone" {
   settle()
   expect tab.is_visible("That link is damaged, so here is your own pie.")
   expect counts(tab) == ["4", "24"] and tab.address() == "/"
+}
+
+fn link_to(pattern: Pattern) -> Text { "/#{written(Design { lines: pattern.lines() })}" }
+
+test "looking at a friend's pie in another tab, and closing it, leaves the baker's own" {
+  own = open_page()
+  choose(own, "Hearts")
+  friends = open_tab(link_to(:lattice))
+  settle()
+  expect counts(friends) == ["16", "60"]
+  friends.close()
+  settle()
+  expect counts(own) == ["5", "10"] and own.is_enabled("Undo")
 }
