@@ -1,5 +1,6 @@
-import test_tabs { css, open_tab }
+import test_tabs { css, open_blank_tab, open_tab }
 import ./baker { bridges_path, choose, counts, open_page, settle }
+import ./helpers { across, down }
 import ./patterns { Pattern }
 
 with test_tabs
@@ -41,4 +42,27 @@ test "looking at a friend's pie in another tab, and closing it, leaves the baker
   friends.close()
   settle()
   expect counts(own) == ["5", "10"] and own.is_enabled("Undo")
+}
+
+type Look = link | link_in_a_new_tab | undo | redo | reload
+
+test "no way of looking at links changes what's saved" (looks: [Look; 4]) {
+  set_time_limit(2m)
+  own = json.encode(Design { lines: [across(0)] })
+  var tab = open_blank_tab()
+  tab.store(:local, "design", own)
+  tab.visit("/")
+  for i, look in looks {
+    link = "/#{written(Design { lines: [down(100 * i)] })}"
+    match look {
+      :link => tab.visit(link)
+      :link_in_a_new_tab => tab = open_tab(link)
+      :undo => tab.press("ctrl+z")
+      :redo => tab.press("ctrl+shift+z")
+      :reload => tab.reload()
+    }
+
+    settle()
+    expect tab.stored(:local, "design") == own
+  }
 }
