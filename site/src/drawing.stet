@@ -15,7 +15,14 @@ pub fn path_of(curves: [Curve]) -> Text {
 
 // The stretch of a strip that goes over another. On a bend the overlap is a little longer than
 // this, so a bridge is drawn out into the free pastry before and after it.
-data Bridge { strip: Size, curve: read Curve, from: F64, to: F64, free_before: F64, free_after: F64 }
+data Bridge {
+  strip: Size,
+  curve: read Curve,
+  from: F64,
+  to: F64,
+  free_before: F64,
+  free_after: F64,
+}
 
 fn bridges(pie: Pie) -> List<Bridge> {
   tangle = pie.weave.tangle
@@ -25,7 +32,14 @@ fn bridges(pie: Pie) -> List<Bridge> {
     top = pie.weave.top(crossing)
     (from, to) = overlap_at(pie, top)
     strip = tangle.place(top).strip
-    found.push(Bridge { strip, curve: tangle.strips[strip], from, to, free_before: most, free_after: most })
+    found.push(Bridge {
+      strip,
+      curve: tangle.strips[strip],
+      from,
+      to,
+      free_before: most,
+      free_after: most,
+    })
   }
 
   for gap in crowding.gaps(tangle, pie.width) {

@@ -11,9 +11,14 @@ import ./pie { Pie }
 
 live saved = storage.slot("design", first_design(), on.outside_change: perform(:catch_up))
 
-pub var pie = Frozen.of(Pie.of(@saved.value) else Pie.bare())
-var history = undo.History<Frozen<Pie>>.new(max_steps: 100)
+// The pie that's on show, and the baker's own design, which is the one that's saved. A pie from a
+// link only becomes their own once they change it.
+data Version { pie: Frozen<Pie>, own: Design }
 
+var current = Version { pie: Frozen.of(Pie.of(@saved.value) else Pie.bare()), own: @saved.value }
+var history = undo.History<Version>.new(max_steps: 100)
+
+pub live pie = @current.pie
 pub live can_undo = @history.can_undo()
 pub live can_redo = @history.can_redo()
 pub live is_weaving = perform.running
@@ -37,8 +42,8 @@ pub action perform(job: Job) {
     :change(change) => await make(change)
     :flip(on, crossing) => flip_counterpart(on, crossing)
     :unflip_all => unflip_all()
-    :undo => if @history.undo(edit @pie) { save() }
-    :redo => if @history.redo(edit @pie) { save() }
+    :undo => if @history.undo(edit @current) { save() }
+    :redo => if @history.redo(edit @current) { save() }
     :catch_up => await catch_up()
   }
 }
@@ -57,17 +62,19 @@ fn woven(change: Change) -> Pie? {
 }
 
 fn make(change: Change) {
-  if await woven(change) is some(after) {
-    step_to(after)
-  } else {
+  after = await woven(change) else {
     toasts.show(change.refusal(), kind: :warning)
+    return
   }
+
+  if change is :open(_) { look_at(after) } else { step_to(after) }
 }
 
 // Takes up what another tab has saved. Undo is forgotten, since it would erase that tab's work.
 fn catch_up() {
-  if @saved.value == @pie.design { return }
-  @pie = Frozen.of(await woven(:open(@saved.value)) else return)
+  own = copy @saved.value
+  if own == @current.own { return }
+  @current = Version { pie: Frozen.of(await woven(:open(own)) else return), own }
   @history.clear()
 }
 
@@ -86,9 +93,16 @@ fn unflip_all() {
 
 fn step_to(take after: Pie) {
   if after.design == @pie.design { return }
-  @history.record(@pie)
-  @pie = Frozen.of(after)
+  @history.record(@current)
+  @current = Version { own: after.design, pie: Frozen.of(after) }
   save()
 }
 
-fn save() { @saved.set(@pie.design) }
+fn look_at(take linked: Pie) {
+  if linked.design == @pie.design { return }
+  @history.record(@current)
+  @current.pie = Frozen.of(linked)
+  toasts.show("This pie is from a link. If you change it, it will replace your own.", duration: 10s)
+}
+
+fn save() { @saved.set(@current.own) }

@@ -26,7 +26,7 @@ action copy_link() {
   }
 }
 
-// Opening a link is a change like any other, so Undo brings back the baker's own pie.
+// Opening a link saves nothing, so Undo or a reload brings back the baker's own pie.
 task open_link {
   restart on router.fragment()
 

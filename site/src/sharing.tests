@@ -44,6 +44,19 @@ test "looking at a friend's pie in another tab, and closing it, leaves the baker
   expect counts(own) == ["5", "10"] and own.is_enabled("Undo")
 }
 
+test "a pie from a link is kept once it's changed, as the page warns, and Undo goes back" {
+  tab = open_page()
+  choose(tab, "Hearts")
+  tab.visit(link_to(:lattice))
+  settle()
+  expect tab.is_visible("This pie is from a link. If you change it, it will replace your own.")
+  tab.type("Strip width", "7")
+  settle()
+  expect counts(open_page()) == ["16", "60"]
+  choose(tab, "Undo")
+  expect counts(tab) == ["16", "60"] and counts(open_page()) == ["5", "10"]
+}
+
 type Look = link | link_in_a_new_tab | undo | redo | reload
 
 test "no way of looking at links changes what's saved" (looks: [Look; 4]) {
