@@ -1,5 +1,5 @@
 import json
-import test_tabs { css, open_blank_tab }
+import test_tabs { css, open_blank_tab, wait }
 import ./baker { bridges_path, choose, counts, open_page, settle }
 import ./design { Line }
 
@@ -42,6 +42,16 @@ test "two tabs that change the pie at the same moment end up agreeing" {
   second.click("Lattice")
   settle()
   expect counts(first) == counts(second) and counts(first) != ["4", "24"]
+}
+
+test "a flip in one tab isn't lost to a change that another tab is still weaving" {
+  (first, second) = (open_page(), open_page())
+  second.click("Flip")
+  first.type("Strip width", "7")
+  second.press_in(css(".crossing:nth-child(3)"), "enter")
+  expect first.count(css(".busy")) == 1
+  wait(1s)
+  expect second.value("Strip width") == "7" and second.texts(css(".flipped")) == ["3"]
 }
 
 test "a saved design that's damaged gives the rosette, and one with no room a bare pie" {
