@@ -1,5 +1,5 @@
 import json
-import test_tabs { css, open_blank_tab, wait }
+import test_tabs { BrowserTab, css, open_blank_tab, wait }
 import ./baker { bridges_path, choose, counts, open_page, settle }
 import ./design { Line }
 
@@ -52,6 +52,33 @@ test "a flip in one tab isn't lost to a change that another tab is still weaving
   expect first.count(css(".busy")) == 1
   wait(1s)
   expect second.value("Strip width") == "7" and second.texts(css(".flipped")) == ["3"]
+}
+
+type Touch = width | dish | flip
+
+fn touch(tab: BrowserTab, chosen: Touch) {
+  match chosen {
+    :width => tab.type("Strip width", "7")
+    :dish => tab.type("Dish size", "26")
+    :flip => tab.press_in(css(".crossing:nth-child(3)"), "enter")
+  }
+}
+
+test "when two tabs change different things at about the same time, both changes are kept" {
+  set_time_limit(2m)
+  (a, b) = (each(Touch.width, :dish, :flip), each(Touch.width, :dish, :flip))
+  if a == b { return }
+  tabs = [open_page(), open_page()]
+  for tab in tabs { tab.click("Flip") }
+  touch(tabs[0], a)
+  wait(each(0ms, 5ms, 20ms, 100ms))
+  touch(tabs[1], b)
+  wait(1s)
+  for tab in tabs {
+    expect tab.value("Strip width") == if [a, b].has(:width) { "7" } else { "10" }
+    expect tab.value("Dish size") == if [a, b].has(:dish) { "26" } else { "23" }
+    expect tab.count(css(".flipped")) == if [a, b].has(:flip) { 1 } else { 0 }
+  }
 }
 
 test "a saved design that's damaged gives the rosette, and one with no room a bare pie" {
