@@ -34,17 +34,18 @@ pub type Job =
   | catch_up
 
 // A dense design takes a moment to weave, so jobs wait their turn, and each sees the pie that the
-// one before it left.
+// one before it left, or that another tab has saved since.
 pub action perform(job: Job) {
   queue if running
 
+  if is_behind() { await catch_up() }
   match job {
     :change(change) => await make(change)
     :flip(on, crossing) => flip_counterpart(on, crossing)
     :unflip_all => unflip_all()
     :undo => if @history.undo(edit @current) { save() }
     :redo => if @history.redo(edit @current) { save() }
-    :catch_up => await catch_up()
+    :catch_up => {}  // Every job begins with that.
   }
 }
 
@@ -62,7 +63,15 @@ fn woven(change: Change) -> Pie? {
 }
 
 fn make(change: Change) {
-  after = await woven(change) else {
+  var found = await woven(change)
+
+  // If another tab has saved meanwhile, the change is made to that tab's pie.
+  while is_behind() {
+    await catch_up()
+    found = await woven(change)
+  }
+
+  after = found else {
     toasts.show(change.refusal(), kind: :warning)
     return
   }
@@ -70,12 +79,19 @@ fn make(change: Change) {
   if change is :open(_) { look_at(after) } else { step_to(after) }
 }
 
+// Another tab's save may not have been announced yet.
+fn is_behind() -> Bool {
+  @saved.read_again()
+  @saved.value != @current.own
+}
+
 // Takes up what another tab has saved. Undo is forgotten, since it would erase that tab's work.
 fn catch_up() {
-  own = copy @saved.value
-  if own == @current.own { return }
-  @current = Version { pie: Frozen.of(await woven(:open(own)) else return), own }
-  @history.clear()
+  while is_behind() {
+    own = copy @saved.value
+    @current = Version { pie: Frozen.of(await woven(:open(own)) else Pie.bare()), own }
+    @history.clear()
+  }
 }
 
 fn flip_counterpart(clicked: Pie, crossing: Size) {

@@ -81,6 +81,18 @@ test "when two tabs change different things at about the same time, both changes
   }
 }
 
+test "the baker can go on working, and undo, when nothing can be saved" {
+  tab = open_page()
+  choose(tab, "Hearts")
+  tab.set_storage_full(true)
+  choose(tab, "Lattice")
+  tab.type("Strip width", "7")
+  settle()
+  expect counts(tab)[0] == "16" and tab.is_visible("Your changes couldn't be saved on this device.")
+  choose(tab, "Undo")
+  expect counts(tab) == ["16", "60"] and tab.value("Strip width") == "10"
+}
+
 test "a saved design that's damaged gives the rosette, and one with no room a bare pie" {
   zigzag = Line {
     points: List.filled_by(4000, i => (if i % 2 == 0 { -900 } else { 900 }, i % 900)),
