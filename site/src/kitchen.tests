@@ -2,6 +2,7 @@ import json
 import test_tabs { BrowserTab, css, open_blank_tab, wait }
 import ./baker { bridges_path, choose, counts, open_page, settle }
 import ./design { Line }
+import ./helpers { line }
 
 with test_tabs
 
@@ -107,4 +108,16 @@ test "a saved design that's damaged gives the rosette, and one with no room a ba
   tab.store(:local, "design", text)
   tab.visit("/")
   expect counts(tab).join(" ") == expected
+}
+
+test "the baker is warned if their saved design has no room, and it's kept until they replace it" {
+  thicket = json.encode(Design { lines: List.filled(60, line([(-900, 0), (900, 0)], copies: 12)) })
+  tab = open_page()
+  tab.store(:local, "design", thicket)
+  if each(false, true) { tab.reload() }
+  settle()
+  expect tab.is_visible(
+    "There's no room for your saved pie. If you change this one, it will replace it."
+  )
+  expect counts(tab) == ["0", "0"] and tab.stored(:local, "design") == thicket
 }
