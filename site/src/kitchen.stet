@@ -13,15 +13,30 @@ live saved = storage.slot("design", first_design(), on.outside_change: perform(:
 
 // The pie that's on show, and the baker's own design, which is the one that's saved. A pie from a
 // link only becomes their own once they change it.
-data Version { pie: Frozen<Pie>, own: Design }
+data Version { pie: Frozen<Pie>, own: Design, has_no_room: Bool = false }
 
-var current = Version { pie: Frozen.of(Pie.of(@saved.value) else Pie.bare()), own: @saved.value }
+fn Version.of_saved(take own: Design, take found: Pie?) -> Version {
+  Version { own, has_no_room: found is none, pie: Frozen.of(found else Pie.bare()) }
+}
+
+var current = Version.of_saved(@saved.value, Pie.of(@saved.value))
 var history = undo.History<Version>.new(max_steps: 100)
 
 pub live pie = @current.pie
 pub live can_undo = @history.can_undo()
 pub live can_redo = @history.can_redo()
 pub live is_weaving = perform.running
+
+// This can happen to a design that another build saved.
+task warn_of_no_room {
+  run while @current.has_no_room
+
+  toasts.show(
+    "There's no room for your saved pie. If you change this one, it will replace it.",
+    kind: :error,
+    duration: 0s,
+  )
+}
 
 // A flip has the pie that was clicked on, since a job ahead of it may move and renumber the
 // crossings.
@@ -89,7 +104,7 @@ fn is_behind() -> Bool {
 fn catch_up() {
   while is_behind() {
     own = copy @saved.value
-    @current = Version { pie: Frozen.of(await woven(:open(own)) else Pie.bare()), own }
+    @current = Version.of_saved(own, await woven(:open(own)))
     @history.clear()
   }
 }
