@@ -18,7 +18,7 @@ test "undo and redo have their usual keys, but only while the pie is showing" {
   choose(tab, "Hearts")
   tab.press("ctrl+z")
   expect counts(tab) == ["4", "24"]
-  tab.press("ctrl+shift+z")
+  tab.press(each("ctrl+shift+z", "ctrl+y"))
   tab.click("Templates")
   tab.press("ctrl+z")
   expect tab.count(css(".template")) == 5
