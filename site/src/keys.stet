@@ -17,6 +17,7 @@ live commands: List<Command<Shortcut>> = Tool.all.map(tool => Command {
     Command { id: Shortcut.bake, label: "Bake", keys: "b" },
     Command { id: Shortcut.undo, label: "Undo", keys: "mod+z" },
     Command { id: Shortcut.redo, label: "Redo", keys: "mod+shift+z" },
+    Command { id: Shortcut.redo, label: "Redo", keys: "mod+y" },
   ]
 
 pub fn press(event: KeyEvent) {
