@@ -1,5 +1,6 @@
 import ./design { Line }
 import ./helpers { Corner, arc, expect_sound_strips, line, polyline, scribble }
+import ./patterns { Pattern }
 import ./weave { Weave }
 
 fn fitted(lines: List<Line>) -> Layout { Layout.fit(Design { lines }) else panic("no room") }
@@ -102,4 +103,34 @@ test "any scribble finds room, and can be woven" (
   set_time_limit(120s)
   lines = [scribble(corners, copies) else return]
   expect_sound(Layout.fit(Design { lines, width_mm }) else panic("no room"))
+}
+
+// This is 0 for a refusal.
+fn width_given(design: Design, asked: Int) -> Int {
+  Int(Layout.fit(Design { ..design, width_mm: WidthMm(asked) })?.width_mm else return 0)
+}
+
+test "the lattice has room at 13 mm, so asking for more never gives less" {
+  widths = [13, 14, 15, 16].map(mm => width_given(Design { lines: Pattern.lattice.lines() }, mm))
+  expect widths[0] == 13 and widths.is_sorted()
+}
+
+test "twelve strips through the center get no narrower as the slider goes up" {
+  set_time_limit(2m)
+  spokes = Design { lines: [Line { points: [(-300, 0), (300, 0)], copies: 12 }] }
+  widths = List.filled_by(13, i => width_given(spokes, 4 + i))
+  expect widths == widths.sorted()
+  for i, mm in widths { expect mm <= 4 + i and widths[mm - 4] == mm }
+  expect widths[10 - 4] >= 8 and widths[16 - 4] >= 10
+}
+
+test "a design that only settles after being spread by wider strips isn't refused at 4 mm" {
+  set_time_limit(2m)
+  lines: List<Line> = [
+    arc(-133, -276, 269, 360, copies: 9),
+    line([(620, 552), (991, 662), (121, -313)], copies: 3),
+    arc(-190, -121, 132, 360, copies: 12),
+    arc(-53, -550, 358, 360, copies: 4),
+  ]
+  expect width_given(Design { lines, dish_cm: 20 }, each(10, 4)) == 4
 }
