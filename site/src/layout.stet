@@ -86,6 +86,21 @@ pub fn Layout.fit(design: Design) -> Layout? {
   none
 }
 
+pub proof fn asking_for_more_never_gives_less(design: Design, wider: Design) {
+  require wider.lines == design.lines, wider.dish_cm == design.dish_cm
+  require wider.width_mm >= design.width_mm
+  claim if Layout.fit(design) returns some(given) {
+    if Layout.fit(wider) returns other { other is some(found) and found.width_mm >= given.width_mm }
+  }
+}
+
+pub proof fn a_width_that_is_given_can_be_asked_for(design: Design, exact: Design) {
+  require exact.lines == design.lines, exact.dish_cm == design.dish_cm
+  claim if Layout.fit(design) returns some(given) and given.width_mm == exact.width_mm {
+    if Layout.fit(exact) returns other { other is some(found) and identical(found, given) }
+  }
+}
+
 // Strips that lie exactly on each other, or meet at exactly one point, wouldn't know which way to
 // part. So each starts out a hair to its right, which keeps the copies symmetric.
 fn shifted(curve: Curve, by: F64) -> Curve {
