@@ -3,7 +3,7 @@
 import math { pi }
 import ./crowding
 import ./curve { Curve }
-import ./design { Design, WidthMm, filling_radius, narrowest_mm, rim }
+import ./design { Design, DishCm, Line, WidthMm, filling_radius, narrowest_mm, rim, widest_mm }
 import ./nudge
 import ./shaping { Shape }
 import ./tangle { Crossing, Tangle }
@@ -57,33 +57,34 @@ pub spec fn have_no_loose_ends(strips: [Curve]) -> Bool {
   }
 }
 
-// Returns none if even the narrowest strips have no room.
-pub fn Layout.fit(design: Design) -> Layout? {
-  if design.lines.sum(line => line.curve().length() * F64(line.copies)) > hopeless_length {
-    return none
-  }
+// A design's strips, which have yet to find room. It leaves out the width that was asked for, so
+// that can't affect which widths have room.
+data Sketch { shapes: List<Shape>, lines: List<Size>, dish_cm: DishCm }
+
+fn Sketch.of(drawn: [Line], dish_cm: DishCm) -> Sketch? {
+  if drawn.sum(line => line.curve().length() * F64(line.copies)) > hopeless_length { return none }
 
   var shapes = List<Shape>(), lines = List<Size>()
-  for i, line in design.lines {
+  for i, line in drawn {
     for shape in shaping.shapes_of(line) {
       shapes.push(Shape { ..shape, curve: shifted(shape.curve, 2.0 + 0.1 * F64(i)) })
       lines.push(i)
     }
   }
 
-  for width_mm in widths_to_try(design, shapes.sum(shape => shape.curve.length())) {
-    width = F64(width_mm) * design.units_per_mm()
-    for round in 0..rounds_for(width_mm) {
-      shapes = after_a_round(shapes, width)
-      tangle = Tangle(shapes.map(shape => shape.curve.rounded()))
-      if F64(tangle.crossings.size) * width * width > filling_area / 3.0 { break }
-      if round > 0 and is_sound(tangle, width) { return Layout { tangle, lines, width_mm, width } }
+  Sketch { shapes, lines, dish_cm }
+}
 
-      if round >= usual_rounds { shapes = unjammed(shapes, tangle.crossings) }
-    }
-  }
+fn Sketch.in_units(self, width_mm: WidthMm) -> F64 {
+  F64(width_mm) * Design { dish_cm: @dish_cm }.units_per_mm()
+}
 
-  none
+// Gives the widest strips that have room, up to the design's width, or none if there are none.
+pub fn Layout.fit(design: Design) -> Layout? {
+  claim if result is some(layout) { layout.width_mm <= design.width_mm }
+
+  sketch = try Sketch.of(design.lines, design.dish_cm)
+  sketch.widest_up_to(design.width_mm)
 }
 
 pub proof fn asking_for_more_never_gives_less(design: Design, wider: Design) {
@@ -101,23 +102,80 @@ pub proof fn a_width_that_is_given_can_be_asked_for(design: Design, exact: Desig
   }
 }
 
+fn Sketch.widest_up_to(self, asked: WidthMm) -> Layout? {
+  claim if result is some(layout) {
+    layout.width_mm <= asked and identical(result, @at_width(layout.width_mm))
+  }
+
+  claim every mm in narrowest_mm..=asked {
+    if result is none or (result is some(layout) and mm > layout.width_mm) { @at_width(mm) is none }
+  }
+
+  for mm in reverse narrowest_mm..=asked {
+    if @at_width(mm) is some(layout) { return layout }
+  }
+
+  none
+}
+
+// Wider strips push each other further apart, even if they don't fit themselves. So strips that
+// won't settle from where they were drawn are tried again from each greater width.
+fn Sketch.at_width(self, width_mm: WidthMm) -> Layout? {
+  claim if result is some(layout) { layout.width_mm == width_mm }
+
+  for first_mm in width_mm..=widest_mm {
+    if @is_too_much_pastry(first_mm) { break }
+    if @narrowed(first_mm, width_mm) is some(layout) { return layout }
+  }
+
+  none
+}
+
+// A weave has two layers at most, so it's no use trying strips that would more than cover the pie.
+fn Sketch.is_too_much_pastry(self, width_mm: WidthMm) -> Bool {
+  width = @in_units(width_mm)
+  length = @shapes.sum(shape => max(shape.curve.length(), shortest_strip * width))
+  length * width > 1.2 * filling_area
+}
+
+// Nudges the strips at one width, and then narrows them by steps to the other.
+fn Sketch.narrowed(self, first_mm: WidthMm, last_mm: WidthMm) -> Layout? {
+  claim if result is some(layout) { layout.width_mm == last_mm }
+
+  var sketch = copy self, mm: Int = first_mm
+  while mm > last_mm {
+    _ = sketch.settle(mm)
+    mm -= if mm > 8 { 2 } else { 1 }
+  }
+
+  sketch.settle(last_mm)
+}
+
+// Leaves the strips wherever they've been nudged to, whether or not they found room.
+fn Sketch.settle(edit self, width_mm: WidthMm) -> Layout? {
+  claim if result is some(layout) { layout.width_mm == width_mm }
+
+  width = @in_units(width_mm)
+  for round in 0..rounds_for(width_mm) {
+    @shapes = after_a_round(@shapes, width)
+    tangle = Tangle(@shapes.map(shape => shape.curve.rounded()))
+    if F64(tangle.crossings.size) * width * width > filling_area / 3.0 { break }
+    if round > 0 and is_sound(tangle, width) {
+      return Layout { tangle, lines: @lines, width_mm, width }
+    }
+
+    if round >= usual_rounds { @shapes = unjammed(@shapes, tangle.crossings) }
+  }
+
+  none
+}
+
 // Strips that lie exactly on each other, or meet at exactly one point, wouldn't know which way to
 // part. So each starts out a hair to its right, which keeps the copies symmetric.
 fn shifted(curve: Curve, by: F64) -> Curve {
   points =
     List.filled_by(curve.points.size, i => curve.points[i] + curve.heading(i).sideways() * by)
   Curve(points, is_loop: curve.is_loop)
-}
-
-// A weave has two layers at most, so it's no use trying strips that would more than cover the pie.
-fn widths_to_try(design: Design, total_length: F64) -> List<WidthMm> {
-  var widths = List<WidthMm>(), mm: Int = design.width_mm
-  loop {
-    pastry = total_length * F64(mm) * design.units_per_mm()
-    if pastry <= 1.2 * filling_area { widths.push(mm) }
-    if mm == narrowest_mm { return widths }
-    mm -= if mm > 8 { 2 } else { 1 }
-  }
 }
 
 // The narrowest strips are the last hope, so they get the longest try.
