@@ -19,13 +19,24 @@ fn Version.of_saved(take own: Design, take found: Pie?) -> Version {
   Version { own, has_no_room: found is none, pie: Frozen.of(found else Pie.bare()) }
 }
 
-var current = Version.of_saved(@saved.value, Pie.of(@saved.value))
+// A search for room would freeze the page. So if the saved design needs one, the page starts out
+// behind it, with a bare pie, and catches up in a worker.
+fn Version.at_start(own: Design) -> Version {
+  found = Pie.at_first_try(own) else return Version.of_saved(Design {}, Pie.bare())
+  Version.of_saved(own, found)
+}
+
+var current = Version.at_start(@saved.value)
 var history = undo.History<Version>.new(max_steps: 100)
 
 pub live pie = @current.pie
 pub live can_undo = @history.can_undo()
 pub live can_redo = @history.can_redo()
 pub live is_weaving = perform.running
+
+task finish_opening {
+  if is_behind() { perform(:catch_up) }
+}
 
 // This can happen to a design that another build saved.
 task warn_of_no_room {

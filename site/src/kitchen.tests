@@ -121,3 +121,32 @@ test "the baker is warned if their saved design has no room, and it's kept until
   )
   expect counts(tab) == ["0", "0"] and tab.stored(:local, "design") == thicket
 }
+
+test "a saved pie that has to be cut narrower is woven while the page answers, and keeps its flips" {
+  tab = open_page()
+  choose(tab, "Lattice")
+  tab.type("Strip width", "16")
+  settle()
+  tab.click("Flip")
+  choose(tab, css(".crossing:nth-child(5)"))
+  (drawn, stored) = (bridges_path(tab), tab.stored(:local, "design"))
+
+  tab.reload()
+  tab.click("Flip")
+  expect tab.count(css(".busy")) == 1 and counts(tab) == ["0", "0"]
+  settle()
+  expect bridges_path(tab) == drawn and tab.texts(css(".flipped")) == ["5"]
+  expect tab.stored(:local, "design") == stored and tab.is_disabled("Undo")
+}
+
+test "a change that's made while the saved pie is being woven is made to that pie" {
+  tab = open_blank_tab()
+  tab.store(:local, "design", json.encode(Design { lines: Pattern.lattice.lines(), width_mm: 16 }))
+  tab.visit("/")
+  expect counts(tab) == ["0", "0"]
+  tab.type("Dish size", "24")
+  wait(1s)
+  expect counts(tab)[0] == "16"
+    and tab.value("Strip width") == "16"
+    and tab.value("Dish size") == "24"
+}

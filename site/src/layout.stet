@@ -87,6 +87,13 @@ pub fn Layout.fit(design: Design) -> Layout? {
   sketch.widest_up_to(design.width_mm)
 }
 
+// This is only the start of `fit`, which is quick, and is enough for most designs.
+pub fn Layout.first_try(design: Design) -> Layout? {
+  sketch = try Sketch.of(design.lines, design.dish_cm)
+  if sketch.is_too_much_pastry(design.width_mm) { return none }
+  sketch.narrowed(design.width_mm, design.width_mm)
+}
+
 pub proof fn asking_for_more_never_gives_less(design: Design, wider: Design) {
   require wider.lines == design.lines, wider.dish_cm == design.dish_cm
   require wider.width_mm >= design.width_mm

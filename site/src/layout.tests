@@ -134,3 +134,14 @@ test "a design that only settles after being spread by wider strips isn't refuse
   ]
   expect width_given(Design { lines, dish_cm: 20 }, each(10, 4)) == 4
 }
+
+test "a first try that finds room gives just what the whole search does" (
+  corners: [Corner; 4],
+  copies: FewCopies,
+  width_mm: WidthMm,
+  dish_cm: DishCm,
+) {
+  set_time_limit(120s)
+  design = Design { lines: [scribble(corners, copies) else return], width_mm, dish_cm }
+  if Layout.first_try(design) is some(layout) { expect Layout.fit(design) == layout }
+}
