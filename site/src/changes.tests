@@ -2,6 +2,7 @@
 import json
 import random { Rng }
 import ./design { Copies, largest_dish_cm, most_copies, narrowest_mm, smallest_dish_cm, widest_mm }
+import ./disturbance { Disturbance }
 import ./helpers { across, arc, expect_sound_rows, expect_sound_strips, line, pie_of }
 import ./layout { Layout }
 import ./matching
@@ -68,6 +69,32 @@ fn expect_flips_carried(before: Pie, change: Change, after: Pie) {
   }
 }
 
+// Where two strips cross, the top one is known by its number. Where a strip crosses itself, it's
+// known by which side the bottom strand comes from.
+fn expect_disturbance_told(before: Pie, change: Change, after: Pie) {
+  told = Disturbance.of(before, change, after)
+  numbers = renumbering(before, change)
+  var turned_over = List<Size>()
+  for i, crossing in before.crossings() {
+    if not before.weave.flipped[i] { continue }
+    j = matching.counterpart(before.outline(), i, after.outline()) else continue
+    is_kept = if crossing.first.strip == crossing.second.strip {
+      is_right_handed(before, i) == is_right_handed(after, j)
+    } else {
+      numbers[top_strip(before, i)] == Int(top_strip(after, j))
+    }
+
+    if not is_kept { turned_over.push(j) }
+  }
+
+  expect told == Disturbance { dropped: before.flip_count() - after.flip_count(), turned_over }
+}
+
+fn is_right_handed(pie: Pie, crossing: Size) -> Bool {
+  top = pie.weave.top(crossing)
+  pie.weave.tangle.place(top).heading.cross(pie.weave.tangle.place(top.other()).heading) > 0.0
+}
+
 fn expect_sound(pie: Pie) {
   expect_sound_strips(pie.weave.tangle, pie.width)
   expect_sound_rows(pie)
@@ -99,6 +126,7 @@ fn expect_sound_history(seed: Int, steps: Int) {
 
     expect_sound(after)
     expect_flips_carried(pie, change, after)
+    expect_disturbance_told(pie, change, after)
     pie = after
     for crossing in 0..pie.crossings().size {
       if rng.chance(0.3) { pie.flip(crossing) }

@@ -175,21 +175,25 @@ pub fn Pie.changed_to(self, design: Design) -> Pie? {
 // Gives a crossing in each piece where most of the flips that were carried over from `before` have
 // ended up with the other strand on top.
 fn Pie.upside_down_pieces(self, before: Pie) -> List<Size> {
-  (own, earlier) = (@weave.tangle, before.weave.tangle)
   var tallies = Map<Size, Tally>()
   for i, was_flipped in before.weave.flipped {
     if not was_flipped { continue }
     found = counterpart(before.outline(), i, @outline()) else continue
-    is_swapped = have_swapped(earlier, earlier.crossings[i], own, own.crossings[found])
-    is_kept = @weave.first_on_top[found] == (before.weave.first_on_top[i] != is_swapped)
     edit tally = tallies.get_or_insert(@weave.pieces[found], Tally { crossing: found })
-    if is_kept { tally.kept += 1 } else { tally.reversed += 1 }
+    if @has_same_top(found, before, i) { tally.kept += 1 } else { tally.reversed += 1 }
   }
 
   tallies.values().filter(tally => tally.reversed > tally.kept).map(tally => tally.crossing)
 }
 
 data Tally { crossing: Size, kept: Int = 0, reversed: Int = 0 }
+
+// Whether the strand that's on top at a crossing is the one that was on top at its counterpart.
+pub fn Pie.has_same_top(self, crossing: Size, before: Pie, was: Size) -> Bool {
+  (own, earlier) = (@weave.tangle, before.weave.tangle)
+  is_swapped = have_swapped(earlier, earlier.crossings[was], own, own.crossings[crossing])
+  @weave.first_on_top[crossing] == (before.weave.first_on_top[was] != is_swapped)
+}
 
 pub fn Pie.outline(self) -> Outline {
   Outline { tangle: @weave.tangle, lines: @design.lines, strip_lines: @strip_lines }
