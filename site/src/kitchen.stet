@@ -5,9 +5,12 @@ import extra/undo
 import widgets/toasts
 import ./changes { Change }
 import ./design { Design }
+import ./disturbance { Disturbance }
 import ./matching
 import ./patterns { Pattern }
 import ./pie { Pie }
+
+const reading_time = 10s
 
 live saved = storage.slot("design", first_design(), on.outside_change: perform(:catch_up))
 
@@ -102,7 +105,25 @@ fn make(change: Change) {
     return
   }
 
+  before = @current.pie
+  disturbed = Disturbance.of(before, change, after)
   if change is :open(_) { look_at(after) } else { step_to(after) }
+  if not disturbed.is_empty() { warn_of(disturbed, before.design, @pie.design) }
+}
+
+// The notice goes as soon as its change is undone. Another change may follow at once, so that
+// leaves it until it can have been read. Only a toast with a button can be taken away like this.
+action warn_of(disturbed: Disturbance, before: Design, after: Design) {
+  overlap if running
+
+  await race(
+    () => { _ = await toasts.show_with_button(disturbed.notice(), "OK", kind: :warning, duration: 0s) },
+    () => { await until @pie.design == before },
+    () => {
+      await sleep(reading_time)
+      await until @pie.design != after
+    },
+  )
 }
 
 // Another tab's save may not have been announced yet.

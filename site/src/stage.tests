@@ -1,0 +1,108 @@
+import codec
+import json
+import test_tabs { BrowserTab, css, wait }
+import ./baker { choose, counts, draw, open_bare_pie, settle }
+import ./design { Design, Line }
+
+with test_tabs
+
+const one_turned_over = "1 flip was turned over. Undo brings it back."
+const one_dropped = "1 flip was dropped. Undo brings it back."
+
+// Strip A goes across, and B and C go down. The flips put B over A, and A over C.
+fn open_flipped_ladder() -> BrowserTab {
+  tab = open_bare_pie()
+  draw(tab, [(-200, 0), (200, 0)])
+  draw_down(tab, -470)
+  draw_down(tab, 470)
+  tab.click("Flip")
+  choose(tab, "Crossing 1: A over B")
+  choose(tab, "Crossing 2: C over A")
+  tab
+}
+
+fn draw_down(tab: BrowserTab, x: Int) {
+  tab.click("Draw")
+  draw(tab, [(x, -200), (x, 200)])
+}
+
+fn erase(tab: BrowserTab, strip: Str) {
+  tab.click("Erase")
+  tab.press_in("Erase {strip}", "enter")
+}
+
+fn follow_link(tab: BrowserTab, lines: List<Line>) {
+  tab.visit("/#{codec.base64_url(json.encode(Design { lines }))}")
+  settle()
+}
+
+fn has_flips(tab: BrowserTab, flips: [Str]) -> Bool {
+  tab.click("Flip")
+  tab.count(css(".flipped")) == flips.size
+    and flips.all(flip => tab.count("Crossing {flip}, flipped") == 1)
+}
+
+fn notice_count(tab: BrowserTab) -> Int {
+  tab.texts(css(".toast")).count(text => text.contains("flip"))
+}
+
+test "a line that turns a flip over is announced until it's undone, and not when it's redone" {
+  tab = open_flipped_ladder()
+  draw_down(tab, 0)
+  expect has_flips(tab, ["1: B over A", "3: C over A"])
+  expect tab.texts(css("[aria-live], [role=alert], [role=status]"))
+    .any(text => text.contains(one_turned_over))
+  wait(1m)
+  expect tab.is_visible(one_turned_over) and notice_count(tab) == 1
+  choose(tab, "Undo")
+  expect has_flips(tab, ["1: B over A", "2: A over C"]) and notice_count(tab) == 0
+  choose(tab, "Redo")
+  expect counts(tab) == ["4", "3"] and notice_count(tab) == 0
+}
+
+test "a line that leaves every flip as it was has no notice" {
+  tab = open_flipped_ladder()
+  draw_down(tab, -720)
+  expect has_flips(tab, ["2: B over A", "3: A over C"]) and notice_count(tab) == 0
+}
+
+test "a flip that goes with an erased strip is told of as dropped" {
+  tab = open_flipped_ladder()
+  erase(tab, "C")
+  settle()
+  expect tab.is_visible(one_dropped) and notice_count(tab) == 1 and has_flips(tab, ["1: B over A"])
+  choose(tab, "OK")
+  expect notice_count(tab) == 0 and counts(tab) == ["2", "1"]
+}
+
+test "a harmless change of width has no notice, and nor has a pattern" {
+  tab = open_flipped_ladder()
+  tab.type("Strip width", "12")
+  settle()
+  expect has_flips(tab, ["1: B over A", "2: A over C"]) and notice_count(tab) == 0
+  choose(tab, "Rosette")
+  expect counts(tab) == ["4", "24"] and notice_count(tab) == 0
+}
+
+test "flips that the baker takes away have no notice" {
+  tab = open_flipped_ladder()
+  for button in ["Crossing 1: B over A, flipped", "Unflip all", "Bare pie"] {
+    choose(tab, button)
+    expect tab.count(css(".flipped")) < 2 and notice_count(tab) == 0
+    choose(tab, "Undo")
+  }
+
+  follow_link(tab, [])
+  expect counts(tab) == ["0", "0"] and notice_count(tab) == 0
+}
+
+test "each notice can still be read when more changes follow at once" {
+  tab = open_flipped_ladder()
+  draw_down(tab, 0)
+  erase(tab, "B")
+  tab.type("Strip width", "12")
+  wait(8s)
+  expect tab.is_visible(one_turned_over) and tab.is_visible(one_dropped) and notice_count(tab) == 2
+  wait(4s)
+  expect notice_count(tab) == 0
+}
