@@ -32,6 +32,10 @@ fn Version.at_start(own: Design) -> Version {
 var current = Version.at_start(@saved.value)
 var history = undo.History<Version>.new(max_steps: 100)
 
+// The crossings that the latest change turned over. They're no part of the history, or of what's
+// saved.
+pub var turned_over = List<Size>()
+
 pub live pie = @current.pie
 pub live can_undo = @history.can_undo()
 pub live can_redo = @history.can_redo()
@@ -72,8 +76,8 @@ pub action perform(job: Job) {
     :change(change) => await make(change)
     :flip(on, crossing) => flip_counterpart(on, crossing)
     :unflip_all => unflip_all()
-    :undo => if @history.undo(edit @current) { save() }
-    :redo => if @history.redo(edit @current) { save() }
+    :undo => if @history.undo(edit @current) { finish_step() }
+    :redo => if @history.redo(edit @current) { finish_step() }
     :catch_up => {}  // Every job begins with that.
   }
 }
@@ -108,7 +112,10 @@ fn make(change: Change) {
   before = @current.pie
   disturbed = Disturbance.of(before, change, after)
   if change is :open(_) { look_at(after) } else { step_to(after) }
-  if not disturbed.is_empty() { warn_of(disturbed, before.design, @pie.design) }
+  if not disturbed.is_empty() {
+    @turned_over = disturbed.turned_over
+    warn_of(disturbed, before.design, @pie.design)
+  }
 }
 
 // The notice goes as soon as its change is undone. Another change may follow at once, so that
@@ -138,6 +145,7 @@ fn catch_up() {
     own = copy @saved.value
     @current = Version.of_saved(own, await woven(:open(own)))
     @history.clear()
+    @turned_over.clear()
   }
 }
 
@@ -158,6 +166,11 @@ fn step_to(take after: Pie) {
   if after.design == @pie.design { return }
   @history.record(@current)
   @current = Version { own: after.design, pie: Frozen.of(after) }
+  finish_step()
+}
+
+fn finish_step() {
+  @turned_over.clear()
   save()
 }
 
@@ -165,6 +178,7 @@ fn look_at(take linked: Pie) {
   if linked.design == @pie.design { return }
   @history.record(@current)
   @current.pie = Frozen.of(linked)
+  @turned_over.clear()
   toasts.show("This pie is from a link. If you change it, it will replace your own.", duration: 10s)
 }
 

@@ -38,6 +38,14 @@
   box-shadow: 0.4rem 0.9rem 2rem rgb(0 0 0 / 0.45);
 }
 
+.turned-over { fill: none; pointer-events: none; }
+.halo { stroke: #fff; stroke-width: 30; }
+.ring { stroke: #0b63e5; stroke-width: 18; }
+
+@media print {
+  .turned-over { display: none; }
+}
+
 .history { position: absolute; top: 0.8rem; left: 0.8rem; display: flex; gap: 0.4rem; }
 .history button { border-radius: 50%; background: var(--paper); }
 

@@ -4,6 +4,7 @@ import ./dish
 import ./kitchen
 import ./oven
 import ./pastry { Pastry }
+import ./pie { Pie }
 import ./tools
 
 pub view Stage() {
@@ -13,6 +14,9 @@ pub view Stage() {
       if oven.is_baking { <dish.Bubbles/> }
       <Pastry pie={kitchen.pie} doneness={oven.doneness}/>
       <oven.Steam/>
+      if not kitchen.turned_over.is_empty() {
+        <TurnedOver pie={kitchen.pie} crossings={kitchen.turned_over}/>
+      }
       <tools.Overlay/>
     </div>
     <div class="history">
@@ -38,4 +42,19 @@ pub view Stage() {
     <oven.Timer/>
     if kitchen.is_weaving { <p class="busy" role="status">"Weaving…"</p> }
   </div>
+}
+
+view TurnedOver(pie: Pie, crossings: List<Size>) {
+  <svg
+    class="turned-over"
+    viewBox={dish.view_box}
+    role="img"
+    aria-label="Turned over: {crossings.map(i => "crossing {i + 1}").join(", ")}"
+  >
+    for i in crossings {
+      at = pie.crossings()[i].at
+      <circle class="halo" cx={at.x} cy={at.y} r={0.7 * pie.width + 16.0}/>
+      <circle class="ring" cx={at.x} cy={at.y} r={0.7 * pie.width + 16.0}/>
+    }
+  </svg>
 }

@@ -1,8 +1,9 @@
 import codec
 import json
 import test_tabs { BrowserTab, css, wait }
-import ./baker { choose, counts, draw, open_bare_pie, settle }
+import ./baker { choose, counts, draw, open_bare_pie, open_page, settle }
 import ./design { Design, Line }
+import ./helpers { across, down, line }
 
 with test_tabs
 
@@ -46,6 +47,8 @@ fn notice_count(tab: BrowserTab) -> Int {
   tab.texts(css(".toast")).count(text => text.contains("flip"))
 }
 
+fn ring_count(tab: BrowserTab) -> Int { tab.count(css(".turned-over .ring")) }
+
 test "a line that turns a flip over is announced until it's undone, and not when it's redone" {
   tab = open_flipped_ladder()
   draw_down(tab, 0)
@@ -71,6 +74,7 @@ test "a flip that goes with an erased strip is told of as dropped" {
   erase(tab, "C")
   settle()
   expect tab.is_visible(one_dropped) and notice_count(tab) == 1 and has_flips(tab, ["1: B over A"])
+  expect ring_count(tab) == 0
   choose(tab, "OK")
   expect notice_count(tab) == 0 and counts(tab) == ["2", "1"]
 }
@@ -105,4 +109,61 @@ test "each notice can still be read when more changes follow at once" {
   expect tab.is_visible(one_turned_over) and tab.is_visible(one_dropped) and notice_count(tab) == 2
   wait(4s)
   expect notice_count(tab) == 0
+}
+
+test "just the crossing that was turned over is ringed, and a click there flips it back" {
+  tab = open_flipped_ladder()
+  draw_down(tab, 0)
+  expect ring_count(tab) == 1 and tab.name_of(css(".turned-over")) == "Turned over: crossing 3"
+  for (axis, wanted) in [("cx", 470.0), ("cy", 0.0)] {
+    found = (tab.attribute(css(".ring"), axis) else "").to_float() else panic("no ring")
+    expect (found - wanted).abs() < 10.0
+  }
+
+  tab.click("Flip")
+  draw(tab, [(470, 0)])
+  expect ring_count(tab) == 0 and tab.count("Crossing 3: A over C") == 1
+}
+
+test "the rings and the notice aren't printed" {
+  tab = open_flipped_ladder()
+  draw_down(tab, 0)
+  expect tab.is_visible(css(".turned-over")) and tab.is_visible(one_turned_over)
+  tab.set_printing(true)
+  expect not tab.is_visible(css(".turned-over")) and not tab.is_visible(one_turned_over)
+}
+
+type Next = undo | undo_and_redo | width | unflip_all | pattern | link | reload | other_tab
+
+test "the rings go with whatever replaces the pie" {
+  set_time_limit(2m)
+  tab = open_flipped_ladder()
+  draw_down(tab, 0)
+  expect ring_count(tab) == 1
+  match Next.all[each(0..Next.all.size)] {
+    :undo => tab.click("Undo")
+    :undo_and_redo => for button in ["Undo", "Redo"] { choose(tab, button) }
+    :width => tab.type("Strip width", "12")
+    :unflip_all => for button in ["Flip", "Unflip all"] { choose(tab, button) }
+    :pattern => tab.click("Rosette")
+    :link => follow_link(tab, [across(0), down(-300), down(0), down(300)])
+    :reload => tab.reload()
+    :other_tab => choose(open_page(), "Hearts")
+  }
+
+  settle()
+  expect ring_count(tab) == 0
+}
+
+test "a refused change has no notice of its own, and leaves the rings" {
+  tab = open_page()
+  off_the_pie = List.filled(56, line([(1100, 900), (1100, 1100)]))
+  follow_link(tab, off_the_pie + [across(0), down(-470), down(470)])
+  tab.type("Copies of the next line", "1")
+  for button in ["Flip", "Crossing 1: A over B", "Crossing 2: C over A"] { choose(tab, button) }
+  draw_down(tab, 0)
+  choose(tab, "OK")
+  draw_down(tab, 200)
+  expect tab.has_text(css(".toasts"), "There's no room to weave that line in.")
+  expect notice_count(tab) == 0 and ring_count(tab) == 1
 }
