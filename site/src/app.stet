@@ -14,7 +14,14 @@ import ./stage { Stage }
 const config = site.Config { wasm: ["site/src/nudge"] }
 
 // The page flips a crossing in just one place, and the pie's own uses have claims.
-claim never uses Pie.flip except [kitchen.flip_counterpart, Pie.of, Pie.at_first_try, Pie.changed_to, Pie.unflip_all]
+claim never uses Pie.flip except [
+  kitchen.flip_counterpart,
+  Pie.of,
+  Pie.at_first_try,
+  Pie.changed_to,
+  Pie.unflip_all,
+]
+
 claim never uses Storage.set except [kitchen.save]
 
 table Screen | label: Str {

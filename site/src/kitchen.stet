@@ -124,7 +124,9 @@ action warn_of(disturbed: Disturbance, before: Design, after: Design) {
   overlap if running
 
   await race(
-    () => { _ = await toasts.show_with_button(disturbed.notice(), "OK", kind: :warning, duration: 0s) },
+    () => {
+      _ = await toasts.show_with_button(disturbed.notice(), "OK", kind: :warning, duration: 0s)
+    },
     () => { await until @pie.design == before },
     () => {
       await sleep(reading_time)

@@ -43,6 +43,10 @@ pub fn Pie.of(design: Design) -> Pie? {
     pie.design.is_drawn_like(design) and pie.has_the_flips_of(design)
   }
 
+  claim if result is some(pie) {
+    Layout.fit(design) is some(fitted) and pie.width_mm == fitted.width_mm
+  }
+
   Pie.woven(design, try Layout.fit(design))
 }
 
