@@ -51,7 +51,13 @@ pub fn Pie.of(design: Design) -> Pie? {
 }
 
 // Gives the same pie as `of`, or none if finding room for it would take a search.
-pub fn Pie.at_first_try(design: Design) -> Pie? { Pie.woven(design, try Layout.first_try(design)) }
+pub fn Pie.at_first_try(design: Design) -> Pie? {
+  claim if result is some(pie) {
+    pie.design.is_drawn_like(design) and pie.has_the_flips_of(design)
+  }
+
+  Pie.woven(design, try Layout.first_try(design))
+}
 
 fn Pie.woven(design: Design, take fitted: Layout) -> Pie? {
   claim if result is some(pie) {
