@@ -9,6 +9,17 @@ pub fn choose(tab: BrowserTab, button: Str) {
   settle()
 }
 
+// Leaves the templates showing.
+pub fn cut_at_most(tab: BrowserTab, cm: Int) {
+  tab.click("Templates")
+  tab.type("Longest piece", "{cm}")
+}
+
+pub fn longest_piece(tab: BrowserTab) -> Text {
+  tab.click("Templates")
+  tab.value("Longest piece")
+}
+
 pub fn open_page() -> BrowserTab {
   tab = open_tab("/")
   settle()

@@ -14,6 +14,8 @@ pub const narrowest_mm = 4
 pub const widest_mm = 16
 pub const smallest_dish_cm = 18
 pub const largest_dish_cm = 30
+pub const least_piece_cm = 10
+pub const most_piece_cm = 60
 
 const reach = 1200
 const most_points = 4000
@@ -22,6 +24,7 @@ const shortest_line = 100.0
 pub type Copies = Int where 1 <= it <= most_copies
 pub type WidthMm = Int where narrowest_mm <= it <= widest_mm
 pub type DishCm = Int where smallest_dish_cm <= it <= largest_dish_cm
+pub type PieceCm = Int where least_piece_cm <= it <= most_piece_cm
 pub type Offset = Int where -reach <= it <= reach
 pub type Point = (Offset, Offset)
 
@@ -56,6 +59,7 @@ pub data Design {
   inversions: List<Point> = [],
   width_mm: WidthMm = 10,
   dish_cm: DishCm = 23,
+  longest_piece_cm: PieceCm = 30,
 } where lines.size <= most_lines
 
 pub Design is Json
@@ -66,5 +70,5 @@ pub fn Design.unflipped(self) -> Design { Design { ..self, flips: [], inversions
 
 // The two designs differ in nothing but their flips and inversions.
 pub spec fn Design.is_drawn_like(self, other: Design) -> Bool {
-  @lines == other.lines and @width_mm == other.width_mm and @dish_cm == other.dish_cm
+  @lines == other.lines and @width_mm == other.width_mm and @dish_cm == other.dish_cm and @longest_piece_cm == other.longest_piece_cm
 }

@@ -4,7 +4,7 @@ import worker
 import extra/undo
 import widgets/toasts
 import ./changes { Change }
-import ./design { Design }
+import ./design { Design, PieceCm }
 import ./disturbance { Disturbance }
 import ./matching
 import ./patterns { Pattern }
@@ -62,6 +62,7 @@ pub type Job =
   | change(Change)
   | flip(on: Frozen<Pie>, crossing: Size)
   | unflip_all
+  | set_longest_piece(PieceCm)
   | undo
   | redo
   | catch_up
@@ -76,6 +77,7 @@ pub action perform(job: Job) {
     :change(change) => await make(change)
     :flip(on, crossing) => flip_counterpart(on, crossing)
     :unflip_all => unflip_all()
+    :set_longest_piece(cm) => set_longest_piece(cm)
     :undo => if @history.undo(edit @current) { finish_step() }
     :redo => if @history.redo(edit @current) { finish_step() }
     :catch_up => {}  // Every job begins with that.
@@ -161,6 +163,12 @@ fn flip_counterpart(clicked: Pie, crossing: Size) {
 fn unflip_all() {
   var after: Pie = @pie
   after.unflip_all()
+  step_to(after)
+}
+
+fn set_longest_piece(cm: PieceCm) {
+  var after: Pie = @pie
+  after.set_longest_piece(cm)
   step_to(after)
 }
 

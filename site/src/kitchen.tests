@@ -1,6 +1,6 @@
 import json
 import test_tabs { BrowserTab, css, open_blank_tab, wait }
-import ./baker { bridges_path, choose, counts, open_page, settle }
+import ./baker { bridges_path, choose, counts, longest_piece, open_page, cut_at_most, settle }
 import ./design { Line }
 import ./helpers { line }
 
@@ -19,6 +19,53 @@ test "the pie is the same after a reload, flips and sizes included" {
   tab.click("Flip")
   expect bridges_path(tab) == before and tab.value("Strip width") == "7"
   expect tab.texts(css(".flipped")) == ["5"]
+}
+
+test "the longest piece changes at once, and leaves the pie and its flip as they were" {
+  tab = open_page()
+  tab.click("Flip")
+  choose(tab, css(".crossing:nth-child(5)"))
+  before = bridges_path(tab)
+  cut_at_most(tab, 15)
+  expect (tab.stored(:local, "design") else "").contains(`"longest_piece_cm":15`)
+  tab.click("Pie")
+  expect tab.count(css(".busy")) == 0 and tab.count(css(".toast")) == 0
+  expect bridges_path(tab) == before and tab.texts(css(".flipped")) == ["5"]
+}
+
+test "the longest piece is undone and redone, and kept by a reload and by other changes" {
+  tab = open_page()
+  cut_at_most(tab, 15)
+  choose(tab, "Undo")
+  expect longest_piece(tab) == "30" and tab.is_disabled("Undo")
+  choose(tab, "Redo")
+  expect longest_piece(tab) == "15"
+  tab.reload()
+  expect longest_piece(tab) == "15"
+  tab.click("Pie")
+  choose(tab, "Star")
+  tab.type("Dish size", "26")
+  choose(tab, "Bare pie")
+  expect counts(tab) == ["0", "0"] and longest_piece(tab) == "15"
+}
+
+test "a save from before there was a longest piece opens at 30 cm" {
+  tab = open_blank_tab()
+  tab.store(:local, "design", `{"lines":[{"points":[[-200,0],[200,0]],"copies":1}],"dish_cm":20}`)
+  tab.visit("/")
+  expect counts(tab) == ["1", "0"] and longest_piece(tab) == "30"
+}
+
+test "the longest piece isn't lost to a change that's being woven, in this tab or another" {
+  (first, second) = (open_page(), open_page())
+  first.click("Hearts")
+  cut_at_most(if each(false, true) { first } else { second }, 15)
+  wait(1s)
+  for tab in [first, second] {
+    expect longest_piece(tab) == "15"
+    tab.click("Pie")
+    expect counts(tab) == ["5", "10"]
+  }
 }
 
 test "what's undone stays undone" {

@@ -84,8 +84,8 @@ view Sizes() {
   </section>
 }
 
-// The figure follows the thumb, but the pie is only woven again once that's let go.
-view Slider(label: Str, unit: Str, least: Int, most: Int, current: Int, on.pick: Int) {
+// The figure follows the thumb, but the pie is only changed once that's let go.
+pub view Slider(label: Str, unit: Str, least: Int, most: Int, current: Int, on.pick: Int) {
   var shown = current
 
   // This also puts the thumb back if its change was refused.

@@ -1,5 +1,5 @@
 // A design, together with the woven strips that it comes to.
-import ./design { Design, Point, WidthMm, point_near, vector_of }
+import ./design { Design, PieceCm, Point, WidthMm, point_near, vector_of }
 import ./layout { Layout }
 import ./matching { Outline, could_be, counterpart, have_swapped }
 import ./tangle { Crossing }
@@ -116,6 +116,13 @@ pub fn Pie.strips_of_line(self, line: Size) -> List<Size> {
   }
 
   strips
+}
+
+// Nothing is laid out or woven again, so this is immediate.
+pub fn Pie.set_longest_piece(edit self, cm: PieceCm) {
+  claim identical(self, Pie { ..old self, design: Design { ..old @design, longest_piece_cm: cm } })
+
+  @design.longest_piece_cm = cm
 }
 
 pub fn Pie.unflip_all(edit self) {

@@ -1,5 +1,5 @@
 import test_tabs { css, open_blank_tab, open_tab }
-import ./baker { bridges_path, choose, counts, open_page, settle }
+import ./baker { bridges_path, choose, counts, longest_piece, open_page, cut_at_most, settle }
 import ./helpers { across, down }
 import ./patterns { Pattern }
 
@@ -29,6 +29,34 @@ test "a damaged link says so, and leaves the pie alone" {
   settle()
   expect tab.is_visible("That link is damaged, so here is your own pie.")
   expect counts(tab) == ["4", "24"] and tab.address() == "/"
+}
+
+test "a link has the longest piece" {
+  tab = open_page()
+  cut_at_most(tab, 15)
+  tab.click("Pie")
+  choose(tab, "Copy link")
+  (_, fragment) = (tab.copied() else "").cut('#')
+  friend = open_tab("/#{fragment else ""}", browser: "friend")
+  settle()
+  expect longest_piece(friend) == "15"
+}
+
+test "an older link opens at 30 cm, and one that asks for 9 or 61 is damaged" {
+  (setting, opens_at) = each(
+    ("", some("30")),
+    (`,"longest_piece_cm":9`, none),
+    (`,"longest_piece_cm":10`, some("10")),
+    (`,"longest_piece_cm":60`, some("60")),
+    (`,"longest_piece_cm":61`, none),
+  )
+  tab = open_page()
+  cut_at_most(tab, 15)
+  design = `{"lines":[],"flips":[],"inversions":[],"width_mm":10,"dish_cm":23` + setting + "}"
+  tab.visit("/#{codec.base64_url(design)}")
+  settle()
+  expect tab.is_visible("That link is damaged, so here is your own pie.") == (opens_at is none)
+  expect longest_piece(tab) == (opens_at else "15")
 }
 
 fn link_to(pattern: Pattern) -> Text { "/#{written(Design { lines: pattern.lines() })}" }

@@ -1,8 +1,12 @@
 // The cutting templates, which print at their true size. Their drawings are in millimeters.
 import icons { Icon }
 import extra/zoomable { Zoomable }
+import ./design { PieceCm, least_piece_cm, most_piece_cm }
+import ./kitchen
+import ./panel { Slider }
 import ./pie { Pie, strip_name }
 import ./plan { Plan }
+import ./stage { UndoAndRedo }
 import ./templates { Mark, Row, Template, longest_row, templates_of }
 
 // A row has its name in a margin on its left, and the words "over" and "under" above and below it.
@@ -17,22 +21,27 @@ pub view Sheet(pie: Pie) {
   live only: Size? = if @chosen is some(strip) and strip < @all.size { strip } else { none }
 
   <div class="desk">
+    <div class="print-bar">
+      <div class="group"><LongestPiece current={pie.design.longest_piece_cm}/><UndoAndRedo/></div>
+      if not @all.is_empty() {
+        <div class="group">
+          <select aria-label="Strips to print" value={@only} on.change={@chosen = value}>
+            <option value="">"All the strips"</option>
+            for strip in 0..@all.size {
+              <option value={strip}>"Only strip {strip_name(strip)}"</option>
+            }
+          </select>
+          <button class="primary" on.click={Window.print()}>
+            <Icon name={icons.printer}/>"Print"
+          </button>
+        </div>
+      }
+    </div>
     if @all.is_empty() {
       <p class="paper empty">
         "There's nothing to cut yet. Draw a line on the pie, and its template will be here."
       </p>
     } else {
-      <div class="print-bar">
-        <select aria-label="Strips to print" value={@only} on.change={@chosen = value}>
-          <option value="">"All the strips"</option>
-          for strip in 0..@all.size {
-            <option value={strip}>"Only strip {strip_name(strip)}"</option>
-          }
-        </select>
-        <button class="primary" on.click={Window.print()}>
-          <Icon name={icons.printer}/>"Print"
-        </button>
-      </div>
       <section class="paper">
         <h2>"Cutting templates"</h2>
         <Instructions pie={pie}/>
@@ -51,6 +60,19 @@ pub view Sheet(pie: Pie) {
         <div class="on-paper"><Plan pie={pie} only={@only}/></div>
       </section>
     }
+  </div>
+}
+
+view LongestPiece(current: PieceCm) {
+  <div class="longest">
+    <Slider
+      label="Longest piece"
+      unit="cm"
+      least={least_piece_cm}
+      most={most_piece_cm}
+      current={current}
+      on.pick={if PieceCm.of(value) is some(cm) { kitchen.perform(:set_longest_piece(cm)) }}
+    />
   </div>
 }
 

@@ -19,29 +19,31 @@ pub view Stage() {
       }
       <tools.Overlay/>
     </div>
-    <div class="history">
-      <button
-        class="icon"
-        aria-label="Undo"
-        data-tip="Undo"
-        disabled={not kitchen.can_undo}
-        on.click={kitchen.perform(:undo)}
-      >
-        <Icon name={icons.undo_2}/>
-      </button>
-      <button
-        class="icon"
-        aria-label="Redo"
-        data-tip="Redo"
-        disabled={not kitchen.can_redo}
-        on.click={kitchen.perform(:redo)}
-      >
-        <Icon name={icons.redo_2}/>
-      </button>
-    </div>
+    <div class="history"><UndoAndRedo/></div>
     <oven.Timer/>
     if kitchen.is_weaving { <p class="busy" role="status">"Weaving…"</p> }
   </div>
+}
+
+pub view UndoAndRedo() {
+  <button
+    class="icon"
+    aria-label="Undo"
+    data-tip="Undo"
+    disabled={not kitchen.can_undo}
+    on.click={kitchen.perform(:undo)}
+  >
+    <Icon name={icons.undo_2}/>
+  </button>
+  <button
+    class="icon"
+    aria-label="Redo"
+    data-tip="Redo"
+    disabled={not kitchen.can_redo}
+    on.click={kitchen.perform(:redo)}
+  >
+    <Icon name={icons.redo_2}/>
+  </button>
 }
 
 view TurnedOver(pie: Pie, crossings: List<Size>) {
