@@ -3,7 +3,7 @@ import json
 import random { Rng }
 import ./design { Copies, largest_dish_cm, most_copies, narrowest_mm, smallest_dish_cm, widest_mm }
 import ./disturbance { Disturbance }
-import ./helpers { across, arc, expect_sound_rows, expect_sound_strips, line, pie_of }
+import ./helpers { across, arc, expect_sound_pieces, expect_sound_strips, line, pie_of }
 import ./layout { Layout }
 import ./matching
 import ./shaping
@@ -97,7 +97,7 @@ fn is_right_handed(pie: Pie, crossing: Size) -> Bool {
 
 fn expect_sound(pie: Pie) {
   expect_sound_strips(pie.weave.tangle, pie.width)
-  expect_sound_rows(pie)
+  expect_sound_pieces(pie)
   expect pie.width_mm <= pie.design.width_mm
   expect (pie.width * F64(pie.design.dish_cm) / 200.0).is_near(F64(pie.width_mm), 0.000001)
 

@@ -1,4 +1,4 @@
-import ./helpers { across, down, pie_of, points, points_in, polygon, polyline }
+import ./helpers { across, down, marks_of, pie_of, place_on, points, points_in, polygon, polyline }
 import ./patterns { Pattern }
 
 test "a loop's path is closed" {
@@ -35,18 +35,25 @@ test "in every pattern, each bridge lies along the strand that the templates cal
   drawn = points_in(bridges_path(pie, 0.0)).chunks(11).list()
   expect drawn.size == pie.crossings().size
   for template in templates.templates_of(pie) {
-    curve = pie.weave.tangle.strips[template.strip]
-    for mark in template.rows.flat_map(row => row.marks) {
-      middle = (mark.from + mark.to) / 2.0 * pie.design.units_per_mm()
-      along = templates.start_of(pie, template.strip) + middle
-      expect curve.at(along).distance(pie.crossings()[mark.number - 1].at) < 0.1
+    for piece in template.pieces {
+      for mark in marks_of(piece) {
+        middle = if piece.end.meets == :hidden and mark == marks_of(piece).last() {
+          templates.in_mm(piece.length() - piece.end.spare)
+        } else {
+          (mark.from + mark.to) / 2.0
+        }
 
-      // Half a width from the crossing, only the top strand is still under the bridge's middle.
-      beyond = curve.at(along + pie.width / 2.0)
-      is_covered = Curve(drawn[mark.number - 1].list())
-        .resampled(1.0).points
-        .any(point => point.distance(beyond) < 3.0)
-      expect is_covered == mark.is_over
+        expect place_on(pie, template.strip, piece, middle)
+            .distance(pie.crossings()[mark.number - 1].at)
+          < 0.1
+
+        // Half a width from the crossing, only the top strand is still under the bridge's middle.
+        beyond = place_on(pie, template.strip, piece, middle + F64(pie.width_mm) / 2.0)
+        is_covered = Curve(drawn[mark.number - 1].list())
+          .resampled(1.0).points
+          .any(point => point.distance(beyond) < 3.0)
+        expect is_covered == mark.is_over
+      }
     }
   }
 }

@@ -9,6 +9,10 @@ pub const crust_spare = 10 * millimeter
 // The stretch of a strip that's over or under another at a crossing.
 pub data Overlap { from: Int, middle: Int, to: Int, is_under: Bool } where from < middle < to
 
+pub fn Overlap.moved(self, by: Int) -> Overlap {
+  Overlap { from: @from + by, middle: @middle + by, to: @to + by, is_under: @is_under }
+}
+
 pub data FlatStrip { length: Int, is_loop: Bool, join_spare: Int, overlaps: List<Overlap> }
   where length > 0
     and 0 < join_spare <= widest_mm * millimeter / 2

@@ -1,11 +1,12 @@
 // Shapes and measurements that several files' tests share.
 import random { Rng }
+import ./crowding
 import ./curve { Curve }
 import ./design { Copies, Design, Line, rim }
 import ./pie { Pie }
 import ./shaping
 import ./tangle { Tangle }
-import ./templates { longest_row, templates_of }
+import ./templates { Mark, Piece, in_mm, longest_row, templates_of }
 import ./vector { Vector }
 
 pub fn points(pairs: [(Int, Int)]) -> List<Vector> {
@@ -97,20 +98,67 @@ pub fn expect_sound_strips(tangle: Tangle, width: F64) {
   }
 }
 
-// Rows fit the paper, add up to the strip, and hold their marks whole.
-pub fn expect_sound_rows(pie: Pie) {
-  for template in templates_of(pie) {
-    var reached = 0.0
-    for row in template.rows {
-      expect row.from == reached and 0.0 < row.to - row.from <= longest_row + 0.001
-      for mark in row.marks {
-        expect reached - 0.001 <= mark.from < mark.to <= row.to + 0.001
-        reached = mark.to
-      }
+pub fn marks_of(piece: Piece) -> List<Mark> { piece.rows.flat_map(row => row.marks) }
 
-      reached = row.to
+// Where on the pie a place is that's `mm` from the tip of a piece.
+pub fn place_on(pie: Pie, strip: Size, piece: Piece, mm: F64) -> Vector {
+  from_start = (mm - in_mm(piece.start.spare)) * pie.design.units_per_mm()
+  pie.weave.tangle.strips[strip].at(templates.along_strip(pie, strip, piece.start.at) + from_start)
+}
+
+// Measures the pieces against the pie itself.
+pub fn expect_sound_pieces(pie: Pie) {
+  for template in templates_of(pie) {
+    var total = 0.0
+    for piece in template.pieces {
+      expect piece.length() <= pie.design.longest_piece_cm * 10_000
+      total += in_mm(piece.length() - piece.start.spare - piece.end.spare)
+      expect_sound_rows(piece)
+      expect_sound_end(pie, template.strip, piece)
+      for mark in marks_of(piece) {
+        if mark.to > in_mm(piece.length() - piece.end.spare) { continue }
+        middle = place_on(pie, template.strip, piece, (mark.from + mark.to) / 2.0)
+        expect middle.distance(pie.crossings()[mark.number - 1].at) < 0.1
+      }
     }
 
-    expect reached == template.length
+    length = pie.weave.tangle.strips[template.strip].length() / pie.design.units_per_mm()
+    expect total.is_near(length, 0.001)
   }
+}
+
+fn expect_sound_end(pie: Pie, strip: Size, piece: Piece) {
+  end = place_on(pie, strip, piece, in_mm(piece.length() - piece.end.spare))
+  expect piece.end.spare == if piece.end.meets == :crust { 10_000 } else { 500 * pie.width_mm }
+  match piece.end.meets {
+    :crust => expect end.length() > rim - 0.1
+    :hidden => {
+      last = marks_of(piece).last() else panic("nothing hides the join")
+      expect not last.is_over and end.distance(pie.crossings()[last.number - 1].at) < 0.1
+    }
+    :in_view => for strand in pie.weave.tangle.routes[strip].strands {
+      curve = pie.weave.tangle.strips[strip]
+      along = templates.along_strip(pie, strip, piece.end.at).floor_mod(curve.length())
+      reach = crowding.overlap_reach(pie.crossings()[strand.crossing], pie.width)
+      expect curve.between(along, pie.weave.tangle.place(strand).along) > reach - 0.01
+    }
+  }
+}
+
+// Rows fit the paper, add up to the piece, and hold their marks and its spare whole.
+fn expect_sound_rows(piece: Piece) {
+  var reached = 0.0
+  for row in piece.rows {
+    expect row.from == reached and 0.0 < row.to - row.from <= longest_row + 0.001
+    for mark in row.marks {
+      expect reached - 0.001 <= mark.from < mark.to <= row.to + 0.001
+      reached = mark.to
+    }
+
+    reached = row.to
+  }
+
+  expect reached == in_mm(piece.length())
+  expect piece.rows[0].to > in_mm(piece.start.spare)
+  expect piece.rows[piece.rows.size - 1].from < reached - in_mm(piece.end.spare)
 }

@@ -112,13 +112,12 @@ pub view Slider(label: Str, unit: Str, least: Int, most: Int, current: Int, on.p
 }
 
 view Figures() {
-  live total_mm = List
-    .filled_by(kitchen.pie.strip_count(), strip => templates.length_of(kitchen.pie, strip))
-    .sum()
+  live total = templates.templates_of(kitchen.pie)
+    .sum(template => template.pieces.sum(piece => piece.length()))
 
   <dl class="figures">
     <div><dt>"Strips"</dt><dd>{kitchen.pie.strip_count()}</dd></div>
     <div><dt>"Crossings"</dt><dd>{kitchen.pie.crossings().size}</dd></div>
-    <div><dt>"To cut"</dt><dd>"{(@total_mm / 10.0).to_fixed(0)} cm"</dd></div>
+    <div><dt>"To cut"</dt><dd>"{(templates.in_mm(@total) / 10.0).to_fixed(0)} cm"</dd></div>
   </dl>
 }

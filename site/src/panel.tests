@@ -14,12 +14,12 @@ fn drawn_width(tab: BrowserTab) -> F64 {
   (width.to_float() else panic("no width")).round()
 }
 
-test "the strips are drawn to scale, and are as long as the dish is wide" {
+test "the strips are drawn to scale, and are as long as the dish is wide, plus their spare" {
   tab = open_bare_pie()
   draw(tab, [(-200, 0), (200, 0)])
   draw(tab, [(0, -200), (0, 200)])
   slide(tab, "Dish size", 20)
-  expect tab.texts(css(".figures dd")) == ["2", "1", "40 cm"] and drawn_width(tab) == 100.0
+  expect tab.texts(css(".figures dd")) == ["2", "1", "44 cm"] and drawn_width(tab) == 100.0
   slide(tab, "Strip width", 15)
   expect drawn_width(tab) == 150.0 and tab.is_visible("15 mm")
 }

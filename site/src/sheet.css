@@ -42,10 +42,13 @@ text { fill: #33201a; dominant-baseline: central; }
 .cut { fill: none; stroke: #33201a; stroke-width: 0.3; }
 .join { stroke-dasharray: 1 0.8; }
 
-.mark rect { fill: #fff; stroke: #33201a; stroke-width: 0.12; }
-.mark text { text-anchor: middle; }
-.crossing-number { font-weight: 700; }
-.under rect { fill: #cdbca6; }
+.band { fill: #fff; }
+.band.under { fill: #cdbca6; }
+.band, .spare, .hatch, .leader { stroke: #33201a; stroke-width: 0.12; }
+.mark text, .name { text-anchor: middle; }
+.crossing-number, .name { font-weight: 700; stroke: #fff; stroke-width: 0.12em; paint-order: stroke; }
+.name { fill: #a3122f; font-style: italic; }
+.runs-left { text-anchor: end; }
 
 @media print {
   .desk { display: block; min-height: 0; padding: 0; background: none; }

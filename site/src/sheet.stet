@@ -2,16 +2,19 @@
 import icons { Icon }
 import extra/zoomable { Zoomable }
 import ./design { PieceCm, least_piece_cm, most_piece_cm }
+import ./flat { End }
 import ./kitchen
 import ./panel { Slider }
 import ./pie { Pie, strip_name }
 import ./plan { Plan }
 import ./stage { UndoAndRedo }
-import ./templates { Mark, Row, Template, longest_row, templates_of }
+import ./templates { Mark, Piece, Row, Template, in_mm, longest_row, templates_of }
 
-// A row has its name in a margin on its left, and the words "over" and "under" above and below it.
+// A row has its place in a margin on its left, and the words "over" and "under" above and below it.
+// Beyond those, a piece's first and last rows say what its ends meet.
 const name_margin = 9.0
 const word_margin = 4.0
+const end_margin = 3.5
 
 pub view Sheet(pie: Pie) {
   var chosen: Size? = none
@@ -79,7 +82,8 @@ view LongestPiece(current: PieceCm) {
 view Instructions(pie: Pie) {
   <p class="summary">"Strips {pie.width_mm} mm wide, for a {pie.design.dish_cm} cm dish."</p>
   <p>
-    "Print at actual size, and tape each strip's rows together at the dashed ends. "
+    "Print at actual size, and tape each piece's rows together at the dashed ends. "
+    "The hatched tips are spare, to press into the crust or the next piece. "
     "Every number is on the templates twice: lay its "
     <b>"over"</b>
     " on top of its shaded "
@@ -92,6 +96,15 @@ view Instructions(pie: Pie) {
     role="img"
     aria-label="A ruler that should measure 5 cm"
   >
+    <pattern
+      id="hatching"
+      width="1"
+      height="1"
+      patternUnits="userSpaceOnUse"
+      patternTransform="rotate(45)"
+    >
+      <path class="hatch" d="M0.5 0v1"/>
+    </pattern>
     <path class="cut" d="M{name_margin} 1v4h50v-4m-10 2v2m-10 -2v2m-10 -2v2m-10 -2v2"/>
     <text class="aside" x={name_margin + 53.0} y="4">
       "On paper, this ruler should measure 5 cm."
@@ -100,52 +113,135 @@ view Instructions(pie: Pie) {
 }
 
 view Strip(template: Template, width: F64) {
-  live name = strip_name(template.strip)
-  live kind = if template.is_loop { "a loop, so pinch its ends together" } else { "crust to crust" }
-
-  <article class="template" aria-label="Strip {@name}">
-    <h3>"Strip {@name} " <small>"{(template.length / 10.0).to_fixed(1)} cm, {@kind}"</small></h3>
-    for i, row in template.rows key i {
-      <svg
-        class="row"
-        viewBox="{-name_margin} {-word_margin} {name_margin + longest_row + 1.0} {width + 2.0 * word_margin}"
-        width="180mm"
-      >
-        <text class="aside" x={-name_margin} y={width / 2.0}>"{i + 1}/{template.rows.size}"</text>
-        <Outline row={row} width={width} is_first={i == 0} is_last={i + 1 == template.rows.size}/>
-      </svg>
+  <article class="template" aria-label="Strip {strip_name(template.strip)}">
+    for i, piece in template.pieces key i {
+      <PieceTemplate
+        piece={piece}
+        name={template.piece_name(i)}
+        start_note={meeting(piece.start.meets, template.piece_name(i - 1))}
+        end_note={meeting(piece.end.meets, template.piece_name(i + 1))}
+        width={width}
+      />
     }
   </article>
 }
 
-view Outline(row: Row, width: F64, is_first: Bool, is_last: Bool) {
+fn meeting(end: End, neighbor: Str) -> Text {
+  match end {
+    :crust => "Meets the crust"
+    :hidden => "Meets {neighbor}, in a hidden join"
+    :in_view => "Meets {neighbor}, in a join that will show"
+  }
+}
+
+view PieceTemplate(piece: Piece, name: Str, start_note: Str, end_note: Str, width: F64) {
+  <div class="piece" role="group" aria-label="Piece {name}">
+    <h3>"{name} " <small>"{(in_mm(piece.length()) / 10.0).to_fixed(1)} cm"</small></h3>
+    for i, row in piece.rows key i {
+      (is_first, is_last) = (i == 0, i + 1 == piece.rows.size)
+      above = word_margin + (if is_first { end_margin } else { 0.0 })
+      below = word_margin + (if is_last { end_margin } else { 0.0 })
+      <svg
+        class="row"
+        viewBox="{-name_margin} {-above} {name_margin + longest_row + 1.0} {above + width + below}"
+        width="180mm"
+      >
+        <text class="aside" x={-name_margin} y={width / 2.0}>"{i + 1}/{piece.rows.size}"</text>
+        <Outline
+          row={row}
+          name={name}
+          width={width}
+          start_spare={if is_first { in_mm(piece.start.spare) } else { 0.0 }}
+          end_spare={if is_last { in_mm(piece.end.spare) } else { 0.0 }}
+        />
+        if is_first {
+          <Note words={start_note} x={0.0} edge={0.0} y={1.8 - above}/>
+        }
+        if is_last {
+          <Note words={end_note} x={row.to - row.from} edge={width} y={width + below - 1.8}/>
+        }
+      </svg>
+    }
+  </div>
+}
+
+// The words have a line to their corner of the piece, and run whichever way has more room.
+view Note(words: Str, x: F64, edge: F64, y: F64) {
+  live runs_left = x > longest_row / 2.0
+
+  <path class="leader" d="M{x} {edge}V{y}"/>
+  <text
+    class="aside meets"
+    class.runs-left={@runs_left}
+    x={x + (if @runs_left { -1.0 } else { 1.0 })}
+    y={y}
+  >
+    {words}
+  </text>
+}
+
+// An end that has no spare is taped to another row.
+view Outline(row: Row, name: Str, width: F64, start_spare: F64, end_spare: F64) {
   live length = row.to - row.from
+  live size = min(0.55 * width, 4.5)
+  live gap = widest_gap(row, start_spare, end_spare)
+
+  // If the name doesn't fit between the marks, it goes above their numbers.
+  live is_crowded = @gap.1 - @gap.0 < 0.75 * @size * F64(name.size)
 
   <rect class="pastry" width={@length} height={width}/>
   for i, mark in row.marks key i {
-    <Band mark={mark} from={mark.from - row.from} width={width}/>
+    <rect
+      class="band"
+      class.under={not mark.is_over}
+      x={mark.from - row.from}
+      width={mark.to - mark.from}
+      height={width}
+    />
+  }
+  if start_spare > 0.0 { <Spare from={0.0} length={start_spare} width={width}/> }
+  if end_spare > 0.0 {
+    <Spare from={@length - end_spare} length={end_spare} width={width}/>
+  }
+  for i, mark in row.marks key i {
+    <Number
+      mark={mark}
+      x={(mark.from + mark.to) / 2.0 - row.from}
+      y={width * (if @is_crowded { 0.7 } else { 0.5 })}
+      size={@size}
+      width={width}
+    />
+  }
+  if @is_crowded {
+    <text class="name" x={@length / 2.0} y={0.25 * width} font-size={min(0.4 * width, 4.5)}>
+      {name}
+    </text>
+  } else {
+    <text class="name" x={(@gap.0 + @gap.1) / 2.0} y={width / 2.0} font-size={@size}>{name}</text>
   }
   <path class="cut" d="M0 0h{@length}M0 {width}h{@length}"/>
-  <path class="cut" class.join={not is_first} d="M0 0v{width}"/>
-  <path class="cut" class.join={not is_last} d="M{@length} 0v{width}"/>
+  <path class="cut" class.join={start_spare == 0.0} d="M0 0v{width}"/>
+  <path class="cut" class.join={end_spare == 0.0} d="M{@length} 0v{width}"/>
 }
 
-view Band(mark: Mark, from: F64, width: F64) {
-  live length = mark.to - mark.from
+// From where to where a row has most room that's neither a mark nor spare.
+fn widest_gap(row: Row, start_spare: F64, end_spare: F64) -> (F64, F64) {
+  starts = [start_spare] + row.marks.map(mark => mark.to - row.from)
+  ends = row.marks.map(mark => mark.from - row.from) + [row.to - row.from - end_spare]
+  gaps = List.filled_by(starts.size, i => (starts[i], ends[i]))
+  gaps.max_by(((from, to)) => to - from) else panic("a row has one more gap than it has marks")
+}
 
+view Spare(from: F64, length: F64, width: F64) {
+  <rect class="spare" x={from} width={length} height={width} fill="url(#hatching)"/>
+}
+
+view Number(mark: Mark, x: F64, y: F64, size: F64, width: F64) {
   <g class="mark" class.under={not mark.is_over}>
-    <rect x={from} width={@length} height={width}/>
-    <text
-      class="crossing-number"
-      x={from + @length / 2.0}
-      y={width / 2.0}
-      font-size={min(0.55 * width, 4.5)}
-    >
-      {mark.number}
-    </text>
+    <text class="crossing-number" x={x} y={y} font-size={size}>{mark.number}</text>
     <text
       class="level"
-      x={from + @length / 2.0}
+      x={x}
       y={if mark.is_over { -1.8 } else { width + 1.8 }}
       font-size={min(0.45 * width, 2.8)}
     >

@@ -1,5 +1,5 @@
-import test_tabs { BrowserTab, css, role }
-import ./baker { choose, draw, open_bare_pie, open_page, settle }
+import test_tabs { BoundingBox, BrowserTab, css, role }
+import ./baker { choose, cut_at_most, draw, open_bare_pie, open_page, settle }
 
 with test_tabs
 
@@ -59,18 +59,22 @@ test "on paper, a template is at its true size" {
   tab = open_ladder()
   tab.click("Templates")
   tab.type("Strips to print", "Only strip A")
-  expect tab.texts(css("h3")) == ["Strip A 20.0 cm, crust to crust"]
+  expect tab.texts(css("h3")) == ["A1 22.0 cm"]
   expect tab.is_visible(role(:button, "Print"))
   tab.set_printing(true)
   expect not tab.is_visible(role(:button, "Print")) and tab.count(css(".on-paper .tint")) == 1
 
-  // Crossing 1 is 70 mm from the start, and crossing 2 is 70 mm from the end, in the second row.
+  // With the spare, each crossing is 80 mm from its end, and the second is in the second row.
   pixels_a_mm = 96.0 / 25.4
-  (rows, bands) = (tab.bounding_boxes(css(".pastry")), tab.bounding_boxes(css(".mark rect")))
-  expect (rows.sum(row => row.width) / pixels_a_mm).is_near(200.0, 0.5)
+  (rows, bands) = (tab.bounding_boxes(css(".pastry")), tab.bounding_boxes(css(".band")))
+  expect (rows.sum(row => row.width) / pixels_a_mm).is_near(220.0, 0.5)
   expect (rows[0].height / pixels_a_mm).is_near(10.0, 0.1)
-  expect ((bands[0].x - rows[0].x) / pixels_a_mm).is_near(65.0, 1.0)
-  expect ((rows[1].x + rows[1].width - bands[1].x) / pixels_a_mm).is_near(75.0, 1.0)
+  expect ((bands[0].x - rows[0].x) / pixels_a_mm).is_near(75.0, 1.0)
+  expect ((rows[1].x + rows[1].width - bands[1].x) / pixels_a_mm).is_near(85.0, 1.0)
+  spares = tab.bounding_boxes(css(".spare"))
+  expect spares.size == 2 and spares.all(spare => (spare.width / pixels_a_mm).is_near(10.0, 0.2))
+  expect spares[0].x.is_near(rows[0].x, 0.5)
+  expect (spares[1].x + spares[1].width).is_near(rows[1].x + rows[1].width, 0.5)
 }
 
 test "only the ends that are to be taped together are dashed" {
@@ -78,6 +82,92 @@ test "only the ends that are to be taped together are dashed" {
   tab.click("Templates")
   expect tab.attribute(css("[aria-label='Strip A'] svg:first-of-type .join"), "d") != "M0 0v10"
   expect tab.attribute(css("[aria-label='Strip A'] svg:last-of-type .join"), "d") == "M0 0v10"
+}
+
+fn on_piece(tab: BrowserTab, piece: Str, selector: Str) -> List<Text> {
+  tab.texts(css("[aria-label='Piece {piece}'] {selector}"))
+}
+
+fn to_cut(tab: BrowserTab) -> Text {
+  tab.click("Pie")
+  tab.texts(css(".figures dd"))[2]
+}
+
+test "a line across the pie is one piece, or two with a join that shows" {
+  tab = open_bare_pie()
+  draw(tab, [(-200, 0), (200, 0)])
+  expect to_cut(tab) == "25 cm"
+  tab.click("Templates")
+  expect tab.texts(css("h3")) == ["A1 25.0 cm"]
+  expect on_piece(tab, "A1", ".meets") == ["Meets the crust", "Meets the crust"]
+  cut_at_most(tab, 20)
+  expect tab.texts(css("h3")) == ["A1 13.0 cm", "A2 13.0 cm"]
+  expect on_piece(tab, "A1", ".meets") == ["Meets the crust", "Meets A2, in a join that will show"]
+  expect on_piece(tab, "A2", ".meets") == ["Meets A1, in a join that will show", "Meets the crust"]
+  expect to_cut(tab) == "26 cm"
+}
+
+// A goes across, and over B.
+fn open_cross() -> BrowserTab {
+  tab = open_bare_pie()
+  draw(tab, [(-200, 0), (200, 0)])
+  draw(tab, [(0, -200), (0, 200)])
+  cut_at_most(tab, 15)
+  tab
+}
+
+test "the strip that goes under hides its join, and a flip swaps which that is" {
+  tab = open_cross()
+  (top, bottom) = each(("A", "B"), ("B", "A"))
+  if top == "B" {
+    for button in ["Pie", "Flip", "Crossing 1: A over B", "Templates"] { choose(tab, button) }
+  }
+
+  expect tab.texts(css("[aria-label='Strip {bottom}'] small")) == ["13.0 cm", "13.0 cm"]
+  expect tab.texts(css("[aria-label='Strip {top}'] small")).sorted() == ["12.5 cm", "13.5 cm"]
+  expect marks(tab, bottom) == ["1 under"] and on_piece(tab, "{bottom}1", ".level") == ["under"]
+  expect marks(tab, top) == ["1 over"]
+  expect on_piece(tab, "{bottom}1", ".meets")[1] == "Meets {bottom}2, in a hidden join"
+  expect on_piece(tab, "{top}1", ".meets")[1] == "Meets {top}2, in a join that will show"
+}
+
+test "however the rosette is cut, each number is printed once as over and once as under" {
+  (cm, pieces, meets) = each((30, 8, ["A2", "A2"]), (60, 4, ["A1", "A1"]), (15, 16, ["A4", "A2"]))
+  tab = open_page()
+  cut_at_most(tab, cm)
+  expect tab.count(css(".piece")) == pieces
+  expect on_piece(tab, "A1", ".meets") == meets.map(name => "Meets {name}, in a hidden join")
+  wanted = List.filled_by(24, i => i + 1).flat_map(n => ["{n} over", "{n} under"])
+  expect ["A", "B", "C", "D"].flat_map(strip => marks(tab, strip)).sorted() == wanted.sorted()
+}
+
+test "To cut includes the spare" {
+  tab = open_page()
+  expect to_cut(tab) == "210 cm"
+  choose(tab, "Lattice")
+  expect to_cut(tab) == "351 cm"
+}
+
+test "every row has its piece's name inside its outline, clear of the numbers" {
+  (pattern, mm, cm) = each(("Rosette", 10, 60), ("Lattice", 12, 10), ("Plait", 4, 10))
+  tab = open_page()
+  tab.type("Strip width", "{mm}")
+  choose(tab, pattern)
+  cut_at_most(tab, cm)
+  expect on_piece(tab, "A1", ".name") == List.filled(on_piece(tab, "A1", ".row").size, "A1")
+  (rows, names) = (tab.bounding_boxes(css(".pastry")), tab.bounding_boxes(css(".name")))
+  numbers = tab.bounding_boxes(css(".mark .crossing-number")).map(ink)
+  expect rows.size == names.size
+  for i, name in names.map(ink) {
+    expect rows[i].x < name.x and name.x + name.width < rows[i].x + rows[i].width
+    expect rows[i].y < name.y and name.y + name.height < rows[i].y + rows[i].height
+    expect not numbers.any(number => number.overlaps(name))
+  }
+}
+
+// Capitals and digits fill only the middle of a line of text.
+fn ink(line: BoundingBox) -> BoundingBox {
+  BoundingBox { ..line, y: line.y + 0.18 * line.height, height: 0.64 * line.height }
 }
 
 // The middles of some things on the laying plan, in whole centimeters from the 20 cm dish's center.

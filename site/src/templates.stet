@@ -1,7 +1,9 @@
-// Straightens each strip into a cutting template, with a numbered mark at each of its crossings.
-// Lengths here are in millimeters.
+// Straightens each strip and cuts it into pieces, with a numbered mark at each of its crossings.
+// Marks and rows are in millimeters from the tip of their piece, and other lengths in micrometers.
 import ./crowding { overlap_reach }
-import ./pie { Pie }
+import ./cutting
+import ./flat { End, FlatStrip, Overlap, centimeter, millimeter }
+import ./pie { Pie, strip_name }
 import ./tangle { Route, Strand, visits }
 import ./weave { Weave }
 
@@ -11,19 +13,35 @@ pub const longest_row = 170.0
 // The part of a strip that overlaps another at a crossing.
 pub data Mark { number: Int, is_over: Bool, from: F64, to: F64 }
 
-// A long strip is printed in several rows, to be taped end to end.
+// A long piece is printed in several rows, to be taped end to end.
 pub data Row { from: F64, to: F64, marks: List<Mark> }
 
-pub data Template { strip: Size, is_loop: Bool, length: F64, rows: List<Row> }
+// Where along its strip a piece begins or ends, and how much is added there.
+pub data Tip { at: Int, meets: End, spare: Int }
+
+pub data Piece { start: Tip, end: Tip, rows: List<Row> }
+
+pub fn Piece.length(self) -> Int { @start.spare + @end.at - @start.at + @end.spare }
+
+// A loop's first piece begins where the loop is opened, which is past `skipped` of its crossings.
+// They come at the end instead.
+pub data Template { strip: Size, is_loop: Bool, skipped: Size, pieces: List<Piece> }
+
+// The piece before a loop's first is its last, and the one after its last is its first.
+pub fn Template.piece_name(self, piece: Int) -> Text {
+  "{strip_name(@strip)}{piece.floor_mod(@pieces.size) + 1}"
+}
 
 spec fn marks_in(rows: [Row]) -> [Mark] { rows.flat_map(row => row.marks) }
+
+spec fn marks_on(pieces: [Piece]) -> [Mark] { pieces.flat_map(piece => marks_in(piece.rows)) }
 
 spec fn marked(marks: [Mark], number: Int, is_over: Bool) -> Int {
   marks.count(mark => mark.number == number and mark.is_over == is_over)
 }
 
 spec fn appearances(templates: [Template], number: Int, is_over: Bool) -> Int {
-  templates.sum(template => marked(marks_in(template.rows), number, is_over))
+  templates.sum(template => marked(marks_on(template.pieces), number, is_over))
 }
 
 // The marks are those of the strands, in the same order, and say what the weave says.
@@ -35,7 +53,17 @@ spec fn follows(marks: [Mark], strands: [Strand], weave: Weave) -> Bool {
   }
 }
 
-// Read along a template, and on round the seam of a loop, "over" and "under" take turns, except
+spec fn follows_route(template: Template, route: Route, weave: Weave) -> Bool {
+  template.skipped <= route.strands.size
+    and (route.is_loop or template.skipped == 0)
+    and follows(
+      marks_on(template.pieces),
+      route.strands[template.skipped..] + route.strands[..template.skipped],
+      weave,
+    )
+}
+
+// Read along a strip's pieces, and on round a loop, "over" and "under" take turns, except
 // between a flipped crossing and one that isn't.
 spec fn alternates(marks: [Mark], is_loop: Bool, flipped: [Bool]) -> Bool {
   (every i in 1..marks.size { take_turns(marks[i - 1], marks[i], flipped) })
@@ -56,7 +84,7 @@ pub fn templates_of(pie: Pie) -> List<Template> {
 
   claim result.size == pie.strip_count()
   claim every i, template in result {
-    follows(marks_in(template.rows), pie.weave.tangle.routes[i].strands, pie.weave)
+    follows_route(template, pie.weave.tangle.routes[i], pie.weave)
   }
 
   claim every i, template in result {
@@ -64,7 +92,7 @@ pub fn templates_of(pie: Pie) -> List<Template> {
   }
 
   claim every template in result {
-    alternates(marks_in(template.rows), template.is_loop, pie.weave.flipped)
+    alternates(marks_on(template.pieces), template.is_loop, pie.weave.flipped)
   }
 
   templates = List.filled_by(pie.strip_count(), strip => template_of(pie, strip))
@@ -80,28 +108,76 @@ pub fn templates_of(pie: Pie) -> List<Template> {
 }
 
 fn template_of(pie: Pie, strip: Size) -> Template {
-  claim follows(marks_in(result.rows), pie.weave.tangle.routes[strip].strands, pie.weave)
+  claim follows_route(result, pie.weave.tangle.routes[strip], pie.weave)
   claim result.strip == strip and result.is_loop == pie.weave.tangle.strips[strip].is_loop
-  claim alternates(marks_in(result.rows), result.is_loop, pie.weave.flipped)
+  claim alternates(marks_on(result.pieces), result.is_loop, pie.weave.flipped)
 
   route = pie.weave.tangle.routes[strip]
+  straight = flattened(pie, strip)
+  cuts = cutting.best_cuts(straight, pie.design.longest_piece_cm * centimeter)
+  skipped = straight.overlaps.partition_point(overlap => overlap.middle <= cuts[0])
+  strands = route.strands[skipped..].list() + route.strands[..skipped].list()
+  overlaps = straight.overlaps[skipped..].list()
+    + straight.overlaps[..skipped].map(overlap => overlap.moved(straight.length))
+
+  var pieces = List<Piece>(), done = 0
+  for i in 1..cuts.size {
+    // The crossing that hides a join goes to the piece that ends there.
+    next = done
+      + (overlaps[done..].find_where(overlap => overlap.middle > cuts[i]) else overlaps.size - done)
+    (start, end) = (tip_at(straight, cuts[i - 1]), tip_at(straight, cuts[i]))
+    pieces.push(piece_of(start, end, strands[done..next], overlaps[done..next], pie.weave))
+    done = next
+  }
+
+  Template { strip, is_loop: route.is_loop, skipped, pieces }
+}
+
+fn tip_at(strip: FlatStrip, at: Int) -> Tip {
+  Tip { at, meets: strip.end_at(at), spare: strip.spare_at(at) }
+}
+
+fn piece_of(start: Tip, end: Tip, strands: [Strand], overlaps: [Overlap], weave: Weave) -> Piece {
+  claim follows(marks_in(result.rows), strands, weave)
+
+  (left, right) = (start.at - start.spare, end.at + end.spare)
+  marks = List.filled_by(strands.size, i => Mark {
+    number: strands[i].crossing + 1,
+    is_over: weave.is_over(strands[i]),
+    from: in_mm(overlaps[i].from - left),
+    to: in_mm(min(overlaps[i].to, right) - left),
+  })
+
+  Piece { start, end, rows: rows_of(marks, in_mm(right - left)) }
+}
+
+pub fn in_mm(length: Int) -> F64 { F64(length) / F64(millimeter) }
+
+fn flattened(pie: Pie, strip: Size) -> FlatStrip {
+  route = pie.weave.tangle.routes[strip]
   start = start_of(pie, strip)
-  length = length_of(pie, strip)
-  marks = route.strands.map(strand => {
+  length = measured(pie, pie.weave.tangle.strips[strip].length())
+  overlaps = route.strands.map(strand => {
     (from, to) = overlap_at(pie, strand)
-    Mark {
-      number: strand.crossing + 1,
-      is_over: pie.weave.is_over(strand),
-      from: max((from - start) / pie.design.units_per_mm(), 0.0),
-      to: min((to - start) / pie.design.units_per_mm(), length),
+    Overlap {
+      from: max(measured(pie, from - start), 0),
+      middle: measured(pie, pie.weave.tangle.place(strand).along - start),
+      to: min(measured(pie, to - start), length),
+      is_under: not pie.weave.is_over(strand),
     }
   })
 
-  Template { strip, is_loop: route.is_loop, length, rows: rows_of(marks, length) }
+  FlatStrip { length, is_loop: route.is_loop, join_spare: pie.width_mm * millimeter / 2, overlaps }
 }
 
-pub fn length_of(pie: Pie, strip: Size) -> F64 {
-  pie.weave.tangle.strips[strip].length() / pie.design.units_per_mm()
+// Turns a length in the pie's units into micrometers.
+fn measured(pie: Pie, length: F64) -> Int {
+  (length / pie.design.units_per_mm() * F64(millimeter)).round().to_int() else panic("not a length")
+}
+
+// How far along its strip a place on a template is, in the pie's units.
+pub fn along_strip(pie: Pie, strip: Size, at: Int) -> F64 {
+  start_of(pie, strip) + in_mm(at) * pie.design.units_per_mm()
 }
 
 // From where to where along its strip a strand overlaps the other, in the pie's units.
@@ -111,8 +187,8 @@ pub fn overlap_at(pie: Pie, strand: Strand) -> (F64, F64) {
   (along - reach, along + reach)
 }
 
-// How far along a strip its template starts, in the pie's units. A loop is opened midway between
-// two crossings, so that its seam doesn't cut a mark in two.
+// How far along a strip it's measured from, in the pie's units. For a loop that's midway between
+// two crossings, so that every mark is within one lap.
 pub fn start_of(pie: Pie, strip: Size) -> F64 {
   route = pie.weave.tangle.routes[strip]
   if not route.is_loop or route.strands.is_empty() { return 0.0 }
@@ -122,7 +198,7 @@ pub fn start_of(pie: Pie, strip: Size) -> F64 {
   (last_ends - pie.weave.tangle.strips[strip].length() + first_begins) / 2.0
 }
 
-// Breaks a strip into rows of about the same length, and never in the middle of a mark.
+// Breaks a piece into rows of about the same length, and never in the middle of a mark.
 fn rows_of(marks: [Mark], length: F64) -> List<Row> {
   claim identical(marks_in(result), marks)
 
@@ -150,9 +226,7 @@ proof fn appears_once_a_visit(
   strand: Strand,
 ) {
   require strand.crossing < weave.first_on_top.size and templates.size == routes.size
-  require every i, template in templates {
-    follows(marks_in(template.rows), routes[i].strands, weave)
-  }
+  require every i, template in templates { follows_route(template, routes[i], weave) }
 
   claim appearances(templates, strand.crossing + 1, weave.is_over(strand)) == visits(routes, strand)
 
