@@ -8,7 +8,7 @@ import ./panel { Slider }
 import ./pie { Pie, strip_name }
 import ./plan { Plan }
 import ./stage { UndoAndRedo }
-import ./templates { Mark, Piece, Row, Template, in_mm, longest_row, templates_of }
+import ./templates { Mark, Piece, Row, Summary, Template, in_mm, longest_row, templates_of }
 
 // A row has its place in a margin on its left, and the words "over" and "under" above and below it.
 // Beyond those, a piece's first and last rows say what its ends meet.
@@ -22,6 +22,7 @@ pub view Sheet(pie: Pie) {
 
   // The chosen strip may have gone, as after an undo.
   live only: Size? = if @chosen is some(strip) and strip < @all.size { strip } else { none }
+  live printed = @all.filter(template => @only is none or @only == template.strip)
 
   <div class="desk">
     <div class="print-bar">
@@ -47,11 +48,12 @@ pub view Sheet(pie: Pie) {
     } else {
       <section class="paper">
         <h2>"Cutting templates"</h2>
-        <Instructions pie={pie}/>
-        for template in @all key template.strip {
-          if @only is none or @only == template.strip {
-            <Strip template={template} width={F64(pie.width_mm)}/>
-          }
+        <Instructions
+          pie={pie}
+          summary={Summary.of(@printed.flat_map(template => template.pieces), pie.width_mm)}
+        />
+        for template in @printed key template.strip {
+          <Strip template={template} width={F64(pie.width_mm)}/>
         }
       </section>
       <section class="paper laying">
@@ -79,8 +81,13 @@ view LongestPiece(current: PieceCm) {
   </div>
 }
 
-view Instructions(pie: Pie) {
+view Instructions(pie: Pie, summary: Summary) {
   <p class="summary">"Strips {pie.width_mm} mm wide, for a {pie.design.dish_cm} cm dish."</p>
+  <p class="summary totals">
+    "{summary.pieces.with_noun("piece", "pieces")}, "
+    "with {summary.joins_in_view.with_noun("join", "joins")} in view. "
+    "Roll a sheet {summary.long_cm} by {summary.wide_cm} cm."
+  </p>
   <p>
     "Print at actual size, and tape each piece's rows together at the dashed ends. "
     "The hatched tips are spare, to press into the crust or the next piece. "

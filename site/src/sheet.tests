@@ -141,6 +141,31 @@ test "however the rosette is cut, each number is printed once as over and once a
   expect ["A", "B", "C", "D"].flat_map(strip => marks(tab, strip)).sorted() == wanted.sorted()
 }
 
+fn totals(tab: BrowserTab) -> Text { tab.texts(css(".totals")).join("") }
+
+test "the summary counts the pieces and the joins in view, and rounds the sheet up" {
+  tab = open_cross()
+  expect totals(tab) == "4 pieces, with 1 join in view. Roll a sheet 14 by 4 cm."
+  cut_at_most(tab, 25)
+  expect totals(tab) == "2 pieces, with 0 joins in view. Roll a sheet 25 by 2 cm."
+  tab.click("Pie")
+  tab.type("Strip width", "7")
+  settle()
+  cut_at_most(tab, 10)
+
+  // Each strip is three pieces of 8.8 cm, since a hidden join in B would leave as many in view.
+  expect totals(tab) == "6 pieces, with 4 joins in view. Roll a sheet 9 by 5 cm."
+}
+
+test "choosing a strip prints all its pieces, and the summary is then for those" {
+  tab = open_page()
+  tab.click("Templates")
+  expect totals(tab) == "8 pieces, with 0 joins in view. Roll a sheet 27 by 8 cm."
+  tab.type("Strips to print", "Only strip C")
+  expect tab.texts(css("h3")) == ["C1 26.2 cm", "C2 26.2 cm"]
+  expect totals(tab) == "2 pieces, with 0 joins in view. Roll a sheet 27 by 2 cm."
+}
+
 test "To cut includes the spare" {
   tab = open_page()
   expect to_cut(tab) == "210 cm"
@@ -205,4 +230,5 @@ test "a bare pie has nothing to print" {
   tab = open_bare_pie()
   tab.click("Templates")
   expect tab.count(css(".empty")) == 1 and tab.count(role(:button, "Print")) == 0
+  expect tab.count(css(".piece")) == 0 and totals(tab) == ""
 }

@@ -2,6 +2,7 @@
 // Marks and rows are in millimeters from the tip of their piece, and other lengths in micrometers.
 import ./crowding { overlap_reach }
 import ./cutting
+import ./design { WidthMm }
 import ./flat { End, FlatStrip, Overlap, centimeter, millimeter }
 import ./pie { Pie, strip_name }
 import ./tangle { Route, Strand, visits }
@@ -30,6 +31,23 @@ pub data Template { strip: Size, is_loop: Bool, skipped: Size, pieces: List<Piec
 // The piece before a loop's first is its last, and the one after its last is its first.
 pub fn Template.piece_name(self, piece: Int) -> Text {
   "{strip_name(@strip)}{piece.floor_mod(@pieces.size) + 1}"
+}
+
+// What there is to cut, and the sheet of pastry that it can be cut from.
+pub data Summary { pieces: Int, joins_in_view: Int, long_cm: Int, wide_cm: Int }
+
+pub fn Summary.of(pieces: [Piece], width_mm: WidthMm) -> Summary {
+  // Every piece fits along the sheet, and they all fit side by side.
+  claim every piece in pieces { piece.length() <= result.long_cm * centimeter }
+  claim 0 <= result.wide_cm * 10 - pieces.size * width_mm < 10
+
+  longest = pieces.map(piece => piece.length()).max() else 0
+  Summary {
+    pieces: pieces.size,
+    joins_in_view: pieces.count(piece => piece.end.meets == :in_view),
+    long_cm: longest.ceil_div(centimeter),
+    wide_cm: (pieces.size * width_mm).ceil_div(10),
+  }
 }
 
 spec fn marks_in(rows: [Row]) -> [Mark] { rows.flat_map(row => row.marks) }
