@@ -1,4 +1,4 @@
-import ./helpers { across, down, marks_of, pie_of, place_on, points, points_in, polygon, polyline }
+import ./helpers { across, down, pie_of, place_on, points, points_in, polygon, polyline }
 import ./patterns { Pattern }
 
 test "a loop's path is closed" {
@@ -36,9 +36,9 @@ test "in every pattern, each bridge lies along the strand that the templates cal
   expect drawn.size == pie.crossings().size
   for template in templates.templates_of(pie) {
     for piece in template.pieces {
-      for mark in marks_of(piece) {
-        middle = if piece.end.meets == :hidden and mark == marks_of(piece).last() {
-          templates.in_mm(piece.length() - piece.end.spare)
+      for mark in piece.marks() {
+        middle = if piece.end.meets == :hidden and mark == piece.marks().last() {
+          piece.spare_from()
         } else {
           (mark.from + mark.to) / 2.0
         }

@@ -6,7 +6,7 @@ import ./design { Copies, Design, Line, rim }
 import ./pie { Pie }
 import ./shaping
 import ./tangle { Tangle }
-import ./templates { Mark, Piece, in_mm, longest_row, templates_of }
+import ./templates { Piece, in_mm, longest_row, templates_of }
 import ./vector { Vector }
 
 pub fn points(pairs: [(Int, Int)]) -> List<Vector> {
@@ -98,12 +98,9 @@ pub fn expect_sound_strips(tangle: Tangle, width: F64) {
   }
 }
 
-pub fn marks_of(piece: Piece) -> List<Mark> { piece.rows.flat_map(row => row.marks) }
-
 // Where on the pie a place is that's `mm` from the tip of a piece.
 pub fn place_on(pie: Pie, strip: Size, piece: Piece, mm: F64) -> Vector {
-  from_start = (mm - in_mm(piece.start.spare)) * pie.design.units_per_mm()
-  pie.weave.tangle.strips[strip].at(templates.along_strip(pie, strip, piece.start.at) + from_start)
+  pie.weave.tangle.strips[strip].at(templates.along_strip(pie, strip, piece, mm))
 }
 
 // Measures the pieces against the pie itself.
@@ -115,8 +112,8 @@ pub fn expect_sound_pieces(pie: Pie) {
       total += in_mm(piece.length() - piece.start.spare - piece.end.spare)
       expect_sound_rows(piece)
       expect_sound_end(pie, template.strip, piece)
-      for mark in marks_of(piece) {
-        if mark.to > in_mm(piece.length() - piece.end.spare) { continue }
+      for mark in piece.marks() {
+        if mark.to > piece.spare_from() { continue }
         middle = place_on(pie, template.strip, piece, (mark.from + mark.to) / 2.0)
         expect middle.distance(pie.crossings()[mark.number - 1].at) < 0.1
       }
@@ -128,17 +125,17 @@ pub fn expect_sound_pieces(pie: Pie) {
 }
 
 fn expect_sound_end(pie: Pie, strip: Size, piece: Piece) {
-  end = place_on(pie, strip, piece, in_mm(piece.length() - piece.end.spare))
+  end = place_on(pie, strip, piece, piece.spare_from())
   expect piece.end.spare == if piece.end.meets == :crust { 10_000 } else { 500 * pie.width_mm }
   match piece.end.meets {
     :crust => expect end.length() > rim - 0.1
     :hidden => {
-      last = marks_of(piece).last() else panic("nothing hides the join")
+      last = piece.marks().last() else panic("nothing hides the join")
       expect not last.is_over and end.distance(pie.crossings()[last.number - 1].at) < 0.1
     }
     :in_view => for strand in pie.weave.tangle.routes[strip].strands {
       curve = pie.weave.tangle.strips[strip]
-      along = templates.along_strip(pie, strip, piece.end.at).floor_mod(curve.length())
+      along = templates.along_strip(pie, strip, piece, piece.spare_from()).floor_mod(curve.length())
       reach = crowding.overlap_reach(pie.crossings()[strand.crossing], pie.width)
       expect curve.between(along, pie.weave.tangle.place(strand).along) > reach - 0.01
     }

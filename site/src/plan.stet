@@ -1,20 +1,23 @@
-// A line drawing of the pie, which shows where each strip starts and where each number is.
+// A line drawing of the pie, which shows where each piece, each join and each number is.
 import ./design { rim }
 import ./drawing
-import ./pie { Pie, strip_name }
-import ./templates
+import ./pie { Pie }
+import ./templates { Piece, Template, along_strip }
+
+pub const legend = "Each arrow names a piece, and points to its far end. A dashed ring is a hidden join, and a solid bar is a join in view."
 
 // If only one strip is being printed, that one is tinted.
-pub view Plan(pie: Pie, only: Size?) {
+pub view Plan(pie: Pie, cut: List<Template>, only: Size?) {
+  <svg class="plan" viewBox="-1060 -1060 2120 2120" role="img" aria-label="Where the strips go">
+    <Strips pie={pie} only={only}/>
+    <Labels pie={pie} cut={cut} size={0.48 * pie.width}/>
+  </svg>
+}
+
+view Strips(pie: Pie, only: Size?) {
   live strips = drawing.path_of(pie.weave.tangle.strips)
 
-  <svg
-    class="plan"
-    viewBox="-1140 -1140 2280 2280"
-    role="img"
-    aria-label="Where the strips go"
-    font-size={0.48 * pie.width}
-  >
+  <g class="strips">
     <circle class="filling" r={rim}/>
     <path class="outline" d={@strips} stroke-width={pie.width}/>
     <path class="inside" d={@strips} stroke-width={pie.width - 9.0}/>
@@ -28,25 +31,50 @@ pub view Plan(pie: Pie, only: Size?) {
       />
     }
     <circle class="rim" r={rim}/>
-    for strip in 0..pie.strip_count() { <Start pie={pie} strip={strip}/> }
-    for i, crossing in pie.crossings() key i {
-      <text class="crossing-number" x={crossing.at.x} y={crossing.at.y}>{i + 1}</text>
-    }
-  </svg>
+  </g>
 }
 
-// An arrow with the strip's letter, where its template begins.
-view Start(pie: Pie, strip: Size) {
-  curve = pie.weave.tangle.strips[strip]
-  along = templates.start_of(pie, strip)
-  size = min(pie.width, 100.0)
-  at = curve.at(along) - curve.heading_at(along) * (if curve.is_loop { 0.0 } else { 0.7 * size })
+// `size` is that of the numbers. They're drawn last, so that nothing covers them.
+view Labels(pie: Pie, cut: List<Template>, size: F64) {
+  for template in cut key template.strip {
+    for i, piece in template.pieces key i {
+      <Join pie={pie} strip={template.strip} piece={piece} size={size}/>
+    }
+  }
+  for template in cut key template.strip {
+    for i, piece in template.pieces key i {
+      <Arrow pie={pie} strip={template.strip} piece={piece} name={template.piece_name(i)} size={min(size, 46.0)}/>
+    }
+  }
+  for i, crossing in pie.crossings() key i {
+    <text class="crossing-number" x={crossing.at.x} y={crossing.at.y} font-size={size}>{i + 1}</text>
+  }
+}
 
-  <g class="start" transform="translate({at.x} {at.y}) scale({size / 100.0})">
-    <path
-      d="M-46 -34H20L66 0 20 34H-46L-36 0Z"
-      transform="rotate({curve.heading_at(along).degrees()})"
-    />
-    <text font-size="46">{strip_name(strip)}</text>
+// The join at a piece's far end, if it has one.
+view Join(pie: Pie, strip: Size, piece: Piece, size: F64) {
+  curve = pie.weave.tangle.strips[strip]
+  along = along_strip(pie, strip, piece, piece.spare_from())
+  at = curve.at(along)
+  across = curve.heading_at(along).sideways() * (0.75 * pie.width)
+
+  match piece.end.meets {
+    :crust => {}
+    :hidden => <circle class="hidden-join" cx={at.x} cy={at.y} r={0.9 * size} stroke-width={0.11 * size} pathLength="24"/>
+    :in_view => <path class="join-in-view" d={drawing.path_through([at - across, at + across])} stroke-width={0.2 * pie.width}/>
+  }
+}
+
+// It's where the piece has most room between its crossings, and its name is never upside down.
+view Arrow(pie: Pie, strip: Size, piece: Piece, name: Str, size: F64) {
+  curve = pie.weave.tangle.strips[strip]
+  (from, to) = templates.widest_gap(piece.marks(), piece.clear_from, piece.spare_from())
+  along = along_strip(pie, strip, piece, (from + to) / 2.0)
+  (at, heading) = (curve.at(along), curve.heading_at(along))
+  half = 0.33 * F64(name.size)
+
+  <g class="arrow" transform="translate({at.x} {at.y}) rotate({heading.degrees()})">
+    <path d="M{-half - 0.15} -0.58H{half}l0.5 0.58 -0.5 0.58H{-half - 0.15}Z" transform="scale({size})"/>
+    <text font-size={size} transform="rotate({if heading.x < 0.0 { 180 } else { 0 }})">{name}</text>
   </g>
 }

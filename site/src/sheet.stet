@@ -58,11 +58,11 @@ pub view Sheet(pie: Pie) {
       </section>
       <section class="paper laying">
         <h2>"Laying plan"</h2>
-        <p>"Each strip starts at its lettered arrow. This drawing isn't to scale."</p>
+        <p>"{plan.legend} This drawing isn't to scale."</p>
         <div class="on-screen">
-          <Zoomable label="Laying plan"><Plan pie={pie} only={@only}/></Zoomable>
+          <Zoomable label="Laying plan"><Plan pie={pie} cut={@all} only={@only}/></Zoomable>
         </div>
-        <div class="on-paper"><Plan pie={pie} only={@only}/></div>
+        <div class="on-paper"><Plan pie={pie} cut={@all} only={@only}/></div>
       </section>
     }
   </div>
@@ -191,7 +191,7 @@ view Note(words: Str, x: F64, edge: F64, y: F64) {
 view Outline(row: Row, name: Str, width: F64, start_spare: F64, end_spare: F64) {
   live length = row.to - row.from
   live size = min(0.55 * width, 4.5)
-  live gap = widest_gap(row, start_spare, end_spare)
+  live gap = templates.widest_gap(row.marks, row.from + start_spare, row.to - end_spare)
 
   // If the name doesn't fit between the marks, it goes above their numbers.
   live is_crowded = @gap.1 - @gap.0 < 0.75 * @size * F64(name.size)
@@ -224,19 +224,13 @@ view Outline(row: Row, name: Str, width: F64, start_spare: F64, end_spare: F64) 
       {name}
     </text>
   } else {
-    <text class="name" x={(@gap.0 + @gap.1) / 2.0} y={width / 2.0} font-size={@size}>{name}</text>
+    <text class="name" x={(@gap.0 + @gap.1) / 2.0 - row.from} y={width / 2.0} font-size={@size}>
+      {name}
+    </text>
   }
   <path class="cut" d="M0 0h{@length}M0 {width}h{@length}"/>
   <path class="cut" class.join={start_spare == 0.0} d="M0 0v{width}"/>
   <path class="cut" class.join={end_spare == 0.0} d="M{@length} 0v{width}"/>
-}
-
-// From where to where a row has most room that's neither a mark nor spare.
-fn widest_gap(row: Row, start_spare: F64, end_spare: F64) -> (F64, F64) {
-  starts = [start_spare] + row.marks.map(mark => mark.to - row.from)
-  ends = row.marks.map(mark => mark.from - row.from) + [row.to - row.from - end_spare]
-  gaps = List.filled_by(starts.size, i => (starts[i], ends[i]))
-  gaps.max_by(((from, to)) => to - from) else panic("a row has one more gap than it has marks")
 }
 
 view Spare(from: F64, length: F64, width: F64) {

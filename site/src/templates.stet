@@ -20,9 +20,15 @@ pub data Row { from: F64, to: F64, marks: List<Mark> }
 // Where along its strip a piece begins or ends, and how much is added there.
 pub data Tip { at: Int, meets: End, spare: Int }
 
-pub data Piece { start: Tip, end: Tip, rows: List<Row> }
+// After a hidden join, a piece is still under that crossing as far as `clear_from`.
+pub data Piece { start: Tip, end: Tip, clear_from: F64, rows: List<Row> }
 
 pub fn Piece.length(self) -> Int { @start.spare + @end.at - @start.at + @end.spare }
+
+pub fn Piece.marks(self) -> List<Mark> { @rows.flat_map(row => row.marks) }
+
+// How far from the piece's tip the spare at its far end begins.
+pub fn Piece.spare_from(self) -> F64 { in_mm(@length() - @end.spare) }
 
 // A loop's first piece begins where the loop is opened, which is past `skipped` of its crossings.
 // They come at the end instead.
@@ -31,6 +37,13 @@ pub data Template { strip: Size, is_loop: Bool, skipped: Size, pieces: List<Piec
 // The piece before a loop's first is its last, and the one after its last is its first.
 pub fn Template.piece_name(self, piece: Int) -> Text {
   "{strip_name(@strip)}{piece.floor_mod(@pieces.size) + 1}"
+}
+
+// The longest stretch between two places that has none of the marks on it.
+pub fn widest_gap(marks: [Mark], from: F64, to: F64) -> (F64, F64) {
+  (starts, ends) = ([from] + marks.map(mark => mark.to), marks.map(mark => mark.from) + [to])
+  gaps = List.filled_by(starts.size, i => (starts[i], ends[i]))
+  gaps.max_by(gap => gap.1 - gap.0) else panic("there's one more gap than there are marks")
 }
 
 // What there is to cut, and the sheet of pastry that it can be cut from.
@@ -143,8 +156,9 @@ fn template_of(pie: Pie, strip: Size) -> Template {
     // The crossing that hides a join goes to the piece that ends there.
     next = done
       + (overlaps[done..].find_where(overlap => overlap.middle > cuts[i]) else overlaps.size - done)
-    (start, end) = (tip_at(straight, cuts[i - 1]), tip_at(straight, cuts[i]))
-    pieces.push(piece_of(start, end, strands[done..next], overlaps[done..next], pie.weave))
+    pieces.push(
+      piece_of(straight, cuts[i - 1], cuts[i], strands[done..next], overlaps[done..next], pie.weave)
+    )
     done = next
   }
 
@@ -155,9 +169,17 @@ fn tip_at(strip: FlatStrip, at: Int) -> Tip {
   Tip { at, meets: strip.end_at(at), spare: strip.spare_at(at) }
 }
 
-fn piece_of(start: Tip, end: Tip, strands: [Strand], overlaps: [Overlap], weave: Weave) -> Piece {
+fn piece_of(
+  strip: FlatStrip,
+  from: Int,
+  to: Int,
+  strands: [Strand],
+  overlaps: [Overlap],
+  weave: Weave,
+) -> Piece {
   claim follows(marks_in(result.rows), strands, weave)
 
+  (start, end) = (tip_at(strip, from), tip_at(strip, to))
   (left, right) = (start.at - start.spare, end.at + end.spare)
   marks = List.filled_by(strands.size, i => Mark {
     number: strands[i].crossing + 1,
@@ -166,7 +188,8 @@ fn piece_of(start: Tip, end: Tip, strands: [Strand], overlaps: [Overlap], weave:
     to: in_mm(min(overlaps[i].to, right) - left),
   })
 
-  Piece { start, end, rows: rows_of(marks, in_mm(right - left)) }
+  clear_from = in_mm(strip.clear_around(from).1 - left)
+  Piece { start, end, clear_from, rows: rows_of(marks, in_mm(right - left)) }
 }
 
 pub fn in_mm(length: Int) -> F64 { F64(length) / F64(millimeter) }
@@ -193,9 +216,10 @@ fn measured(pie: Pie, length: F64) -> Int {
   (length / pie.design.units_per_mm() * F64(millimeter)).round().to_int() else panic("not a length")
 }
 
-// How far along its strip a place on a template is, in the pie's units.
-pub fn along_strip(pie: Pie, strip: Size, at: Int) -> F64 {
-  start_of(pie, strip) + in_mm(at) * pie.design.units_per_mm()
+// How far along its strip a place is that's `mm` from the tip of a piece, in the pie's units.
+pub fn along_strip(pie: Pie, strip: Size, piece: Piece, mm: F64) -> F64 {
+  start_of(pie, strip)
+    + (in_mm(piece.start.at - piece.start.spare) + mm) * pie.design.units_per_mm()
 }
 
 // From where to where along its strip a strand overlaps the other, in the pie's units.
@@ -207,7 +231,7 @@ pub fn overlap_at(pie: Pie, strand: Strand) -> (F64, F64) {
 
 // How far along a strip it's measured from, in the pie's units. For a loop that's midway between
 // two crossings, so that every mark is within one lap.
-pub fn start_of(pie: Pie, strip: Size) -> F64 {
+fn start_of(pie: Pie, strip: Size) -> F64 {
   route = pie.weave.tangle.routes[strip]
   if not route.is_loop or route.strands.is_empty() { return 0.0 }
 

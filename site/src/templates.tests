@@ -1,5 +1,5 @@
 import ./design { Design, DishCm, PieceCm, WidthMm }
-import ./helpers { Corner, across, arc, down, expect_sound_pieces, marks_of, pie_of, scribble }
+import ./helpers { Corner, across, arc, down, expect_sound_pieces, pie_of, scribble }
 import ./patterns { Pattern }
 
 // Each row's marks, with where each begins and ends to the nearest millimeter.
@@ -26,9 +26,9 @@ test "a strip across a 20 cm dish is 22 cm with its spare, and is marked where t
 
 test "a flip swaps over and under on both templates" {
   var pie = pie_of([across(0), down(0)])
-  expect pieces_of(pie).map(piece => marks_of(piece)[0].is_over) == [true, false]
+  expect pieces_of(pie).map(piece => piece.marks()[0].is_over) == [true, false]
   pie.flip(0)
-  expect pieces_of(pie).map(piece => marks_of(piece)[0].is_over) == [false, true]
+  expect pieces_of(pie).map(piece => piece.marks()[0].is_over) == [false, true]
 }
 
 test "a loop is opened where it goes under, even if it was begun on a crossing" {
@@ -40,7 +40,7 @@ test "a loop is opened where it goes under, even if it was begun on a crossing" 
   }
 
   ring = templates_of(pie)[0]
-  marks = marks_of(ring.pieces[0])
+  marks = ring.pieces[0].marks()
   expect ring.is_loop and ring.pieces.size == 1 and marks.map(mark => mark.is_over) == [true, false]
   middles = marks.map(mark => (mark.from + mark.to) / 2.0)
   expect middles[0].is_near(162.0, 1.5) and middles[1].is_near(319.0, 1.5)
