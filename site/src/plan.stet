@@ -14,7 +14,7 @@ pub view Plan(pie: Pie, cut: List<Template>, only: Size?) {
   </svg>
 }
 
-view Strips(pie: Pie, only: Size?) {
+pub view Strips(pie: Pie, only: Size?) {
   live strips = drawing.path_of(pie.weave.tangle.strips)
 
   <g class="strips">
@@ -35,7 +35,7 @@ view Strips(pie: Pie, only: Size?) {
 }
 
 // `size` is that of the numbers. They're drawn last, so that nothing covers them.
-view Labels(pie: Pie, cut: List<Template>, size: F64) {
+pub view Labels(pie: Pie, cut: List<Template>, size: F64) {
   for template in cut key template.strip {
     for i, piece in template.pieces key i {
       <Join pie={pie} strip={template.strip} piece={piece} size={size}/>

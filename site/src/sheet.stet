@@ -7,6 +7,7 @@ import ./kitchen
 import ./panel { Slider }
 import ./pie { Pie, strip_name }
 import ./plan { Plan }
+import ./poster { Poster }
 import ./stage { UndoAndRedo }
 import ./templates { Mark, Piece, Row, Summary, Template, in_mm, longest_row, templates_of }
 
@@ -18,6 +19,7 @@ const end_margin = 3.5
 
 pub view Sheet(pie: Pie) {
   var chosen: Size? = none
+  var is_plan_alone = false
   live all = templates_of(pie)
 
   // The chosen strip may have gone, as after an undo.
@@ -29,7 +31,10 @@ pub view Sheet(pie: Pie) {
       <div class="group"><LongestPiece current={pie.design.longest_piece_cm}/><UndoAndRedo/></div>
       if not @all.is_empty() {
         <div class="group">
-          <select aria-label="Strips to print" value={@only} on.change={@chosen = value}>
+          <label class="choice">
+            <input type="checkbox" checked={edit @is_plan_alone}/>"Plan alone, at true size"
+          </label>
+          <select aria-label="Strips to print" disabled={@is_plan_alone} value={@only} on.change={@chosen = value}>
             <option value="">"All the strips"</option>
             for strip in 0..@all.size {
               <option value={strip}>"Only strip {strip_name(strip)}"</option>
@@ -45,6 +50,8 @@ pub view Sheet(pie: Pie) {
       <p class="paper empty">
         "There's nothing to cut yet. Draw a line on the pie, and its template will be here."
       </p>
+    } else if @is_plan_alone {
+      <Poster pie={pie} cut={@all}/>
     } else {
       <section class="paper">
         <h2>"Cutting templates"</h2>
@@ -112,11 +119,13 @@ view Instructions(pie: Pie, summary: Summary) {
     >
       <path class="hatch" d="M0.5 0v1"/>
     </pattern>
-    <path class="cut" d="M{name_margin} 1v4h50v-4m-10 2v2m-10 -2v2m-10 -2v2m-10 -2v2"/>
-    <text class="aside" x={name_margin + 53.0} y="4">
-      "On paper, this ruler should measure 5 cm."
-    </text>
+    <g transform="translate({name_margin} 0)"><Ruler/></g>
   </svg>
+}
+
+pub view Ruler() {
+  <path class="cut ruler" d="M0 1v4h50v-4m-10 2v2m-10 -2v2m-10 -2v2m-10 -2v2"/>
+  <text class="aside" x="53" y="4">"On paper, this ruler should measure 5 cm."</text>
 }
 
 view Strip(template: Template, width: F64) {
