@@ -40,7 +40,9 @@ pub fn pie_after(pie: Pie, change: Change) -> Pie? {
 }
 
 spec fn is_as_asked(before: Design, change: Change, after: Design) -> Bool {
-  keeps_sizes = after.width_mm == before.width_mm and after.dish_cm == before.dish_cm and after.longest_piece_cm == before.longest_piece_cm
+  keeps_sizes = after.width_mm == before.width_mm
+    and after.dish_cm == before.dish_cm
+    and after.longest_piece_cm == before.longest_piece_cm
   match change {
     :add(line) => keeps_sizes and after.lines == before.lines + [line]
     :erase(line) => keeps_sizes

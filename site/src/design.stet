@@ -70,5 +70,8 @@ pub fn Design.unflipped(self) -> Design { Design { ..self, flips: [], inversions
 
 // The two designs differ in nothing but their flips and inversions.
 pub spec fn Design.is_drawn_like(self, other: Design) -> Bool {
-  @lines == other.lines and @width_mm == other.width_mm and @dish_cm == other.dish_cm and @longest_piece_cm == other.longest_piece_cm
+  @lines == other.lines
+    and @width_mm == other.width_mm
+    and @dish_cm == other.dish_cm
+    and @longest_piece_cm == other.longest_piece_cm
 }

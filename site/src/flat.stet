@@ -51,9 +51,7 @@ pub spec fn FlatStrip.is_piece(self, from: Int, to: Int, limit: Int) -> Bool {
   from < to and @can_end_at(to) and to - from + @spare_for(from) + @spare_for(to) <= limit
 }
 
-pub spec fn FlatStrip.joins_in_view(self, cuts: [Int]) -> Int {
-  cuts[1..].count(at => @shows(at))
-}
+pub spec fn FlatStrip.joins_in_view(self, cuts: [Int]) -> Int { cuts[1..].count(at => @shows(at)) }
 
 pub spec fn FlatStrip.shows(self, at: Int) -> Bool { not @is_crust(at) and not @is_hidden(at) }
 
@@ -112,7 +110,8 @@ fn FlatStrip.last_under(self, at: Int) -> Int? {
   @overlaps[..passed].last_where(overlap => overlap.is_under)?.middle
 }
 
-// The nearest places on each side of `at` that aren't inside an overlap. If it isn't, both are `at`.
+// The nearest places on each side of `at` that aren't inside an overlap. If it isn't, both are
+// `at`.
 pub fn FlatStrip.clear_around(self, at: Int) -> (Int, Int) {
   claim result.0 <= at <= result.1 and @is_clear(result.0) and @is_clear(result.1)
   claim every other: Int {

@@ -7,7 +7,8 @@
 .rim { stroke: #33201a; stroke-width: 8; }
 
 text { fill: #33201a; font-weight: 600; text-anchor: middle; dominant-baseline: central; }
-.hidden-join { fill: none; stroke: #000; stroke-dasharray: 1.2 0.8; }
+.halo { fill: none; stroke: #fff; stroke-width: 0.3; }
+.dashes { fill: none; stroke: #000; stroke-width: 0.14; stroke-dasharray: 1.2 0.8; }
 .join-in-view { stroke: #000; }
 .arrow path { fill: #a3122f; }
 .arrow text { fill: #fff; }

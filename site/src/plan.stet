@@ -43,11 +43,19 @@ pub view Labels(pie: Pie, cut: List<Template>, size: F64) {
   }
   for template in cut key template.strip {
     for i, piece in template.pieces key i {
-      <Arrow pie={pie} strip={template.strip} piece={piece} name={template.piece_name(i)} size={min(size, 46.0)}/>
+      <Arrow
+        pie={pie}
+        strip={template.strip}
+        piece={piece}
+        name={template.piece_name(i)}
+        size={min(size, 46.0)}
+      />
     }
   }
   for i, crossing in pie.crossings() key i {
-    <text class="crossing-number" x={crossing.at.x} y={crossing.at.y} font-size={size}>{i + 1}</text>
+    <text class="crossing-number" x={crossing.at.x} y={crossing.at.y} font-size={size}>
+      {i + 1}
+    </text>
   }
 }
 
@@ -56,12 +64,19 @@ view Join(pie: Pie, strip: Size, piece: Piece, size: F64) {
   curve = pie.weave.tangle.strips[strip]
   along = along_strip(pie, strip, piece, piece.spare_from())
   at = curve.at(along)
-  across = curve.heading_at(along).sideways() * (0.75 * pie.width)
+  across = curve.heading_at(along).sideways() * (0.62 * pie.width)
 
   match piece.end.meets {
     :crust => {}
-    :hidden => <circle class="hidden-join" cx={at.x} cy={at.y} r={0.9 * size} stroke-width={0.11 * size} pathLength="24"/>
-    :in_view => <path class="join-in-view" d={drawing.path_through([at - across, at + across])} stroke-width={0.2 * pie.width}/>
+    :hidden => <g class="hidden-join" transform="translate({at.x} {at.y}) scale({size})">
+      <circle class="halo" r="0.9"/>
+      <circle class="dashes" r="0.9" pathLength="24"/>
+    </g>
+    :in_view => <path
+      class="join-in-view"
+      d={drawing.path_through([at - across, at + across])}
+      stroke-width={0.2 * pie.width}
+    />
   }
 }
 
@@ -74,7 +89,10 @@ view Arrow(pie: Pie, strip: Size, piece: Piece, name: Str, size: F64) {
   half = 0.33 * F64(name.size)
 
   <g class="arrow" transform="translate({at.x} {at.y}) rotate({heading.degrees()})">
-    <path d="M{-half - 0.15} -0.58H{half}l0.5 0.58 -0.5 0.58H{-half - 0.15}Z" transform="scale({size})"/>
+    <path
+      d="M{-half - 0.15} -0.58H{half}l0.5 0.58 -0.5 0.58H{-half - 0.15}Z"
+      transform="scale({size})"
+    />
     <text font-size={size} transform="rotate({if heading.x < 0.0 { 180 } else { 0 }})">{name}</text>
   </g>
 }

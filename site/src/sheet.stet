@@ -34,7 +34,12 @@ pub view Sheet(pie: Pie) {
           <label class="choice">
             <input type="checkbox" checked={edit @is_plan_alone}/>"Plan alone, at true size"
           </label>
-          <select aria-label="Strips to print" disabled={@is_plan_alone} value={@only} on.change={@chosen = value}>
+          <select
+            aria-label="Strips to print"
+            disabled={@is_plan_alone}
+            value={@only}
+            on.change={@chosen = value}
+          >
             <option value="">"All the strips"</option>
             for strip in 0..@all.size {
               <option value={strip}>"Only strip {strip_name(strip)}"</option>

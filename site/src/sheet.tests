@@ -1,5 +1,9 @@
-import test_tabs { BoundingBox, BrowserTab, css, role }
+import json
+import test_tabs { BoundingBox, BrowserTab, css, open_blank_tab, role }
 import ./baker { choose, cut_at_most, draw, open_bare_pie, open_page, settle }
+import ./design { Design }
+import ./helpers { across, line }
+import ./patterns { Pattern }
 
 with test_tabs
 
@@ -174,15 +178,28 @@ test "To cut includes the spare" {
 }
 
 test "every row has its piece's name inside its outline, clear of the numbers" {
-  (pattern, mm, cm) = each(("Rosette", 10, 60), ("Lattice", 12, 10), ("Plait", 4, 10))
-  tab = open_page()
-  tab.type("Strip width", "{mm}")
-  choose(tab, pattern)
-  cut_at_most(tab, cm)
+  comb = List.filled_by(27, i => line([(50 * i - 650, -600), (50 * i - 650, 600)])) + [across(0)]
+  (design, is_crowded) = each(
+    (Design { lines: Pattern.rosette.lines(), longest_piece_cm: 60 }, false),
+    (Design { lines: Pattern.lattice.lines(), width_mm: 12, longest_piece_cm: 10 }, false),
+    (Design { lines: comb, width_mm: 4, longest_piece_cm: 10 }, true),
+  )
+  tab = open_blank_tab()
+  tab.store(:local, "design", json.encode(design))
+  tab.visit("/")
+  settle()
+  tab.click("Templates")
   expect on_piece(tab, "A1", ".name") == List.filled(on_piece(tab, "A1", ".row").size, "A1")
   (rows, names) = (tab.bounding_boxes(css(".pastry")), tab.bounding_boxes(css(".name")))
   numbers = tab.bounding_boxes(css(".mark .crossing-number")).map(ink)
   expect rows.size == names.size
+
+  // Only a name that has no room between the marks is moved up, above the numbers.
+  heights = List.filled_by(
+    rows.size,
+    i => (names[i].y + names[i].height / 2.0 - rows[i].y) / rows[i].height,
+  )
+  expect heights.any(height => height < 0.4) == is_crowded
   for i, name in names.map(ink) {
     expect rows[i].x < name.x and name.x + name.width < rows[i].x + rows[i].width
     expect rows[i].y < name.y and name.y + name.height < rows[i].y + rows[i].height
