@@ -20,6 +20,10 @@ pub data FlatStrip { length: Int, is_loop: Bool, join_spare: Int, overlaps: List
     and follow_each_other(overlaps)
 
 fn follow_each_other(overlaps: [Overlap]) -> Bool {
+  claim result == every i, later in overlaps {
+    every earlier in overlaps[..i] { earlier.to <= later.from }
+  }
+
   for i in 1..overlaps.size {
     if overlaps[i].from < overlaps[i - 1].to { return false }
   }

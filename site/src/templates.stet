@@ -1,12 +1,14 @@
 // Straightens each strip and cuts it into pieces, with a numbered mark at each of its crossings.
 // Marks and rows are in millimeters from the tip of their piece, and other lengths in micrometers.
 import ./crowding { overlap_reach }
-import ./cutting
+import ./cutting { Rival }
 import ./design { WidthMm }
 import ./flat { End, FlatStrip, Overlap, centimeter, millimeter }
 import ./pie { Pie, strip_name }
 import ./tangle { Route, Strand, visits }
 import ./weave { Weave }
+
+part proofs/templates
 
 // This fits between the margins of both A4 and Letter paper.
 pub const longest_row = 170.0
@@ -107,6 +109,45 @@ spec fn take_turns(a: Mark, b: Mark, flipped: [Bool]) -> Bool {
     and (a.is_over != b.is_over) == (flipped[a.number - 1] == flipped[b.number - 1])
 }
 
+spec fn is_tip(tip: Tip, strip: FlatStrip, at: Int) -> Bool {
+  tip.at == at
+    and tip.spare == strip.spare_for(at)
+    and (tip.meets == :crust) == strip.is_crust(at)
+    and (tip.meets == :hidden) == strip.is_hidden(at)
+}
+
+spec fn is_cut_well(pieces: [Piece], strip: FlatStrip, limit: Int) -> Bool {
+  make_up(pieces, strip)
+    and (every piece in pieces {
+      piece.start.spare + piece.end.at - piece.start.at + piece.end.spare <= limit
+    })
+    and (every piece in pieces {
+      is_tip(piece.start, strip, piece.start.at)
+        and is_tip(piece.end, strip, piece.end.at)
+        and strip.can_end_at(piece.end.at)
+    })
+    and are_unbeaten(pieces, strip, limit)
+}
+
+// Less their spare, the pieces follow on from each other, and go along the whole strip once.
+spec fn make_up(pieces: [Piece], strip: FlatStrip) -> Bool {
+  pieces.size > 0
+    and (strip.is_loop or pieces[0].start.at == 0)
+    and pieces[pieces.size - 1].end.at == pieces[0].start.at + strip.length
+    and (every piece in pieces { piece.start.at < piece.end.at })
+    and (every i in 1..pieces.size { pieces[i].start.at == pieces[i - 1].end.at })
+}
+
+// No other way of cutting has fewer joins in view, or as few with fewer pieces.
+spec fn are_unbeaten(pieces: [Piece], strip: FlatStrip, limit: Int) -> Bool {
+  every rival: Rival {
+    if strip.is_cut_by(rival.cuts, limit) {
+      (pieces.count(piece => piece.end.meets == :in_view), pieces.size)
+        <= (strip.joins_in_view(rival.cuts), rival.cuts.size - 1)
+    }
+  }
+}
+
 pub fn templates_of(pie: Pie) -> List<Template> {
   // Each crossing's number appears exactly twice, once as over and once as under.
   claim every number in 1..=pie.crossings().size {
@@ -126,6 +167,10 @@ pub fn templates_of(pie: Pie) -> List<Template> {
     alternates(marks_on(template.pieces), template.is_loop, pie.weave.flipped)
   }
 
+  claim every i, template in result {
+    is_cut_well(template.pieces, flattened(pie, i), pie.design.longest_piece_cm * centimeter)
+  }
+
   templates = List.filled_by(pie.strip_count(), strip => template_of(pie, strip))
   prove every number in 1..=pie.crossings().size {
     appearances(templates, number, true) == 1 and appearances(templates, number, false) == 1
@@ -142,27 +187,51 @@ fn template_of(pie: Pie, strip: Size) -> Template {
   claim follows_route(result, pie.weave.tangle.routes[strip], pie.weave)
   claim result.strip == strip and result.is_loop == pie.weave.tangle.strips[strip].is_loop
   claim alternates(marks_on(result.pieces), result.is_loop, pie.weave.flipped)
+  claim is_cut_well(result.pieces, flattened(pie, strip), pie.design.longest_piece_cm * centimeter)
 
   route = pie.weave.tangle.routes[strip]
   straight = flattened(pie, strip)
-  cuts = cutting.best_cuts(straight, pie.design.longest_piece_cm * centimeter)
-  skipped = straight.overlaps.partition_point(overlap => overlap.middle <= cuts[0])
+  limit = pie.design.longest_piece_cm * centimeter
+  cuts = cutting.best_cuts(straight, limit)
+  skipped = count_up_to(straight.overlaps, cuts[0])
   strands = route.strands[skipped..].list() + route.strands[..skipped].list()
   overlaps = straight.overlaps[skipped..].list()
     + straight.overlaps[..skipped].map(overlap => overlap.moved(straight.length))
+  pieces = pieces_between(straight, cuts, strands, overlaps, pie.weave)
+  proof best_cuts_make_good_pieces(straight, cuts, pieces, limit)
+  proof alternates_from_anywhere(marks_on(pieces), strip, skipped, pie.weave)
+  Template { strip, is_loop: route.is_loop, skipped, pieces }
+}
+
+// The crossing that hides a join goes to the piece that ends there.
+fn count_up_to(overlaps: [Overlap], cut: Int) -> Size {
+  overlaps.find_where(overlap => overlap.middle > cut) else overlaps.size
+}
+
+fn pieces_between(
+  strip: FlatStrip,
+  cuts: [Int],
+  strands: [Strand],
+  overlaps: [Overlap],
+  weave: Weave,
+) -> List<Piece> {
+  proved require cuts.size > 1 and strands.size == overlaps.size
+  proved require every overlap in overlaps { overlap.middle <= cuts[cuts.size - 1] }
+  claim follows(marks_on(result), strands, weave) and are_between(result, strip, cuts)
 
   var pieces = List<Piece>(), done = 0
   for i in 1..cuts.size {
-    // The crossing that hides a join goes to the piece that ends there.
-    next = done
-      + (overlaps[done..].find_where(overlap => overlap.middle > cuts[i]) else overlaps.size - done)
+    invariant 0 <= done <= strands.size and follows(marks_on(pieces), strands[..done], weave)
+    invariant are_between(pieces, strip, cuts[..i]) and (i < cuts.size or done == strands.size)
+
+    next = done + count_up_to(overlaps[done..], cuts[i])
     pieces.push(
-      piece_of(straight, cuts[i - 1], cuts[i], strands[done..next], overlaps[done..next], pie.weave)
+      piece_of(strip, cuts[i - 1], cuts[i], strands[done..next], overlaps[done..next], weave)
     )
     done = next
   }
 
-  Template { strip, is_loop: route.is_loop, skipped, pieces }
+  pieces
 }
 
 fn tip_at(strip: FlatStrip, at: Int) -> Tip {
@@ -178,6 +247,7 @@ fn piece_of(
   weave: Weave,
 ) -> Piece {
   claim follows(marks_in(result.rows), strands, weave)
+  claim is_tip(result.start, strip, from) and is_tip(result.end, strip, to)
 
   (start, end) = (tip_at(strip, from), tip_at(strip, to))
   (left, right) = (start.at - start.spare, end.at + end.spare)
@@ -195,6 +265,15 @@ fn piece_of(
 pub fn in_mm(length: Int) -> F64 { F64(length) / F64(millimeter) }
 
 fn flattened(pie: Pie, strip: Size) -> FlatStrip {
+  claim result.is_loop == pie.weave.tangle.strips[strip].is_loop
+  claim 2 * result.join_spare == pie.width_mm * millimeter
+
+  // A join can be hidden just where this strip's strand isn't the one on top.
+  claim result.overlaps.size == pie.weave.tangle.routes[strip].strands.size
+  claim every i, strand in pie.weave.tangle.routes[strip].strands {
+    result.overlaps[i].is_under == (strand != pie.weave.top(strand.crossing))
+  }
+
   route = pie.weave.tangle.routes[strip]
   start = start_of(pie, strip)
   length = measured(pie, pie.weave.tangle.strips[strip].length())
@@ -259,20 +338,4 @@ fn rows_of(marks: [Mark], length: F64) -> List<Row> {
 
   rows.push(Row { from, to: length, marks: marks[done..].list() })
   rows
-}
-
-proof fn appears_once_a_visit(
-  templates: [Template],
-  routes: [Route],
-  weave: Weave,
-  strand: Strand,
-) {
-  require strand.crossing < weave.first_on_top.size and templates.size == routes.size
-  require every i, template in templates { follows_route(template, routes[i], weave) }
-
-  claim appearances(templates, strand.crossing + 1, weave.is_over(strand)) == visits(routes, strand)
-
-  if templates.size > 0 {
-    appears_once_a_visit(templates[1..], routes[1..], weave, strand)
-  }
 }
