@@ -42,11 +42,7 @@ pub fn best_cuts(strip: FlatStrip, limit: Int) -> List<Int> {
     one_opening_will_do(strip, starts, cost, rival.cuts, limit)
   }
 
-  for start in starts {
-    invariant is_sound(strip, best, limit) and best.cost == cost
-
-    best = shortened(strip, best, start, limit)
-  }
+  for start in starts { best = shortened(strip, best, start, limit) }
 
   evened_out(strip, best.cuts, limit)
 }
@@ -66,7 +62,6 @@ fn cheapest_of(strip: FlatStrip, starts: [Int], limit: Int) -> Choice? {
 
   var cheapest: Choice? = none
   for i, start in starts {
-    invariant if cheapest is some(choice) { is_sound(strip, choice, limit) }
     invariant every tried in starts[..i] { is_unbeaten_from(strip, tried, cheapest?.cost, limit) }
 
     found = cheapest_from(strip, start, limit) else continue
@@ -104,9 +99,7 @@ fn cheapest_from(strip: FlatStrip, start: Int, limit: Int) -> Choice? {
   var tried_hidden = 0, tried_in_view = 0
   while strip.piece_length(stops[stops.size - 1].at, end) > limit {
     invariant 0 <= tried_in_view <= tried_hidden <= stops.size
-    invariant are_linked(strip, stops, limit) and stops[0].at == start
     invariant are_in_order(stops) and stops[stops.size - 1].at < end
-    invariant every stop in stops[..stops.size - 1] { not fits(strip, stop.at, end, limit) }
     invariant are_tried(strip, stops, tried_hidden, false, limit)
     invariant are_tried(strip, stops, tried_in_view, true, limit)
 
@@ -172,7 +165,6 @@ fn shortened(strip: FlatStrip, take best: Choice, start: Int, limit: Int) -> Cho
   var too_short = 0, enough = longest_piece(strip, best.cuts)
   var trial = enough - 1
   while trial > too_short {
-    invariant is_sound(strip, best, limit) and best.cost == (old best).cost
     invariant trial <= limit and enough <= limit and too_short <= limit
 
     if cheapest_from(strip, start, trial) is some(found) and found.cost == best.cost {

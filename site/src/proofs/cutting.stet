@@ -90,14 +90,7 @@ proof fn nothing_is_cheaper(
     }
   } by {
     keeps_up(strip, stops, hidden, in_view, rival.cuts[..rival.cuts.size - 1], limit)
-    last_piece(strip, rival.cuts)
   }
-}
-
-proof fn last_piece(strip: FlatStrip, cuts: [Int]) {
-  require cuts.size > 1
-  claim cost_of(strip, cuts)
-    == one_more(cost_of(strip, cuts[..cuts.size - 1]), strip.shows(cuts[cuts.size - 1]))
 }
 
 // However far a rival's first pieces get, the search gets as far for no more, unless it ended
@@ -119,9 +112,10 @@ proof fn keeps_up(
 
   if cuts.size > 1 {
     before = cuts[..cuts.size - 1]
-    (from, to) = (cuts[cuts.size - 2], cuts[cuts.size - 1])
     keeps_up(strip, stops, hidden, in_view, before, limit)
-    last_piece(strip, cuts)
+
+    // A stop that's further along than the rival's last piece began can reach where that ends.
+    (from, to) = (cuts[cuts.size - 2], cuts[cuts.size - 1])
     prove every stop in stops {
       if from <= stop.at < to { strip.is_piece(stop.at, to, limit) }
     }
@@ -191,11 +185,8 @@ proof fn any_join_can_be_first(
   claim cost <= cost_of(strip, cuts)
   decreases i
 
-  if i == 0 {
-    prove strip.is_cut_by(Rival { cuts }.cuts, limit)
-  } else {
+  if i > 0 {
     can_turn(strip, cuts, limit)
-    cuts_ascend(strip, cuts, limit)
     any_join_can_be_first(strip, starts, cost, turned(strip, cuts), i - 1, limit)
   }
 }

@@ -25,14 +25,6 @@ proof fn alternates_from_anywhere(marks: [Mark], strip: Size, skipped: Size, wea
   require follows(marks, route.strands[skipped..] + route.strands[..skipped], weave)
 
   claim alternates(marks, route.is_loop, weave.flipped)
-
-  count = marks.size
-  prove every i in 0..route.step_count() {
-    take_turns(marks[i], marks[if i + 1 < count { i + 1 } else { 0 }], weave.flipped)
-  } by {
-    step = route.step(if i + skipped < count { i + skipped } else { i + skipped - count })
-    prove follows([marks[i], marks[if i + 1 < count { i + 1 } else { 0 }]], [step.0, step.1], weave)
-  }
 }
 
 proof fn appears_once_a_visit(
@@ -58,7 +50,6 @@ proof fn appears_as_visited(template: Template, route: Route, weave: Weave, stra
     == route.strands.count(other => other == strand)
 
   (before, after) = (route.strands[..template.skipped], route.strands[template.skipped..])
-  prove route.strands == before + after
   marks_count_as_strands(marks_on(template.pieces), after + before, weave, strand)
 }
 
