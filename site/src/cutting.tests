@@ -59,6 +59,12 @@ test "the longest mark of the widest strip fits on the shortest piece, even next
   expect cuts_in_mm(strip, 100) == [0, 80, 160, 240]
 }
 
+test "a loop that's longer and busier than any dish holds is cut at every fifth place that hides" {
+  under = List.filled_by(1000, i => 20 * i + 5)
+  strip = strip_of(20_000, true, under: under, over: under.map(mm => mm + 10))
+  expect cuts_in_mm(strip, 115) == List.filled_by(201, i => 100 * i + 5)
+}
+
 // The model tries every way of cutting at whole steps, and the strips that it's given are made of
 // those. It shares no code with the search.
 const step = 2 * millimeter
