@@ -25,7 +25,7 @@ await once(server.listen(0, "127.0.0.1"), "listening");
 // Chromium quits when its pipe closes, so it can't outlive this script.
 const profile = mkdtempSync(join(tmpdir(), "print-"));
 const flags = ["--headless", "--no-sandbox", "--remote-debugging-pipe", `--user-data-dir=${profile}`];
-const browser = spawn(process.env.CHROME_PATH ?? "chromium", flags, {
+const browser = spawn(process.env.CHROME ?? process.env.CHROME_PATH ?? "chromium", flags, {
   stdio: ["ignore", "ignore", "ignore", "pipe", "pipe"],
 });
 setTimeout(() => assert.fail("timed out"), 120_000).unref();
