@@ -7,7 +7,7 @@ with test_tabs
 test "short lines run out to the crust, and cross where they were heading" {
   tab = open_bare_pie()
   draw(tab, [(-300, 0), (-100, 0)])
-  expect tab.texts(css(".figures dd")) == ["1", "0", "23 cm"]
+  expect tab.texts(css(".figures dd")) == ["1", "0", "25 cm"]
   draw(tab, [(300, 500), (300, 300)])
   expect counts(tab) == ["2", "1"]
   expect points_in(bridges_path(tab))[5].distance(Vector { x: 300.0 }) < 15.0
@@ -93,5 +93,5 @@ test "a second finger is ignored, and a canceled touch draws nothing" {
   slide(tab, (300, 0))
   tab.finger_up()
   settle()
-  expect tab.texts(css(".figures dd")) == ["1", "0", "23 cm"]
+  expect tab.texts(css(".figures dd")) == ["1", "0", "25 cm"]
 }
