@@ -21,7 +21,7 @@ test "undo and redo have their usual keys, but only while the pie is showing" {
   tab.press(each("ctrl+shift+z", "ctrl+y"))
   tab.click("Templates")
   tab.press("ctrl+z")
-  expect tab.count(css(".template")) == 5
+  expect tab.texts(css("h3")) == ["Cut 5: A1, B1, C1, D1, E1 29.9 cm"]
 }
 
 test "changing tool in the middle of a line abandons it" {

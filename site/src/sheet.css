@@ -51,6 +51,16 @@ text { fill: #33201a; dominant-baseline: central; }
 .name { fill: #a3122f; font-style: italic; }
 .runs-left { text-anchor: end; }
 
+/* A shared template's other pieces have their numbers in columns below it. */
+.lead-in, .others { display: block; margin: 0.2rem 0 0 5%; }
+.lead-in, .others dt, .others dd { font-size: 0.75rem; }
+.lead-in { color: #6b5a52; break-before: avoid; break-after: avoid; }
+.others div { display: flex; padding: 0.1em 0; border-top: 1px solid #e6dccd; break-inside: avoid; }
+.others dt { flex: 0 0 3.5em; color: #a3122f; font-weight: 700; font-style: italic; }
+.others dd { flex: 1; display: grid; grid-template-columns: repeat(auto-fill, 5.8em); gap: 0.1em; margin: 0; }
+.listed { text-align: center; white-space: nowrap; }
+.listed.under { background: #cdbca6; print-color-adjust: exact; }
+
 @media print {
   .desk { display: block; min-height: 0; padding: 0; background: none; }
   .print-bar, .on-screen { display: none; }

@@ -1,6 +1,7 @@
 // The cutting templates, which print at their true size. Their drawings are in millimeters.
 import icons { Icon }
 import extra/zoomable { Zoomable }
+import ./batches { Batch, batches_of }
 import ./design { PieceCm, least_piece_cm, most_piece_cm }
 import ./flat { End }
 import ./kitchen
@@ -9,7 +10,7 @@ import ./pie { Pie, strip_name }
 import ./plan { Plan }
 import ./poster { Poster }
 import ./stage { UndoAndRedo }
-import ./templates { Mark, Piece, Row, Summary, Template, in_mm, longest_row, templates_of }
+import ./templates { Mark, Row, Summary, in_mm, longest_row, templates_of }
 
 // A row has its place in a margin on its left, and the words "over" and "under" above and below it.
 // Beyond those, a piece's first and last rows say what its ends meet.
@@ -64,8 +65,8 @@ pub view Sheet(pie: Pie) {
           pie={pie}
           summary={Summary.of(@printed.flat_map(template => template.pieces), pie.width_mm)}
         />
-        for template in @printed key template.strip {
-          <Strip template={template} width={F64(pie.width_mm)}/>
+        for batch in batches_of(@printed) key batch.own.name {
+          <BatchTemplate batch={batch} width={F64(pie.width_mm)}/>
         }
       </section>
       <section class="paper laying">
@@ -133,31 +134,31 @@ pub view Ruler() {
   <text class="aside" x="53" y="4">"On paper, this ruler should measure 5 cm."</text>
 }
 
-view Strip(template: Template, width: F64) {
-  <article class="template" aria-label="Strip {strip_name(template.strip)}">
-    for i, piece in template.pieces key i {
-      <PieceTemplate
-        piece={piece}
-        name={template.piece_name(i)}
-        start_note={meeting(piece.start.meets, template.piece_name(i - 1))}
-        end_note={meeting(piece.end.meets, template.piece_name(i + 1))}
-        width={width}
-      />
-    }
-  </article>
+// Each piece of a shared template has its own neighbors, so none is named.
+table meeting(end: End, is_shared: Bool, neighbor: Str) -> Text {
+  :crust   | _     | _ => "Meets the crust"
+  :hidden  | true  | _ => "A hidden join"
+  :in_view | true  | _ => "A join that will show"
+  :hidden  | false | _ => "Meets {neighbor}, in a hidden join"
+  :in_view | false | _ => "Meets {neighbor}, in a join that will show"
 }
 
-fn meeting(end: End, neighbor: Str) -> Text {
-  match end {
-    :crust => "Meets the crust"
-    :hidden => "Meets {neighbor}, in a hidden join"
-    :in_view => "Meets {neighbor}, in a join that will show"
-  }
-}
+view BatchTemplate(batch: Batch, width: F64) {
+  piece = batch.own.piece
+  is_shared = batch.count() > 1
+  names = batch.names().join(", ")
+  name = if is_shared { "{batch.own.name} ×{batch.count()}" } else { batch.own.name }
 
-view PieceTemplate(piece: Piece, name: Str, start_note: Str, end_note: Str, width: F64) {
-  <div class="piece" role="group" aria-label="Piece {name}">
-    <h3>"{name} " <small>"{(in_mm(piece.length()) / 10.0).to_fixed(1)} cm"</small></h3>
+  <div
+    class="template"
+    role="group"
+    aria-label="{if is_shared { "Pieces" } else { "Piece" }} {names}"
+  >
+    <h3>
+      if is_shared { "Cut {batch.count()}: " }
+      "{names} "
+      <small>"{(in_mm(piece.length()) / 10.0).to_fixed(1)} cm"</small>
+    </h3>
     for i, row in piece.rows key i {
       (is_first, is_last) = (i == 0, i + 1 == piece.rows.size)
       above = word_margin + (if is_first { end_margin } else { 0.0 })
@@ -176,14 +177,51 @@ view PieceTemplate(piece: Piece, name: Str, start_note: Str, end_note: Str, widt
           end_spare={if is_last { in_mm(piece.end.spare) } else { 0.0 }}
         />
         if is_first {
-          <Note words={start_note} x={0.0} edge={0.0} y={1.8 - above}/>
+          <Note
+            words={meeting(piece.start.meets, is_shared, batch.own.before)}
+            x={0.0}
+            edge={0.0}
+            y={1.8 - above}
+          />
         }
         if is_last {
-          <Note words={end_note} x={row.to - row.from} edge={width} y={width + below - 1.8}/>
+          <Note
+            words={meeting(piece.end.meets, is_shared, batch.own.after)}
+            x={row.to - row.from}
+            edge={width}
+            y={width + below - 1.8}
+          />
         }
       </svg>
     }
+    if is_shared and not piece.marks().is_empty() { <OtherNumbers batch={batch}/> }
   </div>
+}
+
+// The outline has only its own piece's numbers, and every crossing has to be printed twice.
+view OtherNumbers(batch: Batch) {
+  <p class="lead-in">
+    "The numbers above are for {batch.own.name}. In the same order, the others have these:"
+  </p>
+  <dl class="others">
+    for other in batch.others key other.name {
+      <div>
+        <dt>{other.name}</dt>
+        <dd>
+          for i, mark in other.piece.marks() key i {
+            <span class="listed" class.under={not mark.is_over}>
+              <b>{mark.number}</b>
+              " {level(mark)}"
+            </span>
+          }
+        </dd>
+      </div>
+    }
+  </dl>
+}
+
+fn level(mark: Mark) -> Str {
+  if mark.is_over { "over" } else { "under" }
 }
 
 // The words have a line to their corner of the piece, and run whichever way has more room.
@@ -208,7 +246,7 @@ view Outline(row: Row, name: Str, width: F64, start_spare: F64, end_spare: F64) 
   live gap = templates.widest_gap(row.marks, row.from + start_spare, row.to - end_spare)
 
   // If the name doesn't fit between the marks, it goes above their numbers.
-  live is_crowded = @gap.1 - @gap.0 < 0.75 * @size * F64(name.size)
+  live is_crowded = @gap.1 - @gap.0 < 0.75 * @size * F64(name.char_count())
 
   <rect class="pastry" width={@length} height={width}/>
   for i, mark in row.marks key i {
@@ -260,7 +298,7 @@ view Number(mark: Mark, x: F64, y: F64, size: F64, width: F64) {
       y={if mark.is_over { -1.8 } else { width + 1.8 }}
       font-size={min(0.45 * width, 2.8)}
     >
-      if mark.is_over { "over" } else { "under" }
+      {level(mark)}
     </text>
   </g>
 }

@@ -2,16 +2,63 @@ import json
 import test_tabs { BoundingBox, BrowserTab, css, open_blank_tab, role }
 import ./baker { choose, cut_at_most, draw, open_bare_pie, open_page, settle }
 import ./design { Design }
-import ./helpers { across, line }
+import ./helpers { across, down, line }
 import ./patterns { Pattern }
 
 with test_tabs
 
-// A strip's marks as they're printed, such as "1 over".
+// The pieces that each template's heading names.
+fn named(tab: BrowserTab) -> List<List<Text>> {
+  tab.texts(css("h3")).map(heading => {
+    words = heading.replace(",", "").words().list().map(word => Text(word))
+    words[(if words[0] == "Cut" { 2 } else { 0 })..words.size - 2].list()
+  })
+}
+
+// What's on the template that's drawn from a piece.
+fn on_piece(tab: BrowserTab, piece: Str, selector: Str) -> List<Text> {
+  template = ":is([aria-label='Piece {piece}'], [aria-label^='Pieces {piece},'])"
+  tab.texts(css("{template} {selector}"))
+}
+
+// Each piece's marks as they're printed, such as "1 over", on an outline or in the list below it.
+fn marks_by_piece(tab: BrowserTab) -> Map<Text, List<Text>> {
+  var printed = Map<Text, List<Text>>()
+  for names in named(tab) {
+    numbers = on_piece(tab, names[0], ".crossing-number")
+    levels = on_piece(tab, names[0], ".level")
+    printed[names[0]] = List.filled_by(numbers.size, i => "{numbers[i]} {levels[i]}")
+    for i, other in on_piece(tab, names[0], "dt") {
+      printed[other] = on_piece(tab, names[0], ".others div:nth-child({i + 1}) .listed")
+    }
+  }
+
+  printed
+}
+
+// The marks along each strip that the plan names, of which there may be up to 26.
+fn marks_by_strip(tab: BrowserTab) -> Map<Text, List<Text>> {
+  printed = marks_by_piece(tab)
+  var strips = Map<Text, List<Text>>()
+  for piece in tab.texts(css(".on-screen .arrow")) {
+    strips.get_or_insert(piece.first_bytes(1), []).extend(printed.get(piece) else [])
+  }
+
+  strips
+}
+
 fn marks(tab: BrowserTab, strip: Str) -> List<Text> {
-  numbers = tab.texts(css("[aria-label='Strip {strip}'] .crossing-number"))
-  levels = tab.texts(css("[aria-label='Strip {strip}'] .level"))
-  List.filled_by(numbers.size, i => "{numbers[i]} {levels[i]}")
+  marks_by_strip(tab).get(strip) else panic("no such strip")
+}
+
+// Reads all that's printed, whichever piece it's for.
+fn expect_each_number_twice(tab: BrowserTab, crossings: Size) {
+  (numbers, levels) = (tab.texts(css(".mark .crossing-number")), tab.texts(css(".level")))
+  printed =
+    List.filled_by(numbers.size, i => "{numbers[i]} {levels[i]}") + tab.texts(css(".listed"))
+  wanted = List.filled_by(crossings, i => i + 1).flat_map(n => ["{n} over", "{n} under"])
+  expect printed.sorted() == wanted.sorted()
+  expect marks_by_strip(tab).values().flat_map(own => own).sorted() == wanted.sorted()
 }
 
 // In a 20 cm dish, A goes across the middle, and B and C go down 3 cm to each side of it.
@@ -30,18 +77,13 @@ test "in every pattern, each number is printed once as over and once as under, i
   tab = open_page()
   choose(tab, pattern)
   tab.click("Templates")
-  var printed = List<Text>()
-  for strip in 0..tab.count(css(".template")) {
-    own = marks(tab, strip_name(strip))
+  for _, own in marks_by_strip(tab) {
     for i in 1..own.size {
       expect own[i].ends_with("over") != own[i - 1].ends_with("over")
     }
-
-    printed.append(own)
   }
 
-  wanted = List.filled_by(crossings, i => i + 1).flat_map(n => ["{n} over", "{n} under"])
-  expect printed.sorted() == wanted.sorted()
+  expect_each_number_twice(tab, crossings)
   expect tab.count(css(".on-screen .crossing-number")) == crossings
 }
 
@@ -56,7 +98,7 @@ test "the templates say what the pie shows, and follow a flip" {
   tab.click("Templates")
   expect ["A", "B", "C"].map(strip => marks(tab, strip).join(", "))
     == ["1 over, 2 over", "1 under", "2 under"]
-  expect tab.texts(css(".under .crossing-number")) == ["1", "2"]
+  expect tab.texts(css(".under .crossing-number, .listed.under b")) == ["1", "2"]
 }
 
 test "on paper, a template is at its true size" {
@@ -84,12 +126,8 @@ test "on paper, a template is at its true size" {
 test "only the ends that are to be taped together are dashed" {
   tab = open_ladder()
   tab.click("Templates")
-  expect tab.attribute(css("[aria-label='Strip A'] svg:first-of-type .join"), "d") != "M0 0v10"
-  expect tab.attribute(css("[aria-label='Strip A'] svg:last-of-type .join"), "d") == "M0 0v10"
-}
-
-fn on_piece(tab: BrowserTab, piece: Str, selector: Str) -> List<Text> {
-  tab.texts(css("[aria-label='Piece {piece}'] {selector}"))
+  expect tab.attribute(css("[aria-label='Piece A1'] svg:first-of-type .join"), "d") != "M0 0v10"
+  expect tab.attribute(css("[aria-label='Piece A1'] svg:last-of-type .join"), "d") == "M0 0v10"
 }
 
 fn to_cut(tab: BrowserTab) -> Text {
@@ -127,8 +165,8 @@ test "the strip that goes under hides its join, and a flip swaps which that is" 
     for button in ["Pie", "Flip", "Crossing 1: A over B", "Templates"] { choose(tab, button) }
   }
 
-  expect tab.texts(css("[aria-label='Strip {bottom}'] small")) == ["13.0 cm", "13.0 cm"]
-  expect tab.texts(css("[aria-label='Strip {top}'] small")).sorted() == ["12.5 cm", "13.5 cm"]
+  expect tab.texts(css("[aria-label^='Piece {bottom}'] small")) == ["13.0 cm", "13.0 cm"]
+  expect tab.texts(css("[aria-label^='Piece {top}'] small")).sorted() == ["12.5 cm", "13.5 cm"]
   expect marks(tab, bottom) == ["1 under"] and on_piece(tab, "{bottom}1", ".level") == ["under"]
   expect marks(tab, top) == ["1 over"]
   expect on_piece(tab, "{bottom}1", ".meets")[1] == "Meets {bottom}2, in a hidden join"
@@ -136,13 +174,43 @@ test "the strip that goes under hides its join, and a flip swaps which that is" 
 }
 
 test "however the rosette is cut, each number is printed once as over and once as under" {
-  (cm, pieces, meets) = each((30, 8, ["A2", "A2"]), (60, 4, ["A1", "A1"]), (15, 16, ["A4", "A2"]))
+  (cm, templates, count) = each((30, 1, 8), (60, 1, 4), (15, 2, 8))
   tab = open_page()
   cut_at_most(tab, cm)
-  expect tab.count(css(".piece")) == pieces
-  expect on_piece(tab, "A1", ".meets") == meets.map(name => "Meets {name}, in a hidden join")
-  wanted = List.filled_by(24, i => i + 1).flat_map(n => ["{n} over", "{n} under"])
-  expect ["A", "B", "C", "D"].flat_map(strip => marks(tab, strip)).sorted() == wanted.sorted()
+  expect named(tab).map(names => names.size) == List.filled(templates, count)
+  expect on_piece(tab, "A1", ".meets") == ["A hidden join", "A hidden join"]
+  expect_each_number_twice(tab, 24)
+}
+
+test "a shared template has its own piece's numbers, and lists those of the others" {
+  tab = open_page()
+  tab.click("Templates")
+  tab.type("Strips to print", "Only strip A")
+  expect on_piece(tab, "A1", ".crossing-number") == ["3", "4", "5", "6", "7", "8"]
+  expect on_piece(tab, "A1", ".lead-in")
+    == ["The numbers above are for A1. In the same order, the others have these:"]
+  expect on_piece(tab, "A1", "dt") == ["A2"]
+  expect on_piece(tab, "A1", ".listed")
+    == ["9 over", "10 under", "11 over", "12 under", "1 over", "2 under"]
+  expect on_piece(tab, "A1", ".listed.under b") == ["10", "12", "2"]
+}
+
+test "a flip takes its two pieces off the template that they shared" {
+  tab = open_page()
+  for button in ["Lattice", "Flip", "Crossing 12: C over B", "Templates"] { choose(tab, button) }
+  expect named(tab)[..3].map(names => names.join(" ")) == ["A1 D1", "B1", "C1"]
+  expect_each_number_twice(tab, 60)
+}
+
+test "on a loop, a piece that shares with no other names its neighbors" {
+  (cm, start, end) = each(
+    (10, "Meets D4, in a hidden join", "Meets D2, in a join that will show"),
+    (60, "Meets D1, in a hidden join", "Meets D1, in a hidden join"),
+  )
+  tab = open_page()
+  choose(tab, "Plait")
+  cut_at_most(tab, cm)
+  expect on_piece(tab, "D1", ".meets") == [start, end]
 }
 
 fn totals(tab: BrowserTab) -> Text { tab.texts(css(".totals")).join("") }
@@ -166,7 +234,7 @@ test "choosing a strip prints all its pieces, and the summary is then for those"
   tab.click("Templates")
   expect totals(tab) == "8 pieces, with 0 joins in view. Roll a sheet 27 by 8 cm."
   tab.type("Strips to print", "Only strip C")
-  expect tab.texts(css("h3")) == ["C1 26.2 cm", "C2 26.2 cm"]
+  expect tab.texts(css("h3")) == ["Cut 2: C1, C2 26.2 cm"]
   expect totals(tab) == "2 pieces, with 0 joins in view. Roll a sheet 27 by 2 cm."
 }
 
@@ -177,19 +245,21 @@ test "To cut includes the spare" {
   expect to_cut(tab) == "351 cm"
 }
 
-test "every row has its piece's name inside its outline, clear of the numbers" {
+test "every row has its piece's name, and any count, inside its outline, clear of the numbers" {
   comb = List.filled_by(27, i => line([(50 * i - 650, -600), (50 * i - 650, 600)])) + [across(0)]
-  (design, is_crowded) = each(
-    (Design { lines: Pattern.rosette.lines(), longest_piece_cm: 60 }, false),
-    (Design { lines: Pattern.lattice.lines(), width_mm: 12, longest_piece_cm: 10 }, false),
-    (Design { lines: comb, width_mm: 4, longest_piece_cm: 10 }, true),
+  (design, label, is_crowded) = each(
+    (Design { lines: Pattern.rosette.lines(), longest_piece_cm: 60 }, "A1 ×4", false),
+    (Design { lines: Pattern.lattice.lines(), width_mm: 12, longest_piece_cm: 10 }, "A1 ×4", true),
+    (Design { lines: Pattern.lattice.lines(), longest_piece_cm: 10 }, "A1 ×4", true),
+    (Design { lines: [across(0), down(0)], width_mm: 12, longest_piece_cm: 60 }, "A1", false),
+    (Design { lines: comb, width_mm: 4, longest_piece_cm: 10 }, "A1 ×2", true),
   )
   tab = open_blank_tab()
   tab.store(:local, "design", json.encode(design))
   tab.visit("/")
   settle()
   tab.click("Templates")
-  expect on_piece(tab, "A1", ".name") == List.filled(on_piece(tab, "A1", ".row").size, "A1")
+  expect on_piece(tab, "A1", ".name") == List<Text>.filled(on_piece(tab, "A1", ".row").size, label)
   (rows, names) = (tab.bounding_boxes(css(".pastry")), tab.bounding_boxes(css(".name")))
   numbers = tab.bounding_boxes(css(".mark .crossing-number")).map(ink)
   expect rows.size == names.size
@@ -263,12 +333,12 @@ test "the sheet gives the width that the strips were really cut to" {
   mm = tab.texts(css(".narrowed"))[0].words().list()[2].to_int() else panic("no width")
   tab.click("Templates")
   expect mm < 16 and tab.is_visible("Strips {mm} mm wide, for a 23 cm dish.")
-  expect tab.attribute(css("[aria-label='Strip A'] svg:first-of-type .pastry"), "height") == "{mm}"
+  expect tab.attribute(css(".template:first-of-type svg:first-of-type .pastry"), "height") == "{mm}"
 }
 
 test "a bare pie has nothing to print" {
   tab = open_bare_pie()
   tab.click("Templates")
   expect tab.count(css(".empty")) == 1 and tab.count(role(:button, "Print")) == 0
-  expect tab.count(css(".piece")) == 0 and totals(tab) == ""
+  expect tab.count(css(".template")) == 0 and totals(tab) == ""
 }
