@@ -1,9 +1,10 @@
 import json
 import test_tabs { BoundingBox, BrowserTab, css, open_blank_tab, role }
 import ./baker { choose, cut_at_most, draw, open_bare_pie, open_page, settle }
-import ./design { Design }
+import ./design { Design, point_near }
 import ./helpers { across, down, line }
 import ./patterns { Pattern }
+import ./vector { Vector }
 
 with test_tabs
 
@@ -238,6 +239,84 @@ test "choosing a strip prints all its pieces, and the summary is then for those"
   expect totals(tab) == "2 pieces, with 0 joins in view. Roll a sheet 27 by 2 cm."
 }
 
+// It goes from crust to crust. In a 23 cm dish, 5 cm is 435 of the pie's units, and 8 cm is 696.
+fn draw_level(tab: BrowserTab, y: Int) {
+  half = F64(1000 * 1000 - y * y).sqrt().to_int_clamped()
+  draw(tab, [(-half, y), (half, y)])
+}
+
+fn open_triangle() -> BrowserTab {
+  tab = open_bare_pie(copies: 3)
+  draw_level(tab, -696)
+  tab.click("Templates")
+  tab
+}
+
+test "three copies of a line share one template, and are all counted and on the plan" {
+  tab = open_triangle()
+  expect tab.texts(css("h3")) == ["Cut 3: A1, B1, C1 18.5 cm"]
+  expect tab.texts(css(".name")) == ["A1 ×3", "A1 ×3"] and tab.count(css(".lead-in, .others")) == 0
+  expect totals(tab) == "3 pieces, with 0 joins in view. Roll a sheet 19 by 3 cm."
+  expect tab.texts(css(".on-screen .arrow")) == ["A1", "B1", "C1"]
+  expect to_cut(tab) == "56 cm"
+}
+
+test "a chosen strip isn't matched with the others" {
+  tab = open_triangle()
+  tab.type("Strips to print", "Only strip B")
+  expect tab.texts(css("h3")) == ["B1 18.5 cm"] and tab.texts(css(".name")) == ["B1", "B1"]
+  expect totals(tab) == "1 piece, with 0 joins in view. Roll a sheet 19 by 1 cm."
+}
+
+test "the two halves of a strip don't share, and a shared template says what kind its ends are" {
+  tab = open_triangle()
+  cut_at_most(tab, 15)
+  expect tab.texts(css("h3")) == ["Cut 3: A1, B1, C1 9.8 cm", "Cut 3: A2, B2, C2 9.8 cm"]
+  expect on_piece(tab, "A1", ".meets") == ["Meets the crust", "A join that will show"]
+  expect on_piece(tab, "A2", ".meets") == ["A join that will show", "Meets the crust"]
+  expect totals(tab) == "6 pieces, with 3 joins in view. Roll a sheet 10 by 6 cm."
+}
+
+test "a ring's pieces share a template, whether or not its strip is chosen" {
+  set_time_limit(120s)
+  tab = open_bare_pie()
+  ring = List.filled_by(73, i => point_near(Vector.toward(F64(5 * i).to_radians()) * 696.0))
+  draw(tab, ring.map(((x, y)) => (Int(x), Int(y))))
+
+  // Lengths are to within 2 mm. The pen's smoothing takes about 3 mm off the whole ring.
+  for (cm, names, length) in [
+    (30, "Cut 2: A1, A2", 26.1),
+    (15, "Cut 4: A1, A2, A3, A4", 13.6),
+    (60, "A1", 51.0),
+  ] {
+    cut_at_most(tab, cm)
+    for strips in ["All the strips", "Only strip A"] {
+      tab.type("Strips to print", strips)
+      printed = tab.texts(css("h3 small"))[0]
+      expect tab.texts(css("h3")) == ["{names} {printed}"]
+      expect (printed.cut(' ').0.to_float() else panic("no length")).is_near(length, 0.2)
+    }
+  }
+
+  expect on_piece(tab, "A1", ".meets") == List<Text>.filled(2, "Meets A1, in a join that will show")
+}
+
+test "lines that were drawn separately share a template, which comes where the first would" {
+  tab = open_bare_pie()
+  for y in [-435, 0, 435] { draw_level(tab, y) }
+  tab.click("Templates")
+  expect tab.texts(css("h3")) == ["Cut 2: A1, C1 22.7 cm", "B1 25.0 cm"]
+}
+
+test "a piece that goes over doesn't share with one that goes under" {
+  tab = open_bare_pie()
+  draw_level(tab, 0)
+  draw(tab, [(0, -1000), (0, 1000)])
+  tab.click("Templates")
+  expect tab.texts(css("h3")) == ["A1 25.0 cm", "B1 25.0 cm"]
+  expect tab.texts(css(".level")) == ["over", "under"] and tab.count(css(".others")) == 0
+}
+
 test "To cut includes the spare" {
   tab = open_page()
   expect to_cut(tab) == "210 cm"
@@ -246,6 +325,7 @@ test "To cut includes the spare" {
 }
 
 test "every row has its piece's name, and any count, inside its outline, clear of the numbers" {
+  set_time_limit(120s)
   comb = List.filled_by(27, i => line([(50 * i - 650, -600), (50 * i - 650, 600)])) + [across(0)]
   (design, label, is_crowded) = each(
     (Design { lines: Pattern.rosette.lines(), longest_piece_cm: 60 }, "A1 ×4", false),
