@@ -2,7 +2,7 @@ import ./design { PieceCm }
 import ./flat { End }
 import ./helpers { pie_of }
 import ./patterns { Pattern }
-import ./templates { Row, Tip, in_mm, templates_of }
+import ./templates { Mark, Row, Tip, in_mm, templates_of }
 
 // A piece's measurements in micrometers. Each mark is whether it's over, and its two edges.
 data Shape {

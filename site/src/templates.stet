@@ -52,6 +52,8 @@ pub fn widest_gap(marks: [Mark], from: F64, to: F64) -> (F64, F64) {
 pub data Summary { pieces: Int, joins_in_view: Int, long_cm: Int, wide_cm: Int }
 
 pub fn Summary.of(pieces: [Piece], width_mm: WidthMm) -> Summary {
+  claim result.pieces == pieces.size
+
   // Every piece fits along the sheet, and they all fit side by side.
   claim every piece in pieces { piece.length() <= result.long_cm * centimeter }
   claim 0 <= result.wide_cm * 10 - pieces.size * width_mm < 10
@@ -65,15 +67,15 @@ pub fn Summary.of(pieces: [Piece], width_mm: WidthMm) -> Summary {
   }
 }
 
-spec fn marks_in(rows: [Row]) -> [Mark] { rows.flat_map(row => row.marks) }
+pub spec fn marks_in(rows: [Row]) -> [Mark] { rows.flat_map(row => row.marks) }
 
-spec fn marks_on(pieces: [Piece]) -> [Mark] { pieces.flat_map(piece => marks_in(piece.rows)) }
+pub spec fn marks_on(pieces: [Piece]) -> [Mark] { pieces.flat_map(piece => marks_in(piece.rows)) }
 
-spec fn marked(marks: [Mark], number: Int, is_over: Bool) -> Int {
+pub spec fn marked(marks: [Mark], number: Int, is_over: Bool) -> Int {
   marks.count(mark => mark.number == number and mark.is_over == is_over)
 }
 
-spec fn appearances(templates: [Template], number: Int, is_over: Bool) -> Int {
+pub spec fn appearances(templates: [Template], number: Int, is_over: Bool) -> Int {
   templates.sum(template => marked(marks_on(template.pieces), number, is_over))
 }
 
