@@ -7,6 +7,7 @@ proof fn gains_one_piece(before: [Batch], after: [Batch], i: Size, named: NamedP
   require identical(members(after[i]), members(before[i]) + [named])
   claim is_permutation(pieces_in(after), pieces_in(before) + [named])
 
+  // The batches on each side of this one are the same in both.
   splits_at(before, i)
   splits_at(after, i)
 }
@@ -34,11 +35,6 @@ proof fn keeps_its_marks(
   require identical(pieces.map(named => named.piece), strips.flat_map(strip => strip.pieces))
   claim times_printed(batches, number, is_over) == appearances(strips, number, is_over)
 
-  permutation_sum(
-    pieces_in(batches),
-    pieces,
-    named => marked(marks_in(named.piece.rows), number, is_over),
-  )
   counts_by_piece(pieces, number, is_over)
   counts_by_strip(strips, number, is_over)
 }
