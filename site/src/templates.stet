@@ -32,8 +32,9 @@ pub fn Piece.marks(self) -> List<Mark> { @rows.flat_map(row => row.marks) }
 // How far from the piece's tip the spare at its far end begins.
 pub fn Piece.spare_from(self) -> F64 { in_mm(@length() - @end.spare) }
 
-// A loop's first piece begins where the loop is opened, which is past `skipped` of its crossings.
-// They come at the end instead.
+// One strip's pieces, before those that match are gathered into batches. A loop's first piece
+// begins where the loop is opened, which is past `skipped` of its crossings. They come at the end
+// instead.
 pub data Template { strip: Size, is_loop: Bool, skipped: Size, pieces: List<Piece> }
 
 // The piece before a loop's first is its last, and the one after its last is its first.
