@@ -40,3 +40,42 @@ Each starts from this pie, with 10 mm strips in a 23 cm dish. Choose Swirl, set 
 6. **Is a misplaced flip acceptable?** README.md says that a flip may be left on the wrong one of two strips' crossings, and that needn't call for a notice. A search of 500 generated changes of width, in a test, found no clear case.
 7. **May a larger dish give narrower strips?** The rule covers only the width slider. The bugs' line, on a bare pie at 16 mm, gets 14 mm in a 25 cm dish, and 13 mm in a 26 cm one.
 8. **Are covered names acceptable on a dense plan?** README.md names this limit. With 60 lines of 4 mm in a 30 cm dish, cut at 10 cm, numbers cover so much of some pieces' names that they can't be read, even at true size.
+
+## 2027-01-09, at a977489
+
+This looked where the review above didn't, and found three more bugs. The code hasn't changed since that one, so its bugs and questions still stand.
+
+### What was tried
+
+All of it was on the built site in Chromium. Touch was emulated.
+
+- About 1,200 generated strokes, drawn with the mouse, with up to six copies. None was refused or lost a strip, and each count of crossings agreed with a separate count from the drawn strips.
+- About 1,250 additions and changes of size on pies with flips, checked against their notices, and 260 reloads. The counts of dropped flips and of rings were always right, and every reload gave the same pie. No flip was clearly misplaced.
+- Tight scribbles of up to 450 crossings. The slowest took 29 seconds, and the longest freeze at a reload was 1.4 seconds.
+- Each pattern at five widths in three dishes, for refusals and for symmetry.
+- Phones, shortcuts with the focus in various places, Back, seven notices at once, blocked storage, and a worker or Wasm file that won't load.
+- Printed pages, looked at as PDFs, in dark mode too.
+- Changing or undoing while a link is opening, or while a line is on its way to being refused.
+
+### Bugs, worst first
+
+"The dense pie" is the one that the bugs above start from: Swirl, and a level line from (-300, 0) to (300, 0) with 12 copies.
+
+1. **A change to the baker's own pie, while a link is opening, replaces it with the link's pie.**
+   - Input: make a link to the dense pie. Choose Star, and close the tab. Open the link in a new tab, which shows Star for about three seconds. In that time draw a line, or go to Templates, which has no "Weaving…", and set Longest piece to 20 cm. Let it finish, close the tab, and open the page again.
+   - Right: Star is still the saved pie, with or without the change. README.md says that a pie from a link "only replaces the baker's own if they change it". The baker changed Star, before the link's pie or its warning had appeared.
+   - Seen: the change is made to the link's pie, which is saved over Star. The page then says "This pie is from a link. If you change it, it will replace your own", as if it hadn't yet. Undo is offered, but nothing says that it's needed, and once the tab is closed Star is gone for good. Dish size does the same.
+2. **Undo, pressed to take back a line that's then refused, takes away the line before it.**
+   - Input: make the dense pie. Still with 12 copies, draw a ring of radius 2 cm round the center. A second later, while the ring and "Weaving…" show, press Undo once.
+   - Right: the dense pie, with 12 strips and 120 crossings. The ring was the last thing that the baker did, and README.md says that after a refusal "the pie stays as it was". If the new line does have room, the same press takes back just that line.
+   - Seen: eight seconds later the page says "There's no room to weave that line in", and has plain Swirl, with 6 strips and 24 crossings. The level line has gone from the saved pie too, with no word of that, so a reload loses it.
+3. **A slider whose touch is canceled goes on showing a size that the pie doesn't have.**
+   - Input: on a phone, drag Strip width from 10 to 7 mm, and have the touch canceled, as when the system interrupts it. Nothing is being woven.
+   - Right: either 7 mm strips, or the slider back at 10 mm.
+   - Seen: the thumb and its figure stay at "7 mm", but the pie and the saved design are still 10 mm.
+
+### For the owner to decide
+
+1. **Should Undo stop at 100 steps without saying so?** Each arrow key on a slider is a step. Choose a pattern over your own pie, and run Longest piece from 30 to 60, to 10 and back to 30 with the keys. Undo can then no longer reach your own pie. README.md names only a reload and another tab as limits.
+2. **Should a save in another tab take away a pie from a link?** Have a friend's templates open, and flip a crossing of your own pie in another tab. The first tab changes to your own templates, with no notice. Undo is disabled, and the link is no longer in the address bar.
+3. **Should scrolling on a phone be able to change a size?** A swipe down that begins on the track of Dish size changed it from 23 to 29 cm. On a pie from a link, that replaces the baker's own.
