@@ -1,5 +1,8 @@
 // What a baker does on the page, and reads from it, for the page tests to share.
-import test_tabs { BrowserTab, css, open_tab, wait }
+import codec
+import json
+import test_tabs { BrowserTab, css, open_blank_tab, open_tab, wait }
+import ./design { Design }
 
 // Gives the worker time to weave.
 pub fn settle() { wait(200ms) }
@@ -25,6 +28,16 @@ pub fn open_page() -> BrowserTab {
   settle()
   tab
 }
+
+// Doesn't wait for the design to be woven.
+pub fn open_saved(design: Design) -> BrowserTab {
+  tab = open_blank_tab()
+  tab.store(:local, "design", json.encode(design))
+  tab.visit("/")
+  tab
+}
+
+pub fn link_for(design: Design) -> Text { "/#{codec.base64_url(json.encode(design))}" }
 
 // The number of strips, and of crossings.
 pub fn counts(tab: BrowserTab) -> List<Text> { tab.texts(css(".figures dd"))[..2].list() }

@@ -3,6 +3,7 @@ import random { Rng }
 import ./crowding
 import ./curve { Curve }
 import ./design { Copies, Design, Line, rim }
+import ./patterns { Pattern }
 import ./pie { Pie }
 import ./shaping
 import ./tangle { Tangle }
@@ -63,6 +64,11 @@ fn sides(pie: Pie) -> List<Bool> {
 pub fn across(y: Int) -> Line { line([(-200, y), (200, y)]) }
 pub fn down(x: Int) -> Line { line([(x, -200), (x, 200)]) }
 pub fn pie_of(lines: List<Line>) -> Pie { Pie.of(Design { lines }) else panic("no room") }
+
+// This has 12 strips and 120 crossings, and takes a search to find room for.
+pub fn dense_design() -> Design {
+  Design { lines: Pattern.swirl.lines() + [line([(-300, 0), (300, 0)], copies: 12)] }
+}
 
 // The corners of an SVG path that's made of straight lines.
 pub fn points_in(path: Str) -> List<Vector> {
