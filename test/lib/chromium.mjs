@@ -1,0 +1,67 @@
+// Serves the built site, and drives Chromium on it, for the scripts to share.
+import assert from "node:assert/strict";
+import { spawn } from "node:child_process";
+import { once } from "node:events";
+import { existsSync, mkdtempSync, readFileSync, rmSync } from "node:fs";
+import { createServer } from "node:http";
+import { tmpdir } from "node:os";
+import { extname, join } from "node:path";
+
+const types = { ".html": "text/html", ".js": "text/javascript", ".wasm": "application/wasm" };
+
+const server = createServer((request, response) => {
+  const path = request.url.split("?")[0];
+  const file = join(process.env.SITE, path === "/" ? "index.html" : path);
+  if (!existsSync(file)) return response.writeHead(404).end();
+  response.writeHead(200, { "content-type": types[extname(file)] ?? "" }).end(readFileSync(file));
+});
+await once(server.listen(0, "127.0.0.1"), "listening");
+
+// Chromium quits when its pipe closes, so it can't outlive this script.
+const profile = mkdtempSync(join(tmpdir(), "print-"));
+const flags = ["--headless", "--no-sandbox", "--remote-debugging-pipe", `--user-data-dir=${profile}`];
+const browser = spawn(process.env.CHROME ?? process.env.CHROME_PATH ?? "chromium", flags, {
+  stdio: ["ignore", "ignore", "ignore", "pipe", "pipe"],
+});
+setTimeout(() => assert.fail("timed out"), 120_000).unref();
+
+const waiting = [];
+let unread = "";
+browser.stdio[4].on("data", (chunk) => {
+  const messages = (unread + chunk).split("\0");
+  unread = messages.pop();
+  for (const message of messages.map((text) => JSON.parse(text))) waiting[message.id]?.(message);
+});
+
+export async function send(method, params, sessionId) {
+  const reply = await new Promise((resolve) => {
+    const id = waiting.push(resolve) - 1;
+    browser.stdio[3].write(JSON.stringify({ id, method, params, sessionId }) + "\0");
+  });
+  assert.equal(reply.error, undefined);
+  return reply.result;
+}
+
+// Tries an expression until it's true.
+export async function until(expression, tab) {
+  while ((await send("Runtime.evaluate", { expression }, tab)).result.value !== true) {
+    await new Promise((resolve) => setTimeout(resolve, 50));
+  }
+}
+
+export const home = `http://127.0.0.1:${server.address().port}/`;
+
+export function linkTo(design) {
+  return `${home}#${Buffer.from(JSON.stringify(design)).toString("base64url")}`;
+}
+
+export async function openTab(url) {
+  const { targetId } = await send("Target.createTarget", { url });
+  return (await send("Target.attachToTarget", { targetId, flatten: true })).sessionId;
+}
+
+export async function quit() {
+  await Promise.all([send("Browser.close"), once(browser, "exit")]);
+  rmSync(profile, { recursive: true, force: true, maxRetries: 5 });
+  server.close();
+}
