@@ -1,0 +1,89 @@
+#!/usr/bin/env node
+// Follows links in a tab that's already open, where a page test would load the page afresh. The
+// baker's history, and any press that they're holding, are then still there as the link opens.
+import assert from "node:assert/strict";
+import { home, linkTo, openTab, quit, send, until } from "./lib/chromium.mjs";
+
+const across = { points: [[-200, 0], [200, 0]], copies: 1 };
+const down = (x) => ({ points: [[x, -200], [x, 200]], copies: 1 });
+const ladder = (rungs) => ({ lines: [across, ...[0, 500, -500].slice(0, rungs).map(down)] });
+
+const tab = await openTab(home);
+const run = async (expression) => (await send("Runtime.evaluate", { expression }, tab)).result.value;
+const strips = `document.querySelector(".figures dd")?.textContent`;
+const busy = `document.querySelector(".busy")?.textContent`;
+const saved = () => run(`JSON.stringify(localStorage)`);
+const button = (name) =>
+  `[...document.querySelectorAll("button")].find((it) => (it.ariaLabel ?? it.textContent) === "${name}")`;
+
+// A pie isn't woven until its job is let through, so nothing depends on the machine's speed.
+await until(`${strips} === "4"`, tab);
+await run(`{
+  const post = Worker.prototype.postMessage;
+  window.held = [];
+  Worker.prototype.postMessage = function (...job) { held.push(() => post.apply(this, job)); };
+}`);
+
+const weaveOne = () => until(`held.length > 0 && (held.shift()(), true)`, tab);
+const settle = () => until(`held.shift()?.(), ${busy} === undefined`, tab);
+
+async function choose(name) {
+  await run(`${button(name)}.click()`);
+  await settle();
+}
+
+async function follow(design) {
+  await run(`location.href = "${linkTo(design)}"`);
+  await until(`location.hash === ""`, tab);
+}
+
+async function mouse(type, x, y) {
+  const board = JSON.parse(await run(`JSON.stringify(document.querySelector(".board").getBoundingClientRect())`));
+  const at = { x: board.x + ((x + 1180) / 2360) * board.width, y: board.y + ((y + 1180) / 2360) * board.height };
+  await send("Input.dispatchMouseEvent", { type, ...at, button: "left", clickCount: 1 }, tab);
+}
+
+// Undo and Redo aren't taken, by their buttons or their keys.
+for (const name of ["Hearts", "Swirl", "Undo"]) await choose(name);
+let own = await saved();
+for (const [name, key, rungs] of [["Redo", "y", 1], ["Undo", "z", 2]]) {
+  await follow(ladder(rungs));
+  assert.equal(await run(`${button(name)}.disabled`), true);
+  await send("Input.dispatchKeyEvent", { type: "keyDown", key, modifiers: 2 }, tab);
+  await settle();
+  assert.equal(await run(strips), `${rungs + 1}`);
+  assert.equal(await saved(), own);
+}
+
+// A press from before the link does nothing to its pie.
+for (const [tool, from, to] of [["Draw", -200, 200], ["Flip", 0, 0], ["Erase", -700, -700]]) {
+  await follow(ladder(1));
+  await settle();
+  await choose(tool);
+  await mouse("mousePressed", from, 0);
+  await follow(ladder(2));
+  await settle();
+  await mouse("mouseMoved", to, 0);
+  await mouse("mouseReleased", to, 0);
+  await settle();
+  assert.equal(await saved(), own, tool);
+}
+
+// A change from before two links is made to the baker's own pie, and one between them isn't taken.
+await run(`${button("Bare pie")}.click()`);
+await follow(ladder(1));
+await follow(ladder(3));
+await weaveOne();
+await weaveOne();
+await until(`${strips} === "2"`, tab);
+assert.match(await run(busy), /A link is opening/);
+own = await saved();
+await mouse("mousePressed", -700, 0);
+await mouse("mouseReleased", -700, 0);
+await settle();
+assert.equal(await run(strips), "4");
+assert.equal(await saved(), own);
+await send("Page.reload", {}, tab);
+await until(`window.held === undefined && ${strips} === "0"`, tab);
+
+await quit();
