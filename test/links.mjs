@@ -33,9 +33,11 @@ async function choose(name) {
 }
 
 async function follow(design) {
-  await run(`location.href = "${linkTo(design)}"`);
+  await run(`location.hash = "${new URL(linkTo(design)).hash}"`);
   await until(`location.hash === ""`, tab);
 }
+
+const pressWithControl = (key) => send("Input.dispatchKeyEvent", { type: "keyDown", key, modifiers: 2 }, tab);
 
 async function mouse(type, x, y) {
   const board = JSON.parse(await run(`JSON.stringify(document.querySelector(".board").getBoundingClientRect())`));
@@ -44,12 +46,14 @@ async function mouse(type, x, y) {
 }
 
 // Undo and Redo aren't taken, by their buttons or their keys.
-for (const name of ["Hearts", "Swirl", "Undo"]) await choose(name);
+for (const name of ["Hearts", "Swirl"]) await choose(name);
+await pressWithControl("z");
+await until(`${strips} === "5"`, tab);
 let own = await saved();
 for (const [name, key, rungs] of [["Redo", "y", 1], ["Undo", "z", 2]]) {
   await follow(ladder(rungs));
   assert.equal(await run(`${button(name)}.disabled`), true);
-  await send("Input.dispatchKeyEvent", { type: "keyDown", key, modifiers: 2 }, tab);
+  await pressWithControl(key);
   await settle();
   assert.equal(await run(strips), `${rungs + 1}`);
   assert.equal(await saved(), own);

@@ -32,14 +32,18 @@ fn Version.at_start(own: Design) -> Version {
 var current = Version.at_start(@saved.value)
 var history = undo.History<Version>.new(max_steps: 100)
 
+// Whether a link is among the jobs that have come since the page was last idle.
+var has_link = false
+
 // The crossings that the latest change turned over. They're no part of the history, or of what's
 // saved.
 pub var turned_over = List<Size>()
 
 pub live pie = @current.pie
-pub live can_undo = @history.can_undo()
-pub live can_redo = @history.can_redo()
-pub live is_weaving = perform.running
+pub live can_undo = @history.can_undo() and not @is_opening_link
+pub live can_redo = @history.can_redo() and not @is_opening_link
+pub live is_weaving = work_on.running
+pub live is_opening_link = @is_weaving and @has_link
 
 task finish_opening {
   if is_behind() { perform(:catch_up) }
@@ -67,9 +71,17 @@ pub type Job =
   | redo
   | catch_up
 
+// While a link is opening, a change would be made to a pie that the baker hasn't seen.
+pub fn perform(job: Job) {
+  is_link = job is :change(:open(_))
+  if @is_opening_link and not (is_link or job is :catch_up) { return }
+  @has_link = is_link or @is_opening_link
+  work_on(job)
+}
+
 // A dense design takes a moment to weave, so jobs wait their turn, and each sees the pie that the
 // one before it left, or that another tab has saved since.
-pub action perform(job: Job) {
+action work_on(job: Job) {
   queue if running
 
   if is_behind() { await catch_up() }

@@ -27,19 +27,28 @@ view Patterns() {
     <h2>"Start from"</h2>
     <div class="patterns">
       for pattern in Pattern.all {
-        <button class="plain" on.click={kitchen.change(:start_from(pattern.lines()))}>
+        <button
+          class="plain"
+          disabled={kitchen.is_opening_link}
+          on.click={kitchen.change(:start_from(pattern.lines()))}
+        >
           <Thumbnail lines={pattern.lines()}/>
           {pattern.label}
         </button>
       }
       <button
         class="plain"
+        disabled={kitchen.is_opening_link}
         on.click={kitchen.change(:start_from(patterns.surprise(Random.below(1_000_000))))}
       >
         <span class="disc"><Icon name={icons.dices}/></span>
         "Surprise"
       </button>
-      <button class="plain" on.click={kitchen.change(:start_from([]))}>
+      <button
+        class="plain"
+        disabled={kitchen.is_opening_link}
+        on.click={kitchen.change(:start_from([]))}
+      >
         <Thumbnail lines={[]}/>
         "Bare pie"
       </button>
@@ -105,6 +114,7 @@ pub view Slider(label: Str, unit: Str, least: Int, most: Int, current: Int, on.p
       aria-valuetext="{@shown} {unit}"
       min={least}
       max={most}
+      disabled={kitchen.is_opening_link}
       value={edit @shown}
       on.change={on.pick(@shown)}
     />

@@ -21,6 +21,7 @@ pub view Pen() {
   var waiting = List<Line>()
 
   fn begin(event: PointerEvent) {
+    if kitchen.is_opening_link { return }
     if event.button != 0 or (@stroke is some(held) and held.pointer != event.id) { return }
     @stroke = Stroke { pointer: event.id, path: [position_of(event)] }
     @hover = none

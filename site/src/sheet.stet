@@ -52,7 +52,11 @@ pub view Sheet(pie: Pie) {
         </div>
       }
     </div>
-    if @all.is_empty() {
+    if kitchen.is_opening_link {
+      <p class="paper empty" role="status">
+        "A link is opening, and its pie is being woven. The templates will be here when it's done."
+      </p>
+    } else if @all.is_empty() {
       <p class="paper empty">
         "There's nothing to cut yet. Draw a line on the pie, and its template will be here."
       </p>

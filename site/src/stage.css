@@ -60,6 +60,8 @@ button { border-radius: 50%; background: var(--paper); }
   animation: appear 0.2s 0.35s backwards;
 }
 
+.at-once { animation: none; }
+
 @keyframes appear { from { opacity: 0; } }
 
 @media (max-width: 54rem) {

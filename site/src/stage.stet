@@ -17,11 +17,16 @@ pub view Stage() {
       if not kitchen.turned_over.is_empty() {
         <TurnedOver pie={kitchen.pie} crossings={kitchen.turned_over}/>
       }
-      <tools.Overlay/>
+      // The key abandons a press that began on the pie from before a link.
+      <tools.Overlay key={kitchen.is_opening_link}/>
     </div>
     <div class="history"><UndoAndRedo/></div>
     <oven.Timer/>
-    if kitchen.is_weaving { <p class="busy" role="status">"Weaving…"</p> }
+    if kitchen.is_opening_link {
+      <p class="busy at-once" role="status">"A link is opening. Weaving…"</p>
+    } else if kitchen.is_weaving {
+      <p class="busy" role="status">"Weaving…"</p>
+    }
   </div>
 }
 

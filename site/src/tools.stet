@@ -47,7 +47,7 @@ pub view Chooser() {
       <p class="flip-count">"{kitchen.pie.flip_count()} flipped by hand"</p>
       <button
         class="small"
-        disabled={kitchen.pie.flip_count() == 0}
+        disabled={kitchen.pie.flip_count() == 0 or kitchen.is_opening_link}
         on.click={kitchen.perform(:unflip_all)}
       >
         "Unflip all"
@@ -138,6 +138,7 @@ view Target(children: view(), on.choose, ...g) {
   <g
     role="button"
     tabindex="0"
+    aria-disabled={kitchen.is_opening_link}
     on.click={on.choose()}
     on.keydown.enter={on.choose()}
     on.keydown.space.prevent={on.choose()}

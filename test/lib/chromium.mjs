@@ -44,7 +44,9 @@ export async function send(method, params, sessionId) {
 
 // Tries an expression until it's true.
 export async function until(expression, tab) {
+  const deadline = Date.now() + 60_000;
   while ((await send("Runtime.evaluate", { expression }, tab)).result.value !== true) {
+    assert(Date.now() < deadline, `This never came true: ${expression}`);
     await new Promise((resolve) => setTimeout(resolve, 50));
   }
 }
