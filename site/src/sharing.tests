@@ -1,4 +1,4 @@
-import test_tabs { css, open_blank_tab, open_tab }
+import test_tabs { BrowserTab, css, open_blank_tab, open_tab }
 import ./baker { bridges_path, choose, counts, longest_piece, open_page, cut_at_most, settle }
 import ./helpers { across, down }
 import ./patterns { Pattern }
@@ -83,6 +83,52 @@ test "a pie from a link is kept once it's changed, as the page warns, and Undo g
   expect counts(open_page()) == ["16", "60"]
   choose(tab, "Undo")
   expect counts(tab) == ["16", "60"] and counts(open_page()) == ["5", "10"]
+}
+
+fn copied_design(tab: BrowserTab) -> Design? {
+  tab.click("Pie")
+  choose(tab, "Copy link")
+  (_, fragment) = (tab.copied() else "").cut('#')
+  design_in(try fragment)
+}
+
+fn pieces(tab: BrowserTab) -> Text {
+  tab.click("Templates")
+  (count, _) = tab.texts(css(".totals")).join("").cut(' ')
+  count
+}
+
+// The baker's own pie is Star.
+fn open_friends_hearts_at_20_cm() -> BrowserTab {
+  tab = open_page()
+  choose(tab, "Star")
+  tab.visit(link_to(:hearts))
+  settle()
+  expect pieces(tab) == "5"
+  cut_at_most(tab, 20)
+  expect pieces(tab) == "10"
+  tab
+}
+
+test "on a pie from a link, the longest piece is copied, undone and redone, but isn't saved" {
+  tab = open_friends_hearts_at_20_cm()
+  expect copied_design(tab) == Design { lines: Pattern.hearts.lines(), longest_piece_cm: 20 }
+  choose(tab, "Undo")
+  expect pieces(tab) == "5"
+  choose(tab, "Redo")
+  expect pieces(tab) == "10"
+  tab.reload()
+  expect counts(tab) == ["4", "24"] and longest_piece(tab) == "30"
+  expect copied_design(tab) == Design { lines: Pattern.star.lines() }
+}
+
+test "any other change to a pie from a link saves it, along with its longest piece" {
+  tab = open_friends_hearts_at_20_cm()
+  for button in ["Pie", "Flip", css(".crossing:nth-child(3)")] { choose(tab, button) }
+  tab.reload()
+  tab.click("Flip")
+  expect counts(tab) == ["5", "10"] and tab.texts(css(".flipped")) == ["3"]
+  expect longest_piece(tab) == "20"
 }
 
 type Look = link | link_in_a_new_tab | undo | redo | reload
