@@ -9,27 +9,20 @@ import ./disturbance { Disturbance }
 import ./matching
 import ./patterns { Pattern }
 import ./pie { Pie }
+import ./version { Version }
 
 const reading_time = 10s
 
 live saved = storage.slot("design", first_design(), on.outside_change: perform(:catch_up))
 
-// The pie that's on show, and the baker's own design, which is the one that's saved. A pie from a
-// link only becomes their own once they change it.
-data Version { pie: Frozen<Pie>, own: Design, has_no_room: Bool = false }
-
-fn Version.of_saved(take own: Design, take found: Pie?) -> Version {
-  Version { own, has_no_room: found is none, pie: Frozen.of(found else Pie.bare()) }
-}
-
 // A search for room would freeze the page. So if the saved design needs one, the page starts out
 // behind it, with a bare pie, and catches up in a worker.
-fn Version.at_start(own: Design) -> Version {
+fn first_version(own: Design) -> Version {
   found = Pie.at_first_try(own) else return Version.of_saved(Design {}, Pie.bare())
   Version.of_saved(own, found)
 }
 
-var current = Version.at_start(@saved.value)
+var current = first_version(@saved.value)
 var history = undo.History<Version>.new(max_steps: 100)
 
 // Whether a link is among the jobs that have come since the page was last idle.
@@ -89,7 +82,7 @@ action work_on(job: Job) {
     :change(change) => await make(change)
     :flip(on, crossing) => flip_counterpart(on, crossing)
     :unflip_all => unflip_all()
-    :set_longest_piece(cm) => set_longest_piece(cm)
+    :set_longest_piece(cm) => step_to(@current.with_longest_piece(cm))
     :undo => if @history.undo(edit @current) { finish_step() }
     :redo => if @history.redo(edit @current) { finish_step() }
     :catch_up => {}  // Every job begins with that.
@@ -125,7 +118,7 @@ fn make(change: Change) {
 
   before = @current.pie
   disturbed = Disturbance.of(before, change, after)
-  if change is :open(_) { look_at(after) } else { step_to(after) }
+  if change is :open(_) { look_at(after) } else { step_to(Version.of_change(after)) }
   if not disturbed.is_empty() {
     @turned_over = disturbed.turned_over
     warn_of(disturbed, before.design, @pie.design)
@@ -169,25 +162,19 @@ fn flip_counterpart(clicked: Pie, crossing: Size) {
   found = matching.counterpart(clicked.outline(), crossing, @pie.outline()) else return
   var after: Pie = @pie
   after.flip(found)
-  step_to(after)
+  step_to(Version.of_change(after))
 }
 
 fn unflip_all() {
   var after: Pie = @pie
   after.unflip_all()
-  step_to(after)
+  step_to(Version.of_change(after))
 }
 
-fn set_longest_piece(cm: PieceCm) {
-  var after: Pie = @pie
-  after.set_longest_piece(cm)
-  step_to(after)
-}
-
-fn step_to(take after: Pie) {
-  if after.design == @pie.design { return }
+fn step_to(take next: Version) {
+  if next.pie.design == @pie.design { return }
   @history.record(@current)
-  @current = Version { own: after.design, pie: Frozen.of(after) }
+  @current = next
   finish_step()
 }
 
@@ -199,7 +186,7 @@ fn finish_step() {
 fn look_at(take linked: Pie) {
   if linked.design == @pie.design { return }
   @history.record(@current)
-  @current.pie = Frozen.of(linked)
+  @current = @current.with_link(linked)
   @turned_over.clear()
   toasts.show("This pie is from a link. If you change it, it will replace your own.", duration: 10s)
 }

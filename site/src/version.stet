@@ -1,0 +1,40 @@
+// The pie that's on show, and the baker's own design, which is the one that's saved. A pie from a
+// link only becomes their own once they change it.
+import ./design { Design, PieceCm }
+import ./pie { Pie }
+
+pub type Version {
+  pub readonly pie: Frozen<Pie>,
+  pub readonly own: Design,
+  pub readonly has_no_room: Bool = false,
+  is_from_link: Bool = false,
+}
+
+pub fn Version.of_saved(take own: Design, take found: Pie?) -> Version {
+  Version { own, has_no_room: found is none, pie: Frozen.of(found else Pie.bare()) }
+}
+
+pub fn Version.of_change(take after: Pie) -> Version {
+  claim result.own == result.pie.design and not result.is_from_link
+
+  Version { own: after.design, pie: Frozen.of(after) }
+}
+
+pub fn Version.with_link(self, take linked: Pie) -> Version {
+  claim result.own == @own and result.is_from_link
+
+  Version { ..self, pie: Frozen.of(linked), is_from_link: true }
+}
+
+pub fn Version.with_longest_piece(self, cm: PieceCm) -> Version {
+  claim result.pie.design == Design { ..@pie.design, longest_piece_cm: cm }
+  claim result.own.longest_piece_cm == if @is_from_link { @own.longest_piece_cm } else { cm }
+  claim result.is_from_link == @is_from_link
+
+  // Whatever is on show, getting it ready to print never costs the baker their own pie.
+  claim Design { ..result.own, longest_piece_cm: @own.longest_piece_cm } == @own
+
+  var after: Pie = @pie
+  after.set_longest_piece(cm)
+  Version.of_change(after)
+}
