@@ -191,4 +191,6 @@ fn look_at(take linked: Pie) {
   toasts.show("This pie is from a link. If you change it, it will replace your own.", duration: 10s)
 }
 
-fn save() { @saved.set(@current.own) }
+fn save() {
+  if @current.own != @saved.value { @saved.set(@current.own) }
+}

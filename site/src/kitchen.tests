@@ -167,6 +167,8 @@ test "the baker is warned if their saved design has no room, and it's kept until
     "There's no room for your saved pie. If you change this one, it will replace it."
   )
   expect counts(tab) == ["0", "0"] and tab.stored(:local, "design") == thicket
+  cut_at_most(tab, 15)
+  expect tab.stored(:local, "design") == thicket.replace(`piece_cm":30`, `piece_cm":15`)
 }
 
 test "a saved pie that has to be cut narrower is woven while the page answers, and keeps its flips" {

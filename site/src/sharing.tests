@@ -131,6 +131,14 @@ test "any other change to a pie from a link saves it, along with its longest pie
   expect longest_piece(tab) == "20"
 }
 
+test "a link's longest piece writes nothing to storage, even if the link is then cut like the baker's" {
+  tab = open_tab("/#{written(Design { lines: Pattern.rosette.lines(), longest_piece_cm: 20 })}")
+  settle()
+  for cm in [30, 25] { cut_at_most(tab, cm) }
+  for button in ["Undo", "Redo"] { choose(tab, button) }
+  expect longest_piece(tab) == "25" and tab.stored(:local, "design") is none
+}
+
 type Look = link | link_in_a_new_tab | undo | redo | reload
 
 test "no way of looking at links changes what's saved" (looks: [Look; 4]) {

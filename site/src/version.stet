@@ -1,5 +1,5 @@
 // The pie that's on show, and the baker's own design, which is the one that's saved. A pie from a
-// link only becomes their own once they change it.
+// link only becomes their own once they change something other than its longest piece.
 import ./design { Design, PieceCm }
 import ./pie { Pie }
 
@@ -36,5 +36,6 @@ pub fn Version.with_longest_piece(self, cm: PieceCm) -> Version {
 
   var after: Pie = @pie
   after.set_longest_piece(cm)
-  Version.of_change(after)
+  own = if @is_from_link { @own } else { Design { ..@own, longest_piece_cm: cm } }
+  Version { ..self, own, pie: Frozen.of(after) }
 }
