@@ -1,6 +1,8 @@
 import test_tabs { BrowserTab, css, open_blank_tab, open_tab }
-import ./baker { bridges_path, choose, counts, longest_piece, open_page, cut_at_most, settle }
-import ./helpers { across, down }
+import ./baker {
+  bridges_path, choose, counts, longest_piece, open_page, open_saved, cut_at_most, settle,
+}
+import ./helpers { across, dense_design, down }
 import ./patterns { Pattern }
 
 with test_tabs
@@ -137,6 +139,18 @@ test "a link's longest piece writes nothing to storage, even if the link is then
   for cm in [30, 25] { cut_at_most(tab, cm) }
   for button in ["Undo", "Redo"] { choose(tab, button) }
   expect longest_piece(tab) == "25" and tab.stored(:local, "design") is none
+}
+
+test "after a reload, a link can't be copied until the saved pie has been woven" {
+  set_time_limit(2m)
+  tab = open_saved(dense_design())
+  expect counts(tab) == ["0", "0"] and tab.is_disabled("Copy link")
+  settle()
+  choose(tab, "Copy link")
+  (_, fragment) = (tab.copied() else "").cut('#')
+  friend = open_tab("/#{fragment else ""}", browser: "friend")
+  settle()
+  expect counts(friend) == ["12", "120"]
 }
 
 type Look = link | link_in_a_new_tab | undo | redo | reload
