@@ -1,0 +1,62 @@
+// However a pie comes to be woven, nothing is handed out for the pie from before.
+import json
+import test_tabs { BrowserTab, css, wait }
+import ./baker { link_for, open_saved, settle }
+import ./design { Design }
+import ./helpers { across, down }
+import ./patterns { Pattern }
+
+with test_tabs
+
+type Cause = dish | two_changes | erasure | pattern | link | other_tab | reload
+
+// Starts the weaving, and gives the design that the baker is then waiting for.
+fn start_weaving(cause: Cause) -> (BrowserTab, Design) {
+  cross = Design { lines: [across(0), down(0)] }
+  other = Design { lines: [across(300)], dish_cm: 26 }
+  needs_a_search = Design { lines: Pattern.lattice.lines(), width_mm: 16 }
+  tab = open_saved(if cause == :reload { needs_a_search } else { cross })
+  wanted = match cause {
+    :dish => {
+      tab.type("Dish size", "20")
+      Design { ..cross, dish_cm: 20 }
+    }
+    :two_changes => {
+      tab.type("Strip width", "7")
+      tab.type("Dish size", "20")
+      Design { ..cross, width_mm: 7, dish_cm: 20 }
+    }
+    :erasure => {
+      tab.click("Erase")
+      tab.press_in("Erase B", "enter")
+      Design { lines: [across(0)] }
+    }
+    :pattern => {
+      tab.click("Hearts")
+      Design { lines: Pattern.hearts.lines() }
+    }
+    :link => {
+      tab.visit(link_for(other))
+      other
+    }
+    :other_tab => {
+      tab.store(:local, "design", json.encode(other))
+      other
+    }
+    :reload => needs_a_search
+  }
+
+  (tab, wanted)
+}
+
+test "the first link that can be copied is to the pie that the baker is waiting for" {
+  set_time_limit(2m)
+  (tab, wanted) = start_weaving(Cause.all[each(0..Cause.all.size)])
+  for _ in 0..100 {
+    if tab.is_disabled("Copy link") { wait(1ms) }
+  }
+
+  tab.click("Copy link")
+  settle()
+  expect (tab.copied() else "").ends_with(link_for(wanted))
+}
