@@ -38,6 +38,9 @@ pub live can_redo = @history.can_redo() and not @is_opening_link
 pub live is_weaving = work_on.running
 pub live is_opening_link = @is_weaving and @has_link
 
+// Only this may be copied or printed, since the pie on show lacks any change that's waiting.
+pub live finished_pie: Frozen<Pie>? = if @is_weaving { none } else { @pie }
+
 task finish_opening {
   if is_behind() { perform(:catch_up) }
 }

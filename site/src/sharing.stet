@@ -18,7 +18,8 @@ fn design_in(fragment: Str) -> Design? {
 action copy_link() {
   skip if running
 
-  link = "{window.location.origin}{window.location.pathname}#{written(kitchen.pie.design)}"
+  pie = kitchen.finished_pie else return
+  link = "{window.location.origin}{window.location.pathname}#{written(pie.design)}"
   if await Clipboard.write(link) {
     toasts.show("A link to this pie has been copied.", kind: :success)
   } else {
@@ -42,5 +43,7 @@ task open_link {
 }
 
 pub view ShareButton() {
-  <button on.click={copy_link()}><Icon name={icons.link}/>"Copy link"</button>
+  <button disabled={kitchen.finished_pie is none} on.click={copy_link()}>
+    <Icon name={icons.link}/>"Copy link"
+  </button>
 }
