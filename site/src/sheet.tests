@@ -1,8 +1,8 @@
 import json
 import test_tabs { BoundingBox, BrowserTab, css, open_blank_tab, role }
-import ./baker { choose, cut_at_most, draw, open_bare_pie, open_page, settle }
+import ./baker { choose, cut_at_most, draw, open_bare_pie, open_page, open_saved, settle }
 import ./design { Design, point_near }
-import ./helpers { across, down, line }
+import ./helpers { across, dense_design, down, line }
 import ./patterns { Pattern }
 import ./vector { Vector }
 
@@ -421,4 +421,44 @@ test "a bare pie has nothing to print" {
   tab.click("Templates")
   expect tab.count(css(".empty")) == 1 and tab.count(role(:button, "Print")) == 0
   expect tab.count(css(".template")) == 0 and totals(tab) == ""
+}
+
+fn expect_only_a_wait(tab: BrowserTab) {
+  expect tab.is_disabled("Print") and tab.count(css(".template, .laying")) == 0
+  expect tab.texts(css(".paper"))
+    == ["The pie is being woven. The templates will be here when it's done."]
+}
+
+test "after a reload or a change of dish, the templates wait for the pie, and then come by themselves" {
+  set_time_limit(2m)
+  tab = open_saved(dense_design())
+  tab.click("Templates")
+  expect_only_a_wait(tab)
+  settle()
+  expect tab.is_visible("Strips 7 mm wide, for a 23 cm dish.")
+
+  tab.click("Pie")
+  tab.type("Dish size", "20")
+  tab.click("Templates")
+  expect_only_a_wait(tab)
+  settle()
+  expect tab.is_visible("Strips 6 mm wide, for a 20 cm dish.") and tab.is_enabled("Print")
+  expect totals(tab).starts_with("21 pieces,")
+}
+
+test "the arrow keys move the longest piece without blanking the templates or losing the focus" {
+  tab = open_page()
+  choose(tab, "Star")
+  tab.click("Templates")
+  tab.focus("Longest piece")
+  for _ in 0..5 {
+    tab.press("right")
+    expect tab.is_focused("Longest piece") and tab.is_enabled("Print")
+    expect tab.count(css(".template")) > 0
+  }
+
+  expect tab.value("Longest piece") == "35"
+  tab.reload()
+  tab.click("Templates")
+  expect tab.value("Longest piece") == "35"
 }
