@@ -60,3 +60,42 @@ test "the first link that can be copied is to the pie that the baker is waiting 
   settle()
   expect (tab.copied() else "").ends_with(link_for(wanted))
 }
+
+// The figures that the browser's own printing would put on paper, if it would draw any strips.
+fn printed(tab: BrowserTab) -> List<Text> {
+  tab.set_printing(true)
+  has_strips = tab.is_visible(css(".board, .template, .laying, .poster-page"))
+  tab.set_printing(false)
+  if has_strips {
+    tab.texts(css(".figures dd, .summary, h3, .caption text, .plan text"))
+  } else {
+    []
+  }
+}
+
+type Showing = pie | templates | plan_alone
+
+fn show(tab: BrowserTab, showing: Showing) {
+  if showing != :pie { tab.click("Templates") }
+  if showing == :plan_alone { tab.click("Plan alone, at true size") }
+}
+
+test "nothing can be printed but the pie that the baker is waiting for" {
+  set_time_limit(2m)
+  (tab, wanted) = start_weaving(Cause.all[each(0..Cause.all.size)])
+  showing = each(Showing.pie, :templates, :plan_alone)
+  show(tab, showing)
+  var first = List<Text>()
+  for _ in 0..20 {
+    first = printed(tab)
+    if showing != :pie { expect tab.is_disabled("Print") == first.is_empty() }
+    if not first.is_empty() { break }
+    wait(5ms)
+  }
+
+  tab.close()
+  fresh = open_saved(wanted)
+  settle()
+  show(fresh, showing)
+  expect not first.is_empty() and first == printed(fresh)
+}
