@@ -55,7 +55,7 @@ view Page() {
       <tabs.Panel id="screens">
         match @screen {
           :pie => <div class="workbench"><Stage/><Panel/></div>
-          :templates => <Sheet pie={kitchen.pie}/>
+          :templates => <Sheet finished={kitchen.finished_pie}/>
         }
       </tabs.Panel>
     </main>

@@ -10,7 +10,7 @@ import ./pie { Pie, strip_name }
 import ./plan { Plan }
 import ./poster { Poster }
 import ./stage { UndoAndRedo }
-import ./templates { Mark, Row, Summary, in_mm, longest_row, templates_of }
+import ./templates { Mark, Row, Summary, Template, in_mm, longest_row, templates_of }
 
 // A row has its place in a margin on its left, and the words "over" and "under" above and below it.
 // Beyond those, a piece's first and last rows say what its ends meet.
@@ -18,26 +18,27 @@ const name_margin = 9.0
 const word_margin = 4.0
 const end_margin = 3.5
 
-pub view Sheet(pie: Pie) {
+pub view Sheet(finished: Frozen<Pie>?) {
   var chosen: Size? = none
   var is_plan_alone = false
-  live all = templates_of(pie)
+  live all: List<Template> = if finished is some(pie) { templates_of(pie) } else { [] }
 
   // The chosen strip may have gone, as after an undo.
   live only: Size? = if @chosen is some(strip) and strip < @all.size { strip } else { none }
-  live printed = @all.filter(template => @only is none or @only == template.strip)
 
   <div class="desk">
     <div class="print-bar">
-      <div class="group"><LongestPiece current={pie.design.longest_piece_cm}/><UndoAndRedo/></div>
-      if not @all.is_empty() {
+      <div class="group">
+        <LongestPiece current={kitchen.pie.design.longest_piece_cm}/><UndoAndRedo/>
+      </div>
+      if finished is none or not @all.is_empty() {
         <div class="group">
           <label class="choice">
             <input type="checkbox" checked={edit @is_plan_alone}/>"Plan alone, at true size"
           </label>
           <select
             aria-label="Strips to print"
-            disabled={@is_plan_alone}
+            disabled={@is_plan_alone or finished is none}
             value={@only}
             on.change={@chosen = value}
           >
@@ -46,43 +47,51 @@ pub view Sheet(pie: Pie) {
               <option value={strip}>"Only strip {strip_name(strip)}"</option>
             }
           </select>
-          <button class="primary" on.click={Window.print()}>
+          <button class="primary" disabled={finished is none} on.click={Window.print()}>
             <Icon name={icons.printer}/>"Print"
           </button>
         </div>
       }
     </div>
-    if kitchen.is_opening_link {
-      <p class="paper empty" role="status">
-        "A link is opening, and its pie is being woven. The templates will be here when it's done."
+    match finished {
+      none => <p class="paper empty" role="status">
+        if kitchen.is_opening_link {
+          "A link is opening, and its pie is being woven. "
+        } else {
+          "The pie is being woven. "
+        }
+        "The templates will be here when it's done."
       </p>
-    } else if @all.is_empty() {
-      <p class="paper empty">
+      some(_) if @all.is_empty() => <p class="paper empty">
         "There's nothing to cut yet. Draw a line on the pie, and its template will be here."
       </p>
-    } else if @is_plan_alone {
-      <Poster pie={pie} cut={@all}/>
-    } else {
-      <section class="paper">
-        <h2>"Cutting templates"</h2>
-        <Instructions
-          pie={pie}
-          summary={Summary.of(@printed.flat_map(template => template.pieces), pie.width_mm)}
-        />
-        for batch in batches_of(@printed) key batch.own.name {
-          <BatchTemplate batch={batch} width={F64(pie.width_mm)}/>
-        }
-      </section>
-      <section class="paper laying">
-        <h2>"Laying plan"</h2>
-        <p>"{plan.legend} This drawing isn't to scale."</p>
-        <div class="on-screen">
-          <Zoomable label="Laying plan"><Plan pie={pie} cut={@all} only={@only}/></Zoomable>
-        </div>
-        <div class="on-paper"><Plan pie={pie} cut={@all} only={@only}/></div>
-      </section>
+      some(pie) if @is_plan_alone => <Poster pie={pie} cut={@all}/>
+      some(pie) => <Papers pie={pie} all={@all} only={@only}/>
     }
   </div>
+}
+
+view Papers(pie: Pie, all: List<Template>, only: Size?) {
+  live printed = all.filter(template => only is none or only == template.strip)
+
+  <section class="paper">
+    <h2>"Cutting templates"</h2>
+    <Instructions
+      pie={pie}
+      summary={Summary.of(@printed.flat_map(template => template.pieces), pie.width_mm)}
+    />
+    for batch in batches_of(@printed) key batch.own.name {
+      <BatchTemplate batch={batch} width={F64(pie.width_mm)}/>
+    }
+  </section>
+  <section class="paper laying">
+    <h2>"Laying plan"</h2>
+    <p>"{plan.legend} This drawing isn't to scale."</p>
+    <div class="on-screen">
+      <Zoomable label="Laying plan"><Plan pie={pie} cut={all} only={only}/></Zoomable>
+    </div>
+    <div class="on-paper"><Plan pie={pie} cut={all} only={only}/></div>
+  </section>
 }
 
 view LongestPiece(current: PieceCm) {

@@ -446,6 +446,16 @@ test "after a reload or a change of dish, the templates wait for the pie, and th
   expect totals(tab).starts_with("21 pieces,")
 }
 
+test "the chosen strip is still chosen once the pie has been woven again" {
+  tab = open_page()
+  tab.click("Templates")
+  tab.type("Strips to print", "Only strip B")
+  tab.store(:local, "design", json.encode(Design { lines: [across(0), down(0)] }))
+  expect_only_a_wait(tab)
+  settle()
+  expect tab.value("Strips to print") == "1" and named(tab) == [["B1"]]
+}
+
 test "the arrow keys move the longest piece without blanking the templates or losing the focus" {
   tab = open_page()
   choose(tab, "Star")

@@ -43,7 +43,7 @@
 .ring { stroke: #0b63e5; stroke-width: 18; }
 
 @media print {
-  .turned-over { display: none; }
+  .turned-over, .unfinished { display: none; }
 }
 
 .history { position: absolute; top: 0.8rem; left: 0.8rem; display: flex; gap: 0.4rem; }

@@ -9,7 +9,7 @@ import ./tools
 
 pub view Stage() {
   <div class="stage" class.in-oven={oven.is_baking}>
-    <div class="board">
+    <div class="board" class.unfinished={kitchen.finished_pie is none}>
       <dish.Filling/>
       if oven.is_baking { <dish.Bubbles/> }
       <Pastry pie={kitchen.pie} doneness={oven.doneness}/>
