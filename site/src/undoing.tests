@@ -1,8 +1,9 @@
 // Undo and Redo, pressed while changes are being woven.
-import test_tabs { BrowserTab, css }
+import random
+import test_tabs { BrowserTab, css, wait }
 import ./baker { choose, counts, drag_through, draw, open_saved, settle }
 import ./design { Design, point_near }
-import ./helpers { dense_design }
+import ./helpers { across, dense_design, line }
 import ./patterns { Pattern }
 import ./vector { Vector }
 
@@ -65,4 +66,74 @@ test "the first line since a reload can be undone while it's being woven, and th
   expect counts(tab) == ["12", "120"]
   choose(tab, "Redo")
   expect counts(tab)[0] == "13"
+}
+
+// What the baker has done, as the dish size that each change set, or none if it had no room.
+data Model { done: List<Int?> = [], undone: List<Int?> = [] }
+
+fn Model.dish(self) -> Int { @done.filter_map(cm => cm).last() else 23 }
+
+fn Model.change(edit self, cm: Int?) {
+  @done.push(cm)
+  @undone.retain(other => cm is none and other is not none)
+}
+
+fn Model.undo(edit self) {
+  if @done.pop() is some(cm) { @undone.push(cm) }
+}
+
+fn Model.redo(edit self) {
+  if @undone.pop() is some(cm) { @done.push(cm) }
+}
+
+fn Model.forget_the_refused(edit self) {
+  @done.retain(cm => cm is not none)
+  @undone.retain(cm => cm is not none)
+}
+
+test "each Undo takes back the latest change that's left, however presses and weaving overlap" {
+  set_time_limit(4m)
+  var rng = random.new(each(0..3)), model = Model {}
+
+  // With 60 lines, any more are refused.
+  tab = open_saved(Design {
+    lines: List.filled(59, line([(1100, 900), (1100, 1100)])) + [across(0)],
+  })
+
+  for _ in 0..15 {
+    for _ in 0..8 {
+      if tab.count(css(".busy")) == 0 { model.forget_the_refused() }
+      match rng.below(9) {
+        0 | 1 => {
+          start_line(tab, [(0, -200), (0, 200)])
+          model.change(none)
+        }
+        2 | 3 => {
+          taken = [tab.value("Dish size"), "{model.dish()}"]
+          sizes = List.filled_by(13, i => 18 + i).filter(cm => not taken.has("{cm}"))
+          cm = sizes[rng.below(sizes.size)]
+          tab.type("Dish size", "{cm}")
+          model.change(cm)
+        }
+        4 | 5 | 6 => {
+          tab.press("ctrl+z")
+          model.undo()
+        }
+        7 => {
+          tab.press("ctrl+y")
+          model.redo()
+        }
+        else => wait(10ms)  // That's as long as one change takes.
+      }
+    }
+
+    settle()
+    model.forget_the_refused()
+    expect tab.value("Dish size") == "{model.dish()}"
+    expect tab.is_disabled("Undo") == model.done.is_empty()
+    expect tab.is_disabled("Redo") == model.undone.is_empty()
+  }
+
+  tab.reload()
+  expect tab.value("Dish size") == "{model.dish()}"
 }
