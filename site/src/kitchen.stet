@@ -1,11 +1,11 @@
 // The pie that's being worked on, and its history.
 import storage
 import worker
-import extra/undo
 import widgets/toasts
 import ./changes { Change }
-import ./design { Design, PieceCm }
+import ./design { Design, Line, PieceCm }
 import ./disturbance { Disturbance }
+import ./history { History }
 import ./matching
 import ./patterns { Pattern }
 import ./pie { Pie }
@@ -23,20 +23,25 @@ fn first_version(own: Design) -> Version {
 }
 
 var current = first_version(@saved.value)
-var history = undo.History<Version>.new(max_steps: 100)
+var history = History()
 
-// Whether a link is among the jobs that have come since the page was last idle.
-var has_link = false
+// The jobs that have come since the page was last idle.
+var asked = List<Job>()
 
 // The crossings that the latest change turned over. They're no part of the history, or of what's
 // saved.
 pub var turned_over = List<Size>()
 
 pub live pie = @current.pie
-pub live can_undo = @history.can_undo() and not @is_opening_link
+pub live can_undo = (@history.can_undo() or not @waiting.is_empty()) and not @is_opening_link
 pub live can_redo = @history.can_redo() and not @is_opening_link
 pub live is_weaving = work_on.running
-pub live is_opening_link = @is_weaving and @has_link
+pub live is_opening_link = @is_weaving and @asked.any(job => job is :change(:open(_)))
+
+live waiting: List<Job> = if @is_weaving { changes_left(@asked) } else { [] }
+
+pub live waiting_lines: List<Line> =
+  @waiting.filter_map(job => if job is :change(:add(line)) { line } else { none })
 
 // Only this may be copied or printed, since the pie on show lacks any change that's waiting.
 pub live finished_pie: Frozen<Pie>? = if @is_weaving { none } else { @pie }
@@ -67,11 +72,35 @@ pub type Job =
   | redo
   | catch_up
 
-// While a link is opening, a change would be made to a pie that the baker hasn't seen.
+// The changes among these jobs that no Undo among them takes back.
+fn changes_left(jobs: [Job]) -> List<Job> {
+  var made = List<Job>(), count = 0
+  for job in jobs {
+    match job {
+      :undo => count -= 1
+      :redo => count = min(count + 1, made.size)
+      :catch_up => {}
+      else => {
+        made.truncate(max(count, 0))
+        made.push(job)
+        count = made.size
+      }
+    }
+  }
+
+  made.truncate(max(count, 0))
+  made
+}
+
 pub fn perform(job: Job) {
-  is_link = job is :change(:open(_))
-  if @is_opening_link and not (is_link or job is :catch_up) { return }
-  @has_link = is_link or @is_opening_link
+  // While a link is opening, a change would be made to a pie that the baker hasn't seen.
+  if @is_opening_link and job is not (:change(:open(_)) | :catch_up) { return }
+  if not @is_weaving {
+    @asked.clear()
+    @history.forget_empty_changes()
+  }
+
+  @asked.push(job)
   work_on(job)
 }
 
@@ -81,6 +110,7 @@ action work_on(job: Job) {
   queue if running
 
   if is_behind() { await catch_up() }
+  if job is not (:undo | :redo | :catch_up) { @history.begin_change() }
   match job {
     :change(change) => await make(change)
     :flip(on, crossing) => flip_counterpart(on, crossing)
@@ -156,7 +186,7 @@ fn catch_up() {
   while is_behind() {
     own = copy @saved.value
     @current = Version.of_saved(own, await woven(:open(own)))
-    @history.clear()
+    @history = History()
     @turned_over.clear()
   }
 }

@@ -17,9 +17,6 @@ pub view Pen() {
   var stroke: Stroke? = none
   var hover: Vector? = none
 
-  // Finished lines stay on show until they've been woven in.
-  var waiting = List<Line>()
-
   fn begin(event: PointerEvent) {
     if kitchen.is_opening_link { return }
     if event.button != 0 or (@stroke is some(held) and held.pointer != event.id) { return }
@@ -49,7 +46,6 @@ pub view Pen() {
       return
     }
 
-    @waiting.push(line)
     kitchen.change(:add(line))
   }
 
@@ -58,12 +54,6 @@ pub view Pen() {
 
     await Window.wait_for_key("Escape")
     @stroke = none
-  }
-
-  task forget_woven_lines {
-    run while not kitchen.is_weaving
-
-    @waiting.clear()
   }
 
   <svg
@@ -77,7 +67,8 @@ pub view Pen() {
     on.pointercancel={if @stroke?.pointer == event.id { @stroke = none }}
     on.pointerleave={@hover = none}
   >
-    for i, line in @waiting key i { <Preview line={line}/> }
+    // Finished lines stay on show until they've been woven in, or undone.
+    for i, line in kitchen.waiting_lines key i { <Preview line={line}/> }
     if @stroke is some(held) {
       if Line.traced(held.path, @copies) is some(line) { <Preview line={line}/> }
       for i in 0..@copies {
