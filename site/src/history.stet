@@ -3,12 +3,17 @@
 import extra/undo
 import ./version { Version }
 
+part proofs/history
+
+const most_steps = 100
+
 pub type History {
-  steps: undo.History<Version> = undo.History<Version>.new(max_steps: 100),
+  steps: undo.History<Version> = undo.History<Version>.new(max_steps: most_steps),
   // For each change since the page was last idle, whether it made a step.
   done: List<Bool> = [],
   undone: List<Bool> = [],
 }
+  claim @steps.max_steps == most_steps
 
 pub fn History.new() -> History { History {} }
 
