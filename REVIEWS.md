@@ -1,5 +1,7 @@
 # Reviews
 
+Each review is of the commit that it names. README.md's Limits has what still holds today.
+
 ## 2027-01-09, at d476067
 
 Three bugs were found, all in the seconds while a pie is being woven. None was found in the weave, the cuts or the sharing of templates.
