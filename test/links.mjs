@@ -2,19 +2,16 @@
 // Follows links in a tab that's already open, where a page test would load the page afresh. The
 // baker's history, and any press that they're holding, are then still there as the link opens.
 import assert from "node:assert/strict";
-import { home, linkTo, openTab, quit, send, until } from "./lib/chromium.mjs";
+import { button, evaluate, home, linkTo, mouse, openTab, quit, send, strips, until } from "./lib/chromium.mjs";
 
 const across = { points: [[-200, 0], [200, 0]], copies: 1 };
 const down = (x) => ({ points: [[x, -200], [x, 200]], copies: 1 });
 const ladder = (rungs) => ({ lines: [across, ...[0, 500, -500].slice(0, rungs).map(down)] });
 
 const tab = await openTab(home);
-const run = async (expression) => (await send("Runtime.evaluate", { expression }, tab)).result.value;
-const strips = `document.querySelector(".figures dd")?.textContent`;
+const run = (expression) => evaluate(expression, tab);
 const busy = `document.querySelector(".busy")?.textContent`;
 const saved = () => run(`JSON.stringify(localStorage)`);
-const button = (name) =>
-  `[...document.querySelectorAll("button")].find((it) => (it.ariaLabel ?? it.textContent) === "${name}")`;
 
 // A pie isn't woven until its job is let through, so nothing depends on the machine's speed.
 await until(`${strips} === "4"`, tab);
@@ -39,12 +36,6 @@ async function follow(design) {
 
 const pressWithControl = (key) => send("Input.dispatchKeyEvent", { type: "keyDown", key, modifiers: 2 }, tab);
 
-async function mouse(type, x, y) {
-  const board = JSON.parse(await run(`JSON.stringify(document.querySelector(".board").getBoundingClientRect())`));
-  const at = { x: board.x + ((x + 1180) / 2360) * board.width, y: board.y + ((y + 1180) / 2360) * board.height };
-  await send("Input.dispatchMouseEvent", { type, ...at, button: "left", clickCount: 1 }, tab);
-}
-
 // Undo and Redo aren't taken, by their buttons or their keys.
 for (const name of ["Hearts", "Swirl"]) await choose(name);
 await pressWithControl("z");
@@ -64,11 +55,11 @@ for (const [tool, from, to] of [["Draw", -200, 200], ["Flip", 0, 0], ["Erase", -
   await follow(ladder(1));
   await settle();
   await choose(tool);
-  await mouse("mousePressed", from, 0);
+  await mouse(tab, "mousePressed", from, 0);
   await follow(ladder(2));
   await settle();
-  await mouse("mouseMoved", to, 0);
-  await mouse("mouseReleased", to, 0);
+  await mouse(tab, "mouseMoved", to, 0);
+  await mouse(tab, "mouseReleased", to, 0);
   await settle();
   assert.equal(await saved(), own, tool);
 }
@@ -82,12 +73,19 @@ await weaveOne();
 await until(`${strips} === "2"`, tab);
 assert.match(await run(busy), /A link is opening/);
 own = await saved();
-await mouse("mousePressed", -700, 0);
-await mouse("mouseReleased", -700, 0);
+await mouse(tab, "mousePressed", -700, 0);
+await mouse(tab, "mouseReleased", -700, 0);
 await settle();
 assert.equal(await run(strips), "4");
 assert.equal(await saved(), own);
 await send("Page.reload", {}, tab);
 await until(`window.held === undefined && ${strips} === "0"`, tab);
+
+// A page test's clipboard never refuses.
+await run(`navigator.clipboard.write = navigator.clipboard.writeText =
+  () => Promise.reject(new DOMException("", "NotAllowedError"))`);
+await run(`${button("Copy link")}.click()`);
+await until(`document.body.textContent.includes("This browser wouldn't copy the link.")`, tab);
+assert.doesNotMatch(await run(`document.body.textContent`), /has been copied/);
 
 await quit();

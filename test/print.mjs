@@ -3,7 +3,7 @@
 // to take the pages that it says it does, on both papers, without being shrunk to fit them.
 import assert from "node:assert/strict";
 import { inflateSync } from "node:zlib";
-import { linkTo, openTab, quit, send, until } from "./lib/chromium.mjs";
+import { linkTo, openTab, quit, send, strips, until } from "./lib/chromium.mjs";
 
 const papers = { A4: [210, 297], Letter: [215.9, 279.4] };
 const pagesByDish = { 18: 1, 19: 1, 20: 2, 23: 2, 26: 2, 27: 3, 30: 3 };
@@ -11,7 +11,7 @@ const pagesByDish = { 18: 1, 19: 1, 20: 2, 23: 2, 26: 2, 27: 3, 30: 3 };
 async function openPlan(dish_cm) {
   const lines = [{ points: [[-200, 0], [200, 0]], copies: 1 }];
   const tab = await openTab(linkTo({ lines, dish_cm }));
-  await until(`document.querySelector(".figures dd")?.textContent === "1"`, tab);
+  await until(`${strips} === "1"`, tab);
   for (const selector of ["[role=tab]:last-of-type", ".choice input"]) {
     await until(`document.querySelector("${selector}").click() ?? true`, tab);
   }

@@ -1,5 +1,5 @@
 import test_tabs { css, wait }
-import ./baker { bridges_path, choose, open_page }
+import ./baker { bridges_path, choose, cut_at_most, open_page }
 
 with test_tabs
 
@@ -35,4 +35,15 @@ test "the pastry browns as the minutes pass" {
   expect (tab.attribute(css(".baked"), "style") else "").contains("opacity: 0.2")
   wait(6s)
   expect (tab.attribute(css(".baked"), "style") else "").contains("opacity: 1")
+}
+
+test "a baked pie outlasts a look at the templates, but not a change of the longest piece" {
+  tab = open_page()
+  tab.click("Bake the pie")
+  wait(7s)
+  for screen in ["Templates", "Pie"] { tab.click(screen) }
+  expect tab.is_visible("Golden and bubbling")
+  cut_at_most(tab, 20)
+  tab.click("Pie")
+  expect tab.is_visible("Bake the pie") and not tab.is_visible("Golden and bubbling")
 }

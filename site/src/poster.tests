@@ -91,3 +91,18 @@ test "the plan's pages fit a phone" {
   tab.click("Plan alone, at true size")
   expect tab.count(css(".poster-page")) == 2 and not tab.overflows_horizontally(css("html"))
 }
+
+test "the plan alone has every strip, and the one that was chosen is still chosen afterward" {
+  tab = open_page()
+  tab.click("Templates")
+  tab.type("Strips to print", "Only strip C")
+  tab.click("Plan alone, at true size")
+  expect tab.is_disabled("Strips to print") and tab.count(css(".poster-page")) == 2
+  for page in 1..=2 {
+    expect tab.texts(on_page(page, ".arrow")) == ["A1", "A2", "B1", "B2", "C1", "C2", "D1", "D2"]
+  }
+
+  expect tab.count(css(".tint")) == 0
+  tab.click("Plan alone, at true size")
+  expect tab.texts(css("h3")) == ["Cut 2: C1, C2 26.2 cm"]
+}

@@ -175,3 +175,14 @@ test "no way of looking at links changes what's saved" (looks: [Look; 4]) {
     expect tab.stored(:local, "design") == own
   }
 }
+
+test "a link to the very pie that's showing changes nothing, so its longest piece is still saved" {
+  own = open_page()
+  choose(own, "Star")
+  tab = open_tab(link_to(:star))
+  settle()
+  expect tab.count(css(".toast")) == 0 and tab.is_disabled("Undo")
+  cut_at_most(tab, 20)
+  tab.reload()
+  expect copied_design(tab) == Design { lines: Pattern.star.lines(), longest_piece_cm: 20 }
+}

@@ -1,7 +1,7 @@
 import json
-import test_tabs { BoundingBox, BrowserTab, css, open_blank_tab, role }
-import ./baker { choose, cut_at_most, draw, open_bare_pie, open_page, open_saved, settle }
-import ./design { Design, point_near }
+import test_tabs { BoundingBox, BrowserTab, css, open_blank_tab, open_tab, role }
+import ./baker { choose, cut_at_most, draw, link_for, open_bare_pie, open_page, open_saved, settle }
+import ./design { Design, Line, point_near }
 import ./helpers { across, dense_design, down, line }
 import ./patterns { Pattern }
 import ./vector { Vector }
@@ -471,4 +471,26 @@ test "the arrow keys move the longest piece without blanking the templates or lo
   tab.reload()
   tab.click("Templates")
   expect tab.value("Longest piece") == "35"
+}
+
+test "if Undo takes away the chosen strip, the choice goes back to all the strips" {
+  tab = open_page()
+  for button in ["Lattice", "Templates"] { choose(tab, button) }
+  tab.type("Strips to print", "Only strip P")
+  expect tab.texts(css("h3")) == ["P1 17.7 cm"]
+  choose(tab, "Undo")
+  expect tab.value("Strips to print") == ""
+  expect totals(tab) == "8 pieces, with 0 joins in view. Roll a sheet 27 by 8 cm."
+}
+
+test "the strip after Z is AA" {
+  lines =
+    List.filled_by(27, i => Line { points: [(-200, 50 * i - 650), (200, 50 * i - 650)], copies: 1 })
+  tab = open_tab(link_for(Design { lines, width_mm: 4 }))
+  settle()
+  tab.click("Templates")
+  expect tab.texts(css("option"))[26..] == ["Only strip Z", "Only strip AA"]
+  tab.type("Strips to print", "Only strip AA")
+  expect tab.texts(css("h3")) == ["AA1 16.9 cm"]
+  expect totals(tab) == "1 piece, with 0 joins in view. Roll a sheet 17 by 1 cm."
 }

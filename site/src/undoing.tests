@@ -1,7 +1,7 @@
 // Undo and Redo, pressed while changes are being woven.
 import random
 import test_tabs { BrowserTab, css, wait }
-import ./baker { choose, counts, drag_through, draw, open_saved, settle }
+import ./baker { choose, counts, drag_through, draw, longest_piece, open_page, open_saved, settle }
 import ./design { Design, point_near }
 import ./helpers { across, dense_design, line }
 import ./patterns { Pattern }
@@ -136,4 +136,21 @@ test "each Undo takes back the latest change that's left, however presses and we
 
   tab.reload()
   expect tab.value("Dish size") == "{model.dish()}"
+}
+
+test "Undo keeps a hundred steps" {
+  set_time_limit(4m)
+  tab = open_page()
+  for button in ["Lattice", "Hearts", "Templates"] { choose(tab, button) }
+  for i in 0..99 {
+    tab.type("Longest piece", if i % 2 == 0 { "21" } else { "20" })
+  }
+
+  tab.click("Pie")
+  for _ in 0..100 {
+    expect tab.is_enabled("Undo")
+    tab.click("Undo")
+  }
+
+  expect tab.is_disabled("Undo") and counts(tab) == ["16", "60"] and longest_piece(tab) == "30"
 }

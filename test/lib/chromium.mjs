@@ -42,10 +42,24 @@ export async function send(method, params, sessionId) {
   return reply.result;
 }
 
+export const evaluate = async (expression, tab) => (await send("Runtime.evaluate", { expression }, tab)).result.value;
+
+// These are expressions for the page to evaluate.
+export const strips = `document.querySelector(".figures dd")?.textContent`;
+export const button = (name) =>
+  `[...document.querySelectorAll("button")].find((it) => (it.ariaLabel ?? it.textContent) === "${name}")`;
+
+// Sends an event at a point of the pie, in the pie's own units.
+export async function mouse(tab, type, x, y, button = "left") {
+  const board = JSON.parse(await evaluate(`JSON.stringify(document.querySelector(".board").getBoundingClientRect())`, tab));
+  const at = { x: board.x + ((x + 1180) / 2360) * board.width, y: board.y + ((y + 1180) / 2360) * board.height };
+  await send("Input.dispatchMouseEvent", { type, ...at, button, clickCount: 1 }, tab);
+}
+
 // Tries an expression until it's true.
 export async function until(expression, tab) {
   const deadline = Date.now() + 60_000;
-  while ((await send("Runtime.evaluate", { expression }, tab)).result.value !== true) {
+  while ((await evaluate(expression, tab)) !== true) {
     assert(Date.now() < deadline, `This never came true: ${expression}`);
     await new Promise((resolve) => setTimeout(resolve, 50));
   }
