@@ -2,13 +2,19 @@
 import codec
 import json
 import test_tabs { BrowserTab, css, open_blank_tab, open_tab, wait }
-import ./design { Design }
+import ./design { Design, point_near }
+import ./vector { Vector }
 
 // Gives the worker time to weave.
 pub fn settle() { wait(200ms) }
 
 pub fn choose(tab: BrowserTab, button: Str) {
   tab.click(button)
+  settle()
+}
+
+pub fn slide(tab: BrowserTab, label: Str, to: Int) {
+  tab.type(label, "{to}")
   settle()
 }
 
@@ -30,14 +36,29 @@ pub fn open_page() -> BrowserTab {
 }
 
 // Doesn't wait for the design to be woven.
-pub fn open_saved(design: Design) -> BrowserTab {
+pub fn open_saved(design: Design) -> BrowserTab { open_saved_text(json.encode(design)) }
+
+pub fn open_saved_text(text: Str) -> BrowserTab {
   tab = open_blank_tab()
-  tab.store(:local, "design", json.encode(design))
+  tab.store(:local, "design", text)
   tab.visit("/")
   tab
 }
 
 pub fn link_for(design: Design) -> Text { "/#{codec.base64_url(json.encode(design))}" }
+
+pub fn follow_link(tab: BrowserTab, design: Design) {
+  tab.visit(link_for(design))
+  settle()
+}
+
+// Presses Copy link, and gives the link as `link_for` does, without the site's address.
+pub fn copy_a_link(tab: BrowserTab) -> Text {
+  tab.click("Pie")
+  choose(tab, "Copy link")
+  (_, fragment) = (tab.copied() else "").cut('#')
+  "/#{fragment else panic("no link was copied")}"
+}
 
 // The number of strips, and of crossings.
 pub fn counts(tab: BrowserTab) -> List<Text> { tab.texts(css(".figures dd"))[..2].list() }
@@ -76,4 +97,21 @@ pub fn draw(tab: BrowserTab, points: [(Int, Int)]) {
   drag_through(tab, points)
   tab.pointer_up()
   settle()
+}
+
+// The path of a pointer that goes once round the pie's center.
+pub fn ring(radius: F64, steps: Int) -> List<(Int, Int)> {
+  List.filled_by(steps + 1, i => {
+    (x, y) = point_near(Vector.toward(F64(360 * i / steps).to_radians()) * radius)
+    (Int(x), Int(y))
+  })
+}
+
+// Strip A goes across the middle, and B and C go down, `rung_x` to each side of the center.
+pub fn open_ladder(rung_x: Int = 300, dish_cm: Int? = none) -> BrowserTab {
+  tab = open_bare_pie()
+  if dish_cm is some(cm) { slide(tab, "Dish size", cm) }
+  draw(tab, [(-200, 0), (200, 0)])
+  for x in [-rung_x, rung_x] { draw(tab, [(x, -200), (x, 200)]) }
+  tab
 }

@@ -3,7 +3,7 @@ import json
 import test_tabs { BrowserTab, css, wait }
 import ./baker { link_for, open_saved, settle }
 import ./design { Design }
-import ./helpers { across, down }
+import ./helpers { across, design_of, down }
 import ./patterns { Pattern }
 
 with test_tabs
@@ -33,7 +33,7 @@ fn start_weaving(cause: Cause) -> (BrowserTab, Design) {
     }
     :pattern => {
       tab.click("Hearts")
-      Design { lines: Pattern.hearts.lines() }
+      design_of(:hearts)
     }
     :link => {
       tab.visit(link_for(other))

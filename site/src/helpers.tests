@@ -70,6 +70,18 @@ pub fn dense_design() -> Design {
   Design { lines: Pattern.swirl.lines() + [line([(-300, 0), (300, 0)], copies: 12)] }
 }
 
+// There's no room for this at any width.
+pub fn thicket() -> Design {
+  Design { lines: List.filled(60, line([(-900, 0), (900, 0)], copies: 12)) }
+}
+
+// These make no strips, but count toward the limit of 60 lines.
+pub fn lines_off_the_pie(count: Size) -> List<Line> {
+  List.filled(count, line([(1100, 900), (1100, 1100)]))
+}
+
+pub fn design_of(pattern: Pattern) -> Design { Design { lines: pattern.lines() } }
+
 // The corners of an SVG path that's made of straight lines.
 pub fn points_in(path: Str) -> List<Vector> {
   numbers = path

@@ -1,8 +1,12 @@
 import json
-import test_tabs { BrowserTab, css, open_blank_tab, wait }
-import ./baker { bridges_path, choose, counts, longest_piece, open_page, cut_at_most, settle }
-import ./design { Line }
-import ./helpers { line }
+import test_tabs { BrowserTab, css, wait }
+import ./baker {
+  bridges_path, choose, counts, cut_at_most, longest_piece, open_page, open_saved, open_saved_text,
+  settle,
+}
+import ./design { Design, Line }
+import ./helpers { thicket }
+import ./patterns { Pattern }
 
 with test_tabs
 
@@ -50,9 +54,7 @@ test "the longest piece is undone and redone, and kept by a reload and by other 
 }
 
 test "a save from before there was a longest piece opens at 30 cm" {
-  tab = open_blank_tab()
-  tab.store(:local, "design", `{"lines":[{"points":[[-200,0],[200,0]],"copies":1}],"dish_cm":20}`)
-  tab.visit("/")
+  tab = open_saved_text(`{"lines":[{"points":[[-200,0],[200,0]],"copies":1}],"dish_cm":20}`)
   expect counts(tab) == ["1", "0"] and longest_piece(tab) == "30"
 }
 
@@ -151,24 +153,22 @@ test "a saved design that's damaged gives the rosette, and one with no room a ba
     (`{"lines":[{"points":[],"copies":0}]}`, "4 24"),
     (json.encode(Design { lines: [zigzag] }), "0 0"),
   )
-  tab = open_blank_tab()
-  tab.store(:local, "design", text)
-  tab.visit("/")
+  tab = open_saved_text(text)
   expect counts(tab).join(" ") == expected
 }
 
 test "the baker is warned if their saved design has no room, and it's kept until they replace it" {
-  thicket = json.encode(Design { lines: List.filled(60, line([(-900, 0), (900, 0)], copies: 12)) })
+  own = json.encode(thicket())
   tab = open_page()
-  tab.store(:local, "design", thicket)
+  tab.store(:local, "design", own)
   if each(false, true) { tab.reload() }
   settle()
   expect tab.is_visible(
     "There's no room for your saved pie. If you change this one, it will replace it."
   )
-  expect counts(tab) == ["0", "0"] and tab.stored(:local, "design") == thicket
+  expect counts(tab) == ["0", "0"] and tab.stored(:local, "design") == own
   cut_at_most(tab, 15)
-  expect tab.stored(:local, "design") == thicket.replace(`piece_cm":30`, `piece_cm":15`)
+  expect tab.stored(:local, "design") == own.replace(`piece_cm":30`, `piece_cm":15`)
 }
 
 test "a saved pie that has to be cut narrower is woven while the page answers, and keeps its flips" {
@@ -189,9 +189,7 @@ test "a saved pie that has to be cut narrower is woven while the page answers, a
 }
 
 test "a change that's made while the saved pie is being woven is made to that pie" {
-  tab = open_blank_tab()
-  tab.store(:local, "design", json.encode(Design { lines: Pattern.lattice.lines(), width_mm: 16 }))
-  tab.visit("/")
+  tab = open_saved(Design { lines: Pattern.lattice.lines(), width_mm: 16 })
   expect counts(tab) == ["0", "0"]
   tab.type("Dish size", "24")
   wait(1s)

@@ -3,8 +3,8 @@ import test_tabs { BrowserTab, css, open_tab }
 import ./baker {
   choose, counts, drag_through, link_for, longest_piece, move_to, open_page, open_saved, settle,
 }
-import ./design { Design, Line }
-import ./helpers { across, dense_design, down, line }
+import ./design { Design }
+import ./helpers { across, dense_design, down, thicket }
 
 with test_tabs
 
@@ -123,7 +123,7 @@ test "a press that began before a link's pie appeared doesn't change that pie wh
 
 test "what's tried while a link is on its way to being refused isn't taken, but later changes are" {
   tab = open_own_cross()
-  tab.visit(link_for(Design { lines: List.filled(60, line([(-900, 0), (900, 0)], copies: 12)) }))
+  tab.visit(link_for(thicket()))
   try_to_use(tab, :erase)
   settle()
   expect tab.is_visible("There's no room for that design.") and not says_a_link_is_opening(tab)

@@ -1,12 +1,7 @@
 import test_tabs { BrowserTab, css }
-import ./baker { choose, draw, open_bare_pie, open_page, settle }
+import ./baker { choose, draw, open_bare_pie, open_page, slide }
 
 with test_tabs
-
-fn slide(tab: BrowserTab, label: Str, to: Int) {
-  tab.type(label, "{to}")
-  settle()
-}
 
 // How wide the strips are drawn, on a pie that's 2000 across.
 fn drawn_width(tab: BrowserTab) -> F64 {

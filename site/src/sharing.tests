@@ -1,8 +1,9 @@
-import test_tabs { BrowserTab, css, open_blank_tab, open_tab }
+import test_tabs { BrowserTab, css, open_tab }
 import ./baker {
-  bridges_path, choose, counts, longest_piece, open_page, open_saved, cut_at_most, settle,
+  bridges_path, choose, copy_a_link, counts, cut_at_most, follow_link, link_for, longest_piece,
+  open_page, open_saved, open_saved_text, settle,
 }
-import ./helpers { across, dense_design, down }
+import ./helpers { across, dense_design, design_of, down }
 import ./patterns { Pattern }
 
 with test_tabs
@@ -12,12 +13,11 @@ test "a link opens the same pie for a friend, who can go back to their own" {
   choose(tab, "Star")
   tab.click("Flip")
   choose(tab, css(".crossing:nth-child(2)"))
-  choose(tab, "Copy link")
-  (_, fragment) = (tab.copied() else "").cut('#')
+  link = copy_a_link(tab)
 
   friend = open_tab("/", browser: "friend")
   choose(friend, "Hearts")
-  friend.visit("/#{fragment else ""}")
+  friend.visit(link)
   settle()
   expect bridges_path(friend) == bridges_path(tab)
   choose(friend, "Undo")
@@ -36,10 +36,7 @@ test "a damaged link says so, and leaves the pie alone" {
 test "a link has the longest piece" {
   tab = open_page()
   cut_at_most(tab, 15)
-  tab.click("Pie")
-  choose(tab, "Copy link")
-  (_, fragment) = (tab.copied() else "").cut('#')
-  friend = open_tab("/#{fragment else ""}", browser: "friend")
+  friend = open_tab(copy_a_link(tab), browser: "friend")
   settle()
   expect longest_piece(friend) == "15"
 }
@@ -61,12 +58,10 @@ test "an older link opens at 30 cm, and one that asks for 9 or 61 is damaged" {
   expect longest_piece(tab) == (opens_at else "15")
 }
 
-fn link_to(pattern: Pattern) -> Text { "/#{written(Design { lines: pattern.lines() })}" }
-
 test "looking at a friend's pie in another tab, and closing it, leaves the baker's own" {
   own = open_page()
   choose(own, "Hearts")
-  friends = open_tab(link_to(:lattice))
+  friends = open_tab(link_for(design_of(:lattice)))
   settle()
   expect counts(friends) == ["16", "60"]
   friends.close()
@@ -77,8 +72,7 @@ test "looking at a friend's pie in another tab, and closing it, leaves the baker
 test "a pie from a link is kept once it's changed, as the page warns, and Undo goes back" {
   tab = open_page()
   choose(tab, "Hearts")
-  tab.visit(link_to(:lattice))
-  settle()
+  follow_link(tab, design_of(:lattice))
   expect tab.is_visible("This pie is from a link. If you change it, it will replace your own.")
   tab.type("Strip width", "7")
   settle()
@@ -87,12 +81,7 @@ test "a pie from a link is kept once it's changed, as the page warns, and Undo g
   expect counts(tab) == ["16", "60"] and counts(open_page()) == ["5", "10"]
 }
 
-fn copied_design(tab: BrowserTab) -> Design? {
-  tab.click("Pie")
-  choose(tab, "Copy link")
-  (_, fragment) = (tab.copied() else "").cut('#')
-  design_in(try fragment)
-}
+fn copied_design(tab: BrowserTab) -> Design? { design_in(try copy_a_link(tab).strip_prefix("/#")) }
 
 fn pieces(tab: BrowserTab) -> Text {
   tab.click("Templates")
@@ -104,8 +93,7 @@ fn pieces(tab: BrowserTab) -> Text {
 fn open_friends_hearts_at_20_cm() -> BrowserTab {
   tab = open_page()
   choose(tab, "Star")
-  tab.visit(link_to(:hearts))
-  settle()
+  follow_link(tab, design_of(:hearts))
   expect pieces(tab) == "5"
   cut_at_most(tab, 20)
   expect pieces(tab) == "10"
@@ -121,7 +109,7 @@ test "on a pie from a link, the longest piece is copied, undone and redone, but 
   expect pieces(tab) == "10"
   tab.reload()
   expect counts(tab) == ["4", "24"] and longest_piece(tab) == "30"
-  expect copied_design(tab) == Design { lines: Pattern.star.lines() }
+  expect copied_design(tab) == design_of(:star)
 }
 
 test "any other change to a pie from a link saves it, along with its longest piece" {
@@ -134,7 +122,7 @@ test "any other change to a pie from a link saves it, along with its longest pie
 }
 
 test "a link's longest piece writes nothing to storage, even if the link is then cut like the baker's" {
-  tab = open_tab("/#{written(Design { lines: Pattern.rosette.lines(), longest_piece_cm: 20 })}")
+  tab = open_tab(link_for(Design { lines: Pattern.rosette.lines(), longest_piece_cm: 20 }))
   settle()
   for cm in [30, 25] { cut_at_most(tab, cm) }
   for button in ["Undo", "Redo"] { choose(tab, button) }
@@ -146,9 +134,7 @@ test "after a reload, a link can't be copied until the saved pie has been woven"
   tab = open_saved(dense_design())
   expect counts(tab) == ["0", "0"] and tab.is_disabled("Copy link")
   settle()
-  choose(tab, "Copy link")
-  (_, fragment) = (tab.copied() else "").cut('#')
-  friend = open_tab("/#{fragment else ""}", browser: "friend")
+  friend = open_tab(copy_a_link(tab), browser: "friend")
   settle()
   expect counts(friend) == ["12", "120"]
 }
@@ -158,11 +144,9 @@ type Look = link | link_in_a_new_tab | undo | redo | reload
 test "no way of looking at links changes what's saved" (looks: [Look; 4]) {
   set_time_limit(2m)
   own = json.encode(Design { lines: [across(0)] })
-  var tab = open_blank_tab()
-  tab.store(:local, "design", own)
-  tab.visit("/")
+  var tab = open_saved_text(own)
   for i, look in looks {
-    link = "/#{written(Design { lines: [down(100 * i)] })}"
+    link = link_for(Design { lines: [down(100 * i)] })
     match look {
       :link => tab.visit(link)
       :link_in_a_new_tab => tab = open_tab(link)
@@ -179,7 +163,7 @@ test "no way of looking at links changes what's saved" (looks: [Look; 4]) {
 test "a link to the very pie that's showing changes nothing, so its longest piece is still saved" {
   own = open_page()
   choose(own, "Star")
-  tab = open_tab(link_to(:star))
+  tab = open_tab(link_for(design_of(:star)))
   settle()
   expect tab.count(css(".toast")) == 0 and tab.is_disabled("Undo")
   cut_at_most(tab, 20)

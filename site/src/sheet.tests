@@ -1,10 +1,12 @@
 import json
-import test_tabs { BoundingBox, BrowserTab, css, open_blank_tab, open_tab, role }
-import ./baker { choose, cut_at_most, draw, link_for, open_bare_pie, open_page, open_saved, settle }
-import ./design { Design, Line, point_near }
+import test_tabs { BoundingBox, BrowserTab, css, open_tab, role }
+import ./baker {
+  choose, cut_at_most, draw, link_for, open_bare_pie, open_ladder, open_page, open_saved, ring,
+  settle,
+}
+import ./design { Design, Line }
 import ./helpers { across, dense_design, down, line }
 import ./patterns { Pattern }
-import ./vector { Vector }
 
 with test_tabs
 
@@ -62,17 +64,6 @@ fn expect_each_number_twice(tab: BrowserTab, crossings: Size) {
   expect marks_by_strip(tab).values().flat_map(own => own).sorted() == wanted.sorted()
 }
 
-// In a 20 cm dish, A goes across the middle, and B and C go down 3 cm to each side of it.
-fn open_ladder() -> BrowserTab {
-  tab = open_bare_pie()
-  tab.type("Dish size", "20")
-  settle()
-  draw(tab, [(-200, 0), (200, 0)])
-  draw(tab, [(-300, -200), (-300, 200)])
-  draw(tab, [(300, -200), (300, 200)])
-  tab
-}
-
 test "in every pattern, each number is printed once as over and once as under, in turn" {
   (pattern, crossings) = each(("Plait", 27), ("Swirl", 24), ("Lattice", 60))
   tab = open_page()
@@ -89,7 +80,7 @@ test "in every pattern, each number is printed once as over and once as under, i
 }
 
 test "the templates say what the pie shows, and follow a flip" {
-  tab = open_ladder()
+  tab = open_ladder(dish_cm: 20)
   tab.click("Templates")
   expect ["A", "B", "C"].map(strip => marks(tab, strip).join(", "))
     == ["1 over, 2 under", "1 under", "2 over"]
@@ -103,7 +94,7 @@ test "the templates say what the pie shows, and follow a flip" {
 }
 
 test "on paper, a template is at its true size" {
-  tab = open_ladder()
+  tab = open_ladder(dish_cm: 20)
   tab.click("Templates")
   tab.type("Strips to print", "Only strip A")
   expect tab.texts(css("h3")) == ["A1 22.0 cm"]
@@ -111,7 +102,8 @@ test "on paper, a template is at its true size" {
   tab.set_printing(true)
   expect not tab.is_visible(role(:button, "Print")) and tab.count(css(".on-paper .tint")) == 1
 
-  // With the spare, each crossing is 80 mm from its end, and the second is in the second row.
+  // The crossings are 3 cm to each side of the center. With the spare, each is 80 mm from its end,
+  // and the second is in the second row.
   pixels_a_mm = 96.0 / 25.4
   (rows, bands) = (tab.bounding_boxes(css(".pastry")), tab.bounding_boxes(css(".band")))
   expect (rows.sum(row => row.width) / pixels_a_mm).is_near(220.0, 0.5)
@@ -125,7 +117,7 @@ test "on paper, a template is at its true size" {
 }
 
 test "only the ends that are to be taped together are dashed" {
-  tab = open_ladder()
+  tab = open_ladder(dish_cm: 20)
   tab.click("Templates")
   expect tab.attribute(css("[aria-label='Piece A1'] svg:first-of-type .join"), "d") != "M0 0v10"
   expect tab.attribute(css("[aria-label='Piece A1'] svg:last-of-type .join"), "d") == "M0 0v10"
@@ -280,8 +272,7 @@ test "the two halves of a strip don't share, and a shared template says what kin
 test "a ring's pieces share a template, whether or not its strip is chosen" {
   set_time_limit(120s)
   tab = open_bare_pie()
-  ring = List.filled_by(73, i => point_near(Vector.toward(F64(5 * i).to_radians()) * 696.0))
-  draw(tab, ring.map(((x, y)) => (Int(x), Int(y))))
+  draw(tab, ring(696.0, 72))
 
   // Lengths are to within 2 mm. The pen's smoothing takes about 3 mm off the whole ring.
   for (cm, names, length) in [
@@ -334,9 +325,7 @@ test "every row has its piece's name, and any count, inside its outline, clear o
     (Design { lines: [across(0), down(0)], width_mm: 12, longest_piece_cm: 60 }, "A1", false),
     (Design { lines: comb, width_mm: 4, longest_piece_cm: 10 }, "A1 ×2", true),
   )
-  tab = open_blank_tab()
-  tab.store(:local, "design", json.encode(design))
-  tab.visit("/")
+  tab = open_saved(design)
   settle()
   tab.click("Templates")
   expect on_piece(tab, "A1", ".name") == List<Text>.filled(on_piece(tab, "A1", ".row").size, label)
@@ -373,7 +362,7 @@ fn centimeters(tab: BrowserTab, selector: Str) -> List<(Int, Int)> {
 }
 
 test "the laying plan has each number at its crossing, and each name on its piece" {
-  tab = open_ladder()
+  tab = open_ladder(dish_cm: 20)
   tab.click("Templates")
   expect tab.texts(css(".on-screen .crossing-number")) == ["1", "2"]
   expect centimeters(tab, ".crossing-number") == [(-3, 0), (3, 0)]

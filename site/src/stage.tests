@@ -1,21 +1,16 @@
-import codec
-import json
 import test_tabs { BrowserTab, css, wait }
-import ./baker { choose, counts, draw, open_bare_pie, open_page, settle }
-import ./design { Design, Line }
-import ./helpers { across, down, line }
+import ./baker { choose, counts, draw, follow_link, open_ladder, open_page, settle }
+import ./design { Design }
+import ./helpers { across, down, line, lines_off_the_pie }
 
 with test_tabs
 
 const one_turned_over = "1 flip was turned over. Undo brings it back."
 const one_dropped = "1 flip was dropped. Undo brings it back."
 
-// Strip A goes across, and B and C go down. The flips put B over A, and A over C.
+// The flips put B over A, and A over C.
 fn open_flipped_ladder() -> BrowserTab {
-  tab = open_bare_pie()
-  draw(tab, [(-200, 0), (200, 0)])
-  draw_down(tab, -470)
-  draw_down(tab, 470)
+  tab = open_ladder(rung_x: 470)
   tab.click("Flip")
   choose(tab, "Crossing 1: A over B")
   choose(tab, "Crossing 2: C over A")
@@ -30,11 +25,6 @@ fn draw_down(tab: BrowserTab, x: Int) {
 fn erase(tab: BrowserTab, strip: Str) {
   tab.click("Erase")
   tab.press_in("Erase {strip}", "enter")
-}
-
-fn follow_link(tab: BrowserTab, lines: List<Line>) {
-  tab.visit("/#{codec.base64_url(json.encode(Design { lines }))}")
-  settle()
 }
 
 fn has_flips(tab: BrowserTab, flips: [Str]) -> Bool {
@@ -96,7 +86,7 @@ test "flips that the baker takes away have no notice" {
     choose(tab, "Undo")
   }
 
-  follow_link(tab, [])
+  follow_link(tab, Design {})
   expect counts(tab) == ["0", "0"] and notice_count(tab) == 0
 }
 
@@ -146,7 +136,7 @@ test "the rings go with whatever replaces the pie" {
     :width => tab.type("Strip width", "12")
     :unflip_all => for button in ["Flip", "Unflip all"] { choose(tab, button) }
     :pattern => tab.click("Rosette")
-    :link => follow_link(tab, [across(0), down(-300), down(0), down(300)])
+    :link => follow_link(tab, Design { lines: [across(0), down(-300), down(0), down(300)] })
     :reload => tab.reload()
     :other_tab => choose(open_page(), "Hearts")
   }
@@ -157,8 +147,7 @@ test "the rings go with whatever replaces the pie" {
 
 test "a refused change has no notice of its own, and leaves the rings" {
   tab = open_page()
-  off_the_pie = List.filled(56, line([(1100, 900), (1100, 1100)]))
-  follow_link(tab, off_the_pie + [across(0), down(-470), down(470)])
+  follow_link(tab, Design { lines: lines_off_the_pie(56) + [across(0), down(-470), down(470)] })
   tab.type("Copies of the next line", "1")
   for button in ["Flip", "Crossing 1: A over B", "Crossing 2: C over A"] { choose(tab, button) }
   draw_down(tab, 0)

@@ -1,20 +1,12 @@
-import json
-import test_tabs { BrowserTab, css, open_blank_tab }
-import ./baker { bridges_path, choose, counts, draw, open_bare_pie, open_page, settle }
+import test_tabs { BrowserTab, css }
+import ./baker {
+  bridges_path, choose, counts, draw, open_bare_pie, open_ladder, open_page, open_saved, settle,
+}
 import ./design { point_near }
 import ./helpers { across, arc, down, line, pie_of, points_in }
 import ./vector { Vector }
 
 with test_tabs
-
-// Strip A goes across, and B and C go down.
-fn open_ladder() -> BrowserTab {
-  tab = open_bare_pie()
-  draw(tab, [(-200, 0), (200, 0)])
-  draw(tab, [(-300, -200), (-300, 200)])
-  draw(tab, [(300, -200), (300, 200)])
-  tab
-}
 
 // For each crossing, whether the strip that's drawn on top is the one that goes across.
 fn across_on_top(tab: BrowserTab) -> List<Bool> {
@@ -97,14 +89,6 @@ test "a click where two strips cross erases the one on top" {
   expect counts(tab) == ["2", "0"]
 }
 
-fn open_with(pie: Pie, chosen: Tool) -> BrowserTab {
-  tab = open_blank_tab()
-  tab.store(:local, "design", json.encode(pie.design))
-  tab.visit("/")
-  tab.click(chosen.label)
-  tab
-}
-
 fn click_at(tab: BrowserTab, at: Vector) {
   (x, y) = point_near(at)
   draw(tab, [(x, y)])
@@ -114,7 +98,8 @@ test "at every crossing, flipped or not, a click erases the line that shows ther
   set_time_limit(2m)
   var pie = pie_of([line([(-150, 300), (150, 300)], copies: 3), arc(0, 0, 450, 360)])
   pie.flip(0)
-  tab = open_with(pie, :erase)
+  tab = open_saved(pie.design)
+  tab.click("Erase")
   for i, crossing in pie.crossings() {
     is_ring_on_top = pie.weave.tangle.place(pie.weave.top(i)).strip == 3
     click_at(tab, crossing.at)
@@ -126,7 +111,8 @@ test "at every crossing, flipped or not, a click erases the line that shows ther
 test "a click between two crowded crossings flips the nearer one" {
   set_time_limit(2m)
   pie = pie_of([across(0), across(20), down(0), down(20)])
-  tab = open_with(pie, :flip)
+  tab = open_saved(pie.design)
+  tab.click("Flip")
   for i, crossing in pie.crossings() {
     for j, neighbor in pie.crossings() {
       if j == i or neighbor.at.distance(crossing.at) > 1.5 * pie.width { continue }

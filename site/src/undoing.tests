@@ -1,11 +1,11 @@
 // Undo and Redo, pressed while changes are being woven.
 import random
 import test_tabs { BrowserTab, css, wait }
-import ./baker { choose, counts, drag_through, draw, longest_piece, open_page, open_saved, settle }
-import ./design { Design, point_near }
-import ./helpers { across, dense_design, line }
-import ./patterns { Pattern }
-import ./vector { Vector }
+import ./baker {
+  choose, counts, drag_through, draw, longest_piece, open_page, open_saved, ring, settle,
+}
+import ./design { Design }
+import ./helpers { across, dense_design, design_of, line, lines_off_the_pie }
 
 with test_tabs
 
@@ -17,7 +17,7 @@ fn start_line(tab: BrowserTab, points: [(Int, Int)]) {
 
 // The level line is the baker's latest change.
 fn open_dense_pie() -> BrowserTab {
-  tab = open_saved(Design { lines: Pattern.swirl.lines() })
+  tab = open_saved(design_of(:swirl))
   tab.type("Copies of the next line", "12")
   draw(tab, [(-300, 0), (300, 0)])
   expect counts(tab) == ["12", "120"]
@@ -25,10 +25,7 @@ fn open_dense_pie() -> BrowserTab {
 }
 
 // This has a radius of 2 cm, and no room on the dense pie.
-fn start_ring(tab: BrowserTab) {
-  ring = List.filled_by(37, i => Vector.toward(F64(10 * i).to_radians()) * 174.0)
-  start_line(tab, ring.map(at => (Int(point_near(at).0), Int(point_near(at).1))))
-}
+fn start_ring(tab: BrowserTab) { start_line(tab, ring(174.0, 36)) }
 
 test "Undo takes back just the line that's being woven, though that has no room" {
   set_time_limit(4m)
@@ -96,10 +93,7 @@ test "each Undo takes back the latest change that's left, however presses and we
   var rng = random.new(each(0..3)), model = Model {}
 
   // With 60 lines, any more are refused.
-  tab = open_saved(Design {
-    lines: List.filled(59, line([(1100, 900), (1100, 1100)])) + [across(0)],
-  })
-
+  tab = open_saved(Design { lines: lines_off_the_pie(59) + [across(0)] })
   for _ in 0..15 {
     for _ in 0..8 {
       if tab.count(css(".busy")) == 0 { model.forget_the_refused() }
