@@ -3,6 +3,8 @@ import codec
 import json
 import test_tabs { BrowserTab, css, open_blank_tab, open_tab, wait }
 import ./design { Design, point_near }
+import ./helpers { across, design_of, down }
+import ./patterns { Pattern }
 import ./vector { Vector }
 
 // Gives the worker time to weave.
@@ -114,4 +116,46 @@ pub fn open_ladder(rung_x: Int = 300, dish_cm: Int? = none) -> BrowserTab {
   draw(tab, [(-200, 0), (200, 0)])
   for x in [-rung_x, rung_x] { draw(tab, [(x, -200), (x, 200)]) }
   tab
+}
+
+// The ways that a pie comes to be woven.
+pub type Cause = dish | two_changes | erasure | pattern | link | other_tab | reload
+
+// Starts the weaving, and gives the design that the baker is then waiting for.
+pub fn start_weaving(cause: Cause) -> (BrowserTab, Design) {
+  cross = Design { lines: [across(0), down(0)] }
+  other = Design { lines: [across(300)], dish_cm: 26 }
+  needs_a_search = Design { lines: Pattern.lattice.lines(), width_mm: 16 }
+  tab = open_saved(if cause == :reload { needs_a_search } else { cross })
+  wanted = match cause {
+    :dish => {
+      tab.type("Dish size", "20")
+      Design { ..cross, dish_cm: 20 }
+    }
+    :two_changes => {
+      tab.type("Strip width", "7")
+      tab.type("Dish size", "20")
+      Design { ..cross, width_mm: 7, dish_cm: 20 }
+    }
+    :erasure => {
+      tab.click("Erase")
+      tab.press_in("Erase B", "enter")
+      Design { lines: [across(0)] }
+    }
+    :pattern => {
+      tab.click("Hearts")
+      design_of(:hearts)
+    }
+    :link => {
+      tab.visit(link_for(other))
+      other
+    }
+    :other_tab => {
+      tab.store(:local, "design", json.encode(other))
+      other
+    }
+    :reload => needs_a_search
+  }
+
+  (tab, wanted)
 }

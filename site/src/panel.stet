@@ -8,7 +8,7 @@ import ./kitchen
 import ./oven
 import ./patterns { Pattern }
 import ./shaping
-import ./sharing
+import ./links
 import ./templates
 import ./tools
 
@@ -18,7 +18,7 @@ pub view Panel() {
     <Patterns/>
     <Sizes/>
     <Figures/>
-    <div class="finish"><oven.BakeButton/><sharing.ShareButton/></div>
+    <div class="finish"><oven.BakeButton/><links.ShareButton/></div>
   </aside>
 }
 

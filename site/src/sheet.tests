@@ -1,8 +1,8 @@
 import json
-import test_tabs { BoundingBox, BrowserTab, css, open_tab, role }
+import test_tabs { BoundingBox, BrowserTab, css, open_tab, role, wait }
 import ./baker {
-  choose, cut_at_most, draw, link_for, open_bare_pie, open_ladder, open_page, open_saved, ring,
-  settle,
+  Cause, choose, cut_at_most, draw, link_for, open_bare_pie, open_ladder, open_page, open_saved,
+  ring, settle, start_weaving,
 }
 import ./design { Design, Line }
 import ./helpers { across, dense_design, down, line }
@@ -351,50 +351,6 @@ fn ink(line: BoundingBox) -> BoundingBox {
   BoundingBox { ..line, y: line.y + 0.18 * line.height, height: 0.64 * line.height }
 }
 
-// The middles of some things on the laying plan, in whole centimeters from the 20 cm dish's center.
-fn centimeters(tab: BrowserTab, selector: Str) -> List<(Int, Int)> {
-  dish = tab.bounding_box(css(".on-screen .filling"))
-  tab.bounding_boxes(css(".on-screen {selector}")).map(box => {
-    x = (box.x + box.width / 2.0 - dish.x) / dish.width * 20.0 - 10.0
-    y = (box.y + box.height / 2.0 - dish.y) / dish.height * 20.0 - 10.0
-    (x.round().to_int_clamped(), y.round().to_int_clamped())
-  })
-}
-
-test "the laying plan has each number at its crossing, and each name on its piece" {
-  tab = open_ladder(dish_cm: 20)
-  tab.click("Templates")
-  expect tab.texts(css(".on-screen .crossing-number")) == ["1", "2"]
-  expect centimeters(tab, ".crossing-number") == [(-3, 0), (3, 0)]
-  expect tab.texts(css(".on-screen .arrow")) == ["A1", "B1", "C1"]
-  expect tab.count(css(".hidden-join, .join-in-view")) == 0
-  places = centimeters(tab, ".arrow text")
-  expect places.map(place => (place.0.abs(), place.1.abs())) == [(7, 0), (3, 5), (3, 5)]
-  expect places[1].0 < 0 < places[2].0
-}
-
-test "the laying plan shows each piece's direction, and tells hidden joins from those in view" {
-  tab = open_bare_pie()
-  tab.type("Dish size", "20")
-  settle()
-  draw(tab, [(200, 0), (-200, 0)])
-  draw(tab, [(200, -200), (200, 200)])
-  cut_at_most(tab, 15)
-  expect tab.texts(css(".on-screen .arrow")) == ["A1", "A2", "B1", "B2"]
-  expect centimeters(tab, ".arrow text") == [(6, 0), (-5, 0), (2, -5), (2, 5)]
-  expect centimeters(tab, ".hidden-join") == [(2, 0)]
-  expect centimeters(tab, ".join-in-view") == [(0, 0)]
-
-  // An arrow's point sticks out past its name. A runs to the left, and B runs down.
-  arrows = tab.bounding_boxes(css(".on-screen .arrow path"))
-  names = tab.bounding_boxes(css(".on-screen .arrow text"))
-  for i, arrow in arrows {
-    right = arrow.x + arrow.width / 2.0 - names[i].x - names[i].width / 2.0
-    down = arrow.y + arrow.height / 2.0 - names[i].y - names[i].height / 2.0
-    expect (if i < 2 { -right } else { down }) > 1.0
-  }
-}
-
 test "the sheet gives the width that the strips were really cut to" {
   tab = open_page()
   tab.type("Strip width", "16")
@@ -482,4 +438,43 @@ test "the strip after Z is AA" {
   tab.type("Strips to print", "Only strip AA")
   expect tab.texts(css("h3")) == ["AA1 16.9 cm"]
   expect totals(tab) == "1 piece, with 0 joins in view. Roll a sheet 17 by 1 cm."
+}
+
+// The figures that the browser's own printing would put on paper, if it would draw any strips.
+fn printed(tab: BrowserTab) -> List<Text> {
+  tab.set_printing(true)
+  has_strips = tab.is_visible(css(".board, .template, .laying, .poster-page"))
+  tab.set_printing(false)
+  if has_strips {
+    tab.texts(css(".figures dd, .summary, h3, .caption text, .plan text"))
+  } else {
+    []
+  }
+}
+
+type Showing = pie | templates | plan_alone
+
+fn show(tab: BrowserTab, showing: Showing) {
+  if showing != :pie { tab.click("Templates") }
+  if showing == :plan_alone { tab.click("Plan alone, at true size") }
+}
+
+test "nothing can be printed but the pie that the baker is waiting for" {
+  set_time_limit(2m)
+  (tab, wanted) = start_weaving(Cause.all[each(0..Cause.all.size)])
+  showing = each(Showing.pie, :templates, :plan_alone)
+  show(tab, showing)
+  var first = List<Text>()
+  for _ in 0..20 {
+    first = printed(tab)
+    if showing != :pie { expect tab.is_disabled("Print") == first.is_empty() }
+    if not first.is_empty() { break }
+    wait(5ms)
+  }
+
+  tab.close()
+  fresh = open_saved(wanted)
+  settle()
+  show(fresh, showing)
+  expect not first.is_empty() and first == printed(fresh)
 }

@@ -1,3 +1,4 @@
+// The notices and the rings that tell of flips which a change has dropped or turned over.
 import test_tabs { BrowserTab, css, wait }
 import ./baker { choose, counts, draw, follow_link, open_ladder, open_page, settle }
 import ./design { Design }

@@ -1,4 +1,4 @@
-// Undo and Redo, pressed while changes are being woven.
+// Undo and Redo on the page, both when it's idle and while changes are being woven.
 import random
 import test_tabs { BrowserTab, css, wait }
 import ./baker {
@@ -8,6 +8,44 @@ import ./design { Design }
 import ./helpers { across, dense_design, design_of, line, lines_off_the_pie }
 
 with test_tabs
+
+test "a pattern replaces the pie, and can be undone and redone" {
+  tab = open_page()
+  choose(tab, "Lattice")
+  expect counts(tab) == ["16", "60"]
+  choose(tab, "Bare pie")
+  expect tab.texts(css(".figures dd")) == ["0", "0", "0 cm"]
+  choose(tab, "Undo")
+  choose(tab, "Undo")
+  expect counts(tab) == ["4", "24"] and tab.is_disabled("Undo")
+  choose(tab, "Redo")
+  expect counts(tab) == ["16", "60"]
+}
+
+test "choosing the same pattern twice is one step" {
+  tab = open_page()
+  choose(tab, "Hearts")
+  choose(tab, "Hearts")
+  choose(tab, "Undo")
+  expect counts(tab) == ["4", "24"]
+}
+
+test "Undo keeps a hundred steps" {
+  set_time_limit(4m)
+  tab = open_page()
+  for button in ["Lattice", "Hearts", "Templates"] { choose(tab, button) }
+  for i in 0..99 {
+    tab.type("Longest piece", if i % 2 == 0 { "21" } else { "20" })
+  }
+
+  tab.click("Pie")
+  for _ in 0..100 {
+    expect tab.is_enabled("Undo")
+    tab.click("Undo")
+  }
+
+  expect tab.is_disabled("Undo") and counts(tab) == ["16", "60"] and longest_piece(tab) == "30"
+}
 
 fn start_line(tab: BrowserTab, points: [(Int, Int)]) {
   drag_through(tab, points)
@@ -130,21 +168,4 @@ test "each Undo takes back the latest change that's left, however presses and we
 
   tab.reload()
   expect tab.value("Dish size") == "{model.dish()}"
-}
-
-test "Undo keeps a hundred steps" {
-  set_time_limit(4m)
-  tab = open_page()
-  for button in ["Lattice", "Hearts", "Templates"] { choose(tab, button) }
-  for i in 0..99 {
-    tab.type("Longest piece", if i % 2 == 0 { "21" } else { "20" })
-  }
-
-  tab.click("Pie")
-  for _ in 0..100 {
-    expect tab.is_enabled("Undo")
-    tab.click("Undo")
-  }
-
-  expect tab.is_disabled("Undo") and counts(tab) == ["16", "60"] and longest_piece(tab) == "30"
 }

@@ -1,172 +1,0 @@
-import test_tabs { BrowserTab, css, open_tab }
-import ./baker {
-  bridges_path, choose, copy_a_link, counts, cut_at_most, follow_link, link_for, longest_piece,
-  open_page, open_saved, open_saved_text, settle,
-}
-import ./helpers { across, dense_design, design_of, down }
-import ./patterns { Pattern }
-
-with test_tabs
-
-test "a link opens the same pie for a friend, who can go back to their own" {
-  tab = open_page()
-  choose(tab, "Star")
-  tab.click("Flip")
-  choose(tab, css(".crossing:nth-child(2)"))
-  link = copy_a_link(tab)
-
-  friend = open_tab("/", browser: "friend")
-  choose(friend, "Hearts")
-  friend.visit(link)
-  settle()
-  expect bridges_path(friend) == bridges_path(tab)
-  choose(friend, "Undo")
-  friend.reload()
-  settle()
-  expect counts(friend) == ["5", "10"]
-}
-
-test "a damaged link says so, and leaves the pie alone" {
-  tab = open_tab("/#eyJsaW5lcyI6W3")
-  settle()
-  expect tab.is_visible("That link is damaged, so here is your own pie.")
-  expect counts(tab) == ["4", "24"] and tab.address() == "/"
-}
-
-test "a link has the longest piece" {
-  tab = open_page()
-  cut_at_most(tab, 15)
-  friend = open_tab(copy_a_link(tab), browser: "friend")
-  settle()
-  expect longest_piece(friend) == "15"
-}
-
-test "an older link opens at 30 cm, and one that asks for 9 or 61 is damaged" {
-  (setting, opens_at) = each(
-    ("", some("30")),
-    (`,"longest_piece_cm":9`, none),
-    (`,"longest_piece_cm":10`, some("10")),
-    (`,"longest_piece_cm":60`, some("60")),
-    (`,"longest_piece_cm":61`, none),
-  )
-  tab = open_page()
-  cut_at_most(tab, 15)
-  design = `{"lines":[],"flips":[],"inversions":[],"width_mm":10,"dish_cm":23` + setting + "}"
-  tab.visit("/#{codec.base64_url(design)}")
-  settle()
-  expect tab.is_visible("That link is damaged, so here is your own pie.") == (opens_at is none)
-  expect longest_piece(tab) == (opens_at else "15")
-}
-
-test "looking at a friend's pie in another tab, and closing it, leaves the baker's own" {
-  own = open_page()
-  choose(own, "Hearts")
-  friends = open_tab(link_for(design_of(:lattice)))
-  settle()
-  expect counts(friends) == ["16", "60"]
-  friends.close()
-  settle()
-  expect counts(own) == ["5", "10"] and own.is_enabled("Undo")
-}
-
-test "a pie from a link is kept once it's changed, as the page warns, and Undo goes back" {
-  tab = open_page()
-  choose(tab, "Hearts")
-  follow_link(tab, design_of(:lattice))
-  expect tab.is_visible("This pie is from a link. If you change it, it will replace your own.")
-  tab.type("Strip width", "7")
-  settle()
-  expect counts(open_page()) == ["16", "60"]
-  choose(tab, "Undo")
-  expect counts(tab) == ["16", "60"] and counts(open_page()) == ["5", "10"]
-}
-
-fn copied_design(tab: BrowserTab) -> Design? { design_in(try copy_a_link(tab).strip_prefix("/#")) }
-
-fn pieces(tab: BrowserTab) -> Text {
-  tab.click("Templates")
-  (count, _) = tab.texts(css(".totals")).join("").cut(' ')
-  count
-}
-
-// The baker's own pie is Star.
-fn open_friends_hearts_at_20_cm() -> BrowserTab {
-  tab = open_page()
-  choose(tab, "Star")
-  follow_link(tab, design_of(:hearts))
-  expect pieces(tab) == "5"
-  cut_at_most(tab, 20)
-  expect pieces(tab) == "10"
-  tab
-}
-
-test "on a pie from a link, the longest piece is copied, undone and redone, but isn't saved" {
-  tab = open_friends_hearts_at_20_cm()
-  expect copied_design(tab) == Design { lines: Pattern.hearts.lines(), longest_piece_cm: 20 }
-  choose(tab, "Undo")
-  expect pieces(tab) == "5"
-  choose(tab, "Redo")
-  expect pieces(tab) == "10"
-  tab.reload()
-  expect counts(tab) == ["4", "24"] and longest_piece(tab) == "30"
-  expect copied_design(tab) == design_of(:star)
-}
-
-test "any other change to a pie from a link saves it, along with its longest piece" {
-  tab = open_friends_hearts_at_20_cm()
-  for button in ["Pie", "Flip", css(".crossing:nth-child(3)")] { choose(tab, button) }
-  tab.reload()
-  tab.click("Flip")
-  expect counts(tab) == ["5", "10"] and tab.texts(css(".flipped")) == ["3"]
-  expect longest_piece(tab) == "20"
-}
-
-test "a link's longest piece writes nothing to storage, even if the link is then cut like the baker's" {
-  tab = open_tab(link_for(Design { lines: Pattern.rosette.lines(), longest_piece_cm: 20 }))
-  settle()
-  for cm in [30, 25] { cut_at_most(tab, cm) }
-  for button in ["Undo", "Redo"] { choose(tab, button) }
-  expect longest_piece(tab) == "25" and tab.stored(:local, "design") is none
-}
-
-test "after a reload, a link can't be copied until the saved pie has been woven" {
-  set_time_limit(2m)
-  tab = open_saved(dense_design())
-  expect counts(tab) == ["0", "0"] and tab.is_disabled("Copy link")
-  settle()
-  friend = open_tab(copy_a_link(tab), browser: "friend")
-  settle()
-  expect counts(friend) == ["12", "120"]
-}
-
-type Look = link | link_in_a_new_tab | undo | redo | reload
-
-test "no way of looking at links changes what's saved" (looks: [Look; 4]) {
-  set_time_limit(2m)
-  own = json.encode(Design { lines: [across(0)] })
-  var tab = open_saved_text(own)
-  for i, look in looks {
-    link = link_for(Design { lines: [down(100 * i)] })
-    match look {
-      :link => tab.visit(link)
-      :link_in_a_new_tab => tab = open_tab(link)
-      :undo => tab.press("ctrl+z")
-      :redo => tab.press("ctrl+shift+z")
-      :reload => tab.reload()
-    }
-
-    settle()
-    expect tab.stored(:local, "design") == own
-  }
-}
-
-test "a link to the very pie that's showing changes nothing, so its longest piece is still saved" {
-  own = open_page()
-  choose(own, "Star")
-  tab = open_tab(link_for(design_of(:star)))
-  settle()
-  expect tab.count(css(".toast")) == 0 and tab.is_disabled("Undo")
-  cut_at_most(tab, 20)
-  tab.reload()
-  expect copied_design(tab) == Design { lines: Pattern.star.lines(), longest_piece_cm: 20 }
-}
