@@ -3,9 +3,10 @@ import storage
 import worker
 import widgets/toasts
 import ./changes { Change }
-import ./design { Design, Line, PieceCm }
+import ./design { Design, Line }
 import ./disturbance { Disturbance }
 import ./history { History }
+import ./jobs { Asked, Job }
 import ./matching
 import ./patterns { Pattern }
 import ./pie { Pie }
@@ -25,23 +26,23 @@ fn first_version(own: Design) -> Version {
 var current = first_version(@saved.value)
 var history = History()
 
-// The jobs that have come since the page was last idle.
-var asked = List<Job>()
+// This is out of date while the page is idle, and `perform` then starts it afresh.
+var asked = Asked()
 
 // The crossings that the latest change turned over. They're no part of the history, or of what's
 // saved.
 pub var turned_over = List<Size>()
 
 pub live pie = @current.pie
-pub live can_undo = (@history.can_undo() or not @waiting.is_empty()) and not @is_opening_link
+
+pub live can_undo =
+  (@history.can_undo() or (@is_weaving and @asked.has_changes())) and not @is_opening_link
+
 pub live can_redo = @history.can_redo() and not @is_opening_link
 pub live is_weaving = work_on.running
-pub live is_opening_link = @is_weaving and @asked.any(job => job is :change(:open(_)))
+pub live is_opening_link = @is_weaving and @asked.has_link
 
-live waiting: List<Job> = if @is_weaving { changes_left(@asked) } else { [] }
-
-pub live waiting_lines: List<Line> =
-  @waiting.filter_map(job => if job is :change(:add(line)) { line } else { none })
+pub live waiting_lines: List<Line> = if @is_weaving { @asked.lines() } else { [] }
 
 // Only this may be copied or printed, since the pie on show lacks any change that's waiting.
 pub live finished_pie: Frozen<Pie>? = if @is_weaving { none } else { @pie }
@@ -61,46 +62,17 @@ task warn_of_no_room {
   )
 }
 
-// A flip has the pie that was clicked on, since a job ahead of it may move and renumber the
-// crossings.
-pub type Job =
-  | change(Change)
-  | flip(on: Frozen<Pie>, crossing: Size)
-  | unflip_all
-  | set_longest_piece(PieceCm)
-  | undo
-  | redo
-  | catch_up
-
-// The changes among these jobs that no Undo among them takes back.
-fn changes_left(jobs: [Job]) -> List<Job> {
-  var made = List<Job>(), count = 0
-  for job in jobs {
-    match job {
-      :undo => count -= 1
-      :redo => count = min(count + 1, made.size)
-      :catch_up => {}
-      else => {
-        made.truncate(max(count, 0))
-        made.push(job)
-        count = made.size
-      }
-    }
-  }
-
-  made.truncate(max(count, 0))
-  made
-}
-
 pub fn perform(job: Job) {
   // While a link is opening, a change would be made to a pie that the baker hasn't seen.
   if @is_opening_link and job is not (:change(:open(_)) | :catch_up) { return }
+
+  // Both trails begin again here, since the baker has seen what came of every earlier change.
   if not @is_weaving {
-    @asked.clear()
+    @asked = Asked()
     @history.forget_empty_changes()
   }
 
-  @asked.push(job)
+  @asked.add(job)
   work_on(job)
 }
 
@@ -110,7 +82,6 @@ action work_on(job: Job) {
   queue if running
 
   if is_behind() { await catch_up() }
-  if job is not (:undo | :redo | :catch_up) { @history.begin_change() }
   match job {
     :change(change) => await make(change)
     :flip(on, crossing) => flip_counterpart(on, crossing)
@@ -136,22 +107,38 @@ fn woven(change: Change) -> Pie? {
 }
 
 fn make(change: Change) {
-  var found = await woven(change)
+  var found = await woven(change), was_overtaken = false
 
   // If another tab has saved meanwhile, the change is made to that tab's pie.
   while is_behind() {
+    was_overtaken = true
     await catch_up()
     found = await woven(change)
   }
 
-  after = found else {
+  if found is some(after) {
+    show(change, after)
+  } else {
+    step_to(none)
     toasts.show(change.refusal(), kind: :warning)
-    return
   }
 
+  // Catching up forgets Undo, and that goes for this change too unless it made a step.
+  if was_overtaken { @history.forget_empty_changes() }
+}
+
+fn show(change: Change, take after: Pie) {
   before = @current.pie
   disturbed = Disturbance.of(before, change, after)
-  if change is :open(_) { look_at(after) } else { step_to(Version.of_change(after)) }
+  if change is not :open(_) {
+    step_to(Version.of_change(after))
+  } else if step_to(@current.with_link(after)) {
+    toasts.show(
+      "This pie is from a link. If you change it, it will replace your own.",
+      duration: 10s,
+    )
+  }
+
   if not disturbed.is_empty() {
     @turned_over = disturbed.turned_over
     warn_of(disturbed, before.design, @pie.design)
@@ -192,7 +179,11 @@ fn catch_up() {
 }
 
 fn flip_counterpart(clicked: Pie, crossing: Size) {
-  found = matching.counterpart(clicked.outline(), crossing, @pie.outline()) else return
+  found = matching.counterpart(clicked.outline(), crossing, @pie.outline()) else {
+    step_to(none)
+    return
+  }
+
   var after: Pie = @pie
   after.flip(found)
   step_to(Version.of_change(after))
@@ -204,24 +195,17 @@ fn unflip_all() {
   step_to(Version.of_change(after))
 }
 
-fn step_to(take next: Version) {
-  if next.pie.design == @pie.design { return }
-  @history.record(@current)
-  @current = next
-  finish_step()
+// Every change ends here, with none if it was refused. Returns whether the pie is any different.
+fn step_to(take next: Version?) -> ignorable Bool {
+  is_same = next is some(version) and version.pie.design == @pie.design
+  is_step = @history.change(edit @current, if is_same { none } else { next })
+  if is_step { finish_step() }
+  is_step
 }
 
 fn finish_step() {
   @turned_over.clear()
   save()
-}
-
-fn look_at(take linked: Pie) {
-  if linked.design == @pie.design { return }
-  @history.record(@current)
-  @current = @current.with_link(linked)
-  @turned_over.clear()
-  toasts.show("This pie is from a link. If you change it, it will replace your own.", duration: 10s)
 }
 
 fn save() {

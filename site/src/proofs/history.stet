@@ -13,12 +13,7 @@ pub proof fn undo_takes_back_one_change(earlier: History, before: Version, after
 
 fn change_and_undo(earlier: History, before: Version, after: Version?) -> (History, Version) {
   var history = earlier, current = before
-  history.begin_change()
-  if after is some(next) {
-    history.record(current)
-    current = next
-  }
-
+  _ = history.change(edit current, after)
   _ = history.undo(edit current)
   (history, current)
 }
