@@ -9,20 +9,21 @@ import ./panel { Panel }
 import ./pie { Pie }
 import ./sheet { Sheet }
 import ./stage { Stage }
+import ./version { Version }
 
 // A dense design is nudged about five times as fast in Wasm as in JavaScript.
 const config = site.Config { wasm: ["site/src/nudge"] }
 
 // The page flips a crossing in just one place, and the pie's own uses have claims.
 claim never uses Pie.flip except [
-  kitchen.flip_counterpart,
+  Version.with_flip,
   Pie.of,
   Pie.at_first_try,
   Pie.changed_to,
   Pie.unflip_all,
 ]
 
-claim never uses Storage.set except [kitchen.save]
+claim never uses Storage.set except [kitchen.finish_step]
 
 table Screen | label: Str {
   pie        | "Pie"

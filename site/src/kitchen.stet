@@ -1,29 +1,18 @@
-// The pie that's being worked on, and its history.
-import storage
-import worker
-import widgets/toasts
+// The pie that's being worked on, and the queue of jobs that change it.
 import ./changes { Change }
-import ./design { Design, Line }
+import ./design { Line }
 import ./disturbance { Disturbance }
 import ./history { History }
 import ./jobs { Asked, Job }
-import ./matching
-import ./patterns { Pattern }
+import ./notices
 import ./pie { Pie }
+import ./saving
 import ./version { Version }
+import ./weaver
 
-const reading_time = 10s
+live saved = saving.saved_design(on.outside_change: perform(:catch_up))
 
-live saved = storage.slot("design", first_design(), on.outside_change: perform(:catch_up))
-
-// A search for room would freeze the page. So if the saved design needs one, the page starts out
-// behind it, with a bare pie, and catches up in a worker.
-fn first_version(own: Design) -> Version {
-  found = Pie.at_first_try(own) else return Version.of_saved(Design {}, Pie.bare())
-  Version.of_saved(own, found)
-}
-
-var current = first_version(@saved.value)
+var current = Version.at_opening(@saved.design)
 var history = History()
 
 // This is out of date while the page is idle, and `perform` then starts it afresh.
@@ -41,7 +30,6 @@ pub live can_undo =
 pub live can_redo = @history.can_redo() and not @is_opening_link
 pub live is_weaving = work_on.running
 pub live is_opening_link = @is_weaving and @asked.has_link
-
 pub live waiting_lines: List<Line> = if @is_weaving { @asked.lines() } else { [] }
 
 // Only this may be copied or printed, since the pie on show lacks any change that's waiting.
@@ -52,15 +40,14 @@ task finish_opening {
 }
 
 // This can happen to a design that another build saved.
-task warn_of_no_room {
+task watch_for_no_room {
   run while @current.has_no_room
 
-  toasts.show(
-    "There's no room for your saved pie. If you change this one, it will replace it.",
-    kind: :error,
-    duration: 0s,
-  )
+  notices.warn_of_no_room()
 }
+
+pub fn change(change: Change) { perform(:change(change)) }
+pub fn flip(crossing: Size) { perform(:flip(on: @pie, crossing: crossing)) }
 
 pub fn perform(job: Job) {
   // While a link is opening, a change would be made to a pie that the baker hasn't seen.
@@ -84,8 +71,8 @@ action work_on(job: Job) {
   if is_behind() { await catch_up() }
   match job {
     :change(change) => await make(change)
-    :flip(on, crossing) => flip_counterpart(on, crossing)
-    :unflip_all => unflip_all()
+    :flip(on, crossing) => step_to(@current.with_flip(on, crossing))
+    :unflip_all => step_to(@current.with_no_flips())
     :set_longest_piece(cm) => step_to(@current.with_longest_piece(cm))
     :undo => if @history.undo(edit @current) { finish_step() }
     :redo => if @history.redo(edit @current) { finish_step() }
@@ -93,34 +80,33 @@ action work_on(job: Job) {
   }
 }
 
-pub fn change(change: Change) { perform(:change(change)) }
-pub fn flip(crossing: Size) { perform(:flip(on: @pie, crossing: crossing)) }
+fn is_behind() -> Bool { @saved.differs_from(@current.own) or @current.is_stand_in }
 
-fn first_design() -> Design { Design { lines: Pattern.rosette.lines() } }
-
-fn woven(change: Change) -> Pie? {
-  before: Pie = @pie
-  found = await worker.run(() => changes.pie_after(before, change))
-
-  // If the worker couldn't be loaded, the page does the work itself.
-  found else changes.pie_after(before, change)
+// Weaves what's saved. Undo is forgotten, since it would erase another tab's work.
+fn catch_up() {
+  while is_behind() {
+    own = copy @saved.design
+    @current = Version.of_saved(own, await weaver.pie_after(@pie, :open(own)))
+    @history = History()
+    @turned_over.clear()
+  }
 }
 
 fn make(change: Change) {
-  var found = await woven(change), was_overtaken = false
+  var found = await weaver.pie_after(@pie, change), was_overtaken = false
 
   // If another tab has saved meanwhile, the change is made to that tab's pie.
   while is_behind() {
     was_overtaken = true
     await catch_up()
-    found = await woven(change)
+    found = await weaver.pie_after(@pie, change)
   }
 
   if found is some(after) {
     show(change, after)
   } else {
     step_to(none)
-    toasts.show(change.refusal(), kind: :warning)
+    notices.warn_of_refusal(change)
   }
 
   // Catching up forgets Undo, and that goes for this change too unless it made a step.
@@ -130,72 +116,20 @@ fn make(change: Change) {
 fn show(change: Change, take after: Pie) {
   before = @current.pie
   disturbed = Disturbance.of(before, change, after)
-  if change is not :open(_) {
+  if change is :open(_) {
+    if step_to(@current.with_link(after)) { notices.warn_of_link() }
+  } else {
     step_to(Version.of_change(after))
-  } else if step_to(@current.with_link(after)) {
-    toasts.show(
-      "This pie is from a link. If you change it, it will replace your own.",
-      duration: 10s,
-    )
   }
 
   if not disturbed.is_empty() {
     @turned_over = disturbed.turned_over
-    warn_of(disturbed, before.design, @pie.design)
+    notices.warn_of_flips(disturbed, before.design, @pie.design, design => design == @pie.design)
   }
 }
 
-// The notice goes as soon as its change is undone. Another change may follow at once, so that
-// leaves it until it can have been read. Only a toast with a button can be taken away like this.
-action warn_of(disturbed: Disturbance, before: Design, after: Design) {
-  overlap if running
-
-  await race(
-    () => {
-      _ = await toasts.show_with_button(disturbed.notice(), "OK", kind: :warning, duration: 0s)
-    },
-    () => { await until @pie.design == before },
-    () => {
-      await sleep(reading_time)
-      await until @pie.design != after
-    },
-  )
-}
-
-// Another tab's save may not have been announced yet.
-fn is_behind() -> Bool {
-  @saved.read_again()
-  @saved.value != @current.own
-}
-
-// Takes up what another tab has saved. Undo is forgotten, since it would erase that tab's work.
-fn catch_up() {
-  while is_behind() {
-    own = copy @saved.value
-    @current = Version.of_saved(own, await woven(:open(own)))
-    @history = History()
-    @turned_over.clear()
-  }
-}
-
-fn flip_counterpart(clicked: Pie, crossing: Size) {
-  found = matching.counterpart(clicked.outline(), crossing, @pie.outline()) else {
-    step_to(none)
-    return
-  }
-
-  var after: Pie = @pie
-  after.flip(found)
-  step_to(Version.of_change(after))
-}
-
-fn unflip_all() {
-  var after: Pie = @pie
-  after.unflip_all()
-  step_to(Version.of_change(after))
-}
-
-// Every change ends here, with none if it was refused. Returns whether the pie is any different.
+// Every change ends here, with none if it couldn't be made. Returns whether the pie is any
+// different.
 fn step_to(take next: Version?) -> ignorable Bool {
   is_same = next is some(version) and version.pie.design == @pie.design
   is_step = @history.change(edit @current, if is_same { none } else { next })
@@ -205,9 +139,5 @@ fn step_to(take next: Version?) -> ignorable Bool {
 
 fn finish_step() {
   @turned_over.clear()
-  save()
-}
-
-fn save() {
-  if @current.own != @saved.value { @saved.set(@current.own) }
+  @saved.save(@current.own)
 }
