@@ -77,7 +77,7 @@ fn expect_disturbance_told(before: Pie, change: Change, after: Pie) {
   var turned_over = List<Size>()
   for i, crossing in before.crossings() {
     if not before.weave.flipped[i] { continue }
-    j = matching.counterpart(before.outline(), i, after.outline()) else continue
+    j = matching.counterpart(before.landmarks(), i, after.landmarks()) else continue
     is_kept = if crossing.first.strip == crossing.second.strip {
       is_right_handed(before, i) == is_right_handed(after, j)
     } else {
@@ -109,7 +109,7 @@ fn expect_sound(pie: Pie) {
 
   // A click on any crossing flips that one.
   for i in 0..pie.crossings().size {
-    expect matching.counterpart(pie.outline(), i, pie.outline()) == i
+    expect matching.counterpart(pie.landmarks(), i, pie.landmarks()) == i
   }
 }
 

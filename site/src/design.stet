@@ -55,7 +55,7 @@ pub data Design {
   lines: List<Line> = [],
   // Where the crossings are that have been flipped by hand.
   flips: List<Point> = [],
-  // Where a crossing is in each piece of the weave that has been inverted to suit those flips.
+  // Where a crossing is in each group of the weave that has been inverted to suit those flips.
   inversions: List<Point> = [],
   width_mm: WidthMm = 10,
   dish_cm: DishCm = 23,

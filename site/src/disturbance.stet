@@ -20,19 +20,19 @@ pub fn Disturbance.of(before: Pie, change: Change, after: Pie) -> Disturbance {
 spec fn keeps_every_flip(before: Pie, after: Pie) -> Bool {
   every i, was_flipped in before.weave.flipped {
     if was_flipped {
-      counterpart(before.outline(), i, after.outline()) is some(j)
+      counterpart(before.landmarks(), i, after.landmarks()) is some(j)
         and after.has_same_top(j, before, i)
     }
   }
 }
 
 spec fn is_dropped(before: Pie, i: Size, after: Pie) -> Bool {
-  before.weave.flipped[i] and counterpart(before.outline(), i, after.outline()) is none
+  before.weave.flipped[i] and counterpart(before.landmarks(), i, after.landmarks()) is none
 }
 
 spec fn is_turned_over(before: Pie, i: Size, after: Pie, j: Size) -> Bool {
   before.weave.flipped[i]
-    and counterpart(before.outline(), i, after.outline()) == j
+    and counterpart(before.landmarks(), i, after.landmarks()) == j
     and not after.has_same_top(j, before, i)
 }
 
@@ -49,7 +49,7 @@ fn between(before: Pie, after: Pie) -> Disturbance {
   var dropped = 0, turned_over = List<Size>()
   for i, was_flipped in before.weave.flipped {
     if not was_flipped { continue }
-    match counterpart(before.outline(), i, after.outline()) {
+    match counterpart(before.landmarks(), i, after.landmarks()) {
       none => dropped += 1
       some(found) => if not after.has_same_top(found, before, i) { turned_over.push(found) }
     }

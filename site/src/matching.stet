@@ -11,10 +11,10 @@ const slip_weight = 0.3
 
 // As much of a pie as is needed to recognize its crossings. `strip_lines` has an index into `lines`
 // for each strip.
-pub data Outline { tangle: read Tangle, lines: [Line], strip_lines: [Size] }
+pub data Landmarks { tangle: read Tangle, lines: [Line], strip_lines: [Size] }
 
 // Returns none if the crossing has gone. No two crossings have the same counterpart.
-pub fn counterpart(before: Outline, crossing: Size, after: Outline) -> Size? {
+pub fn counterpart(before: Landmarks, crossing: Size, after: Landmarks) -> Size? {
   require crossing < before.tangle.crossings.size
   claim if result is some(found) { could_be(before, crossing, after, found) }
   claim if result is some(found) { nearest_alike(after, found, before) == crossing }
@@ -27,7 +27,7 @@ pub fn counterpart(before: Outline, crossing: Size, after: Outline) -> Size? {
 }
 
 // The two crossings are of the same two strips, which cross the same way, and in nearly one place.
-pub spec fn could_be(pie: Outline, i: Size, other: Outline, j: Size) -> Bool {
+pub spec fn could_be(pie: Landmarks, i: Size, other: Landmarks, j: Size) -> Bool {
   if i >= pie.tangle.crossings.size or j >= other.tangle.crossings.size { return false }
   (own, candidate) = (pie.tangle.crossings[i], other.tangle.crossings[j])
   candidate.at.distance(own.at) < farthest_drift
@@ -37,7 +37,7 @@ pub spec fn could_be(pie: Outline, i: Size, other: Outline, j: Size) -> Bool {
 }
 
 // Of the crossings that are made the same way, however far off, this one has moved the least.
-spec fn is_best(pie: Outline, i: Size, other: Outline, j: Size) -> Bool {
+spec fn is_best(pie: Landmarks, i: Size, other: Landmarks, j: Size) -> Bool {
   could_be(pie, i, other, j) and every k, rival in other.tangle.crossings {
     own = pie.tangle.crossings[i]
     if k != j and are_alike(pie, own, other, rival) {
@@ -48,7 +48,7 @@ spec fn is_best(pie: Outline, i: Size, other: Outline, j: Size) -> Bool {
 }
 
 // If the best match is too far off, the second best isn't taken in its place.
-fn nearest_alike(pie: Outline, crossing: Size, other: Outline) -> Size? {
+fn nearest_alike(pie: Landmarks, crossing: Size, other: Landmarks) -> Size? {
   require crossing < pie.tangle.crossings.size
   claim if result is some(found) { could_be(pie, crossing, other, found) }
   claim every i in 0..other.tangle.crossings.size {
@@ -90,7 +90,7 @@ fn slip(tangle: Tangle, own: Place, other: Tangle, candidate: Place) -> F64 {
   curve.between(own.along * curve.length() / tangle.strips[own.strip].length(), candidate.along)
 }
 
-fn are_alike(pie: Outline, own: Crossing, other: Outline, candidate: Crossing) -> Bool {
+fn are_alike(pie: Landmarks, own: Crossing, other: Landmarks, candidate: Crossing) -> Bool {
   origin(pie, own.first.strip) == origin(other, candidate.first.strip)
     and origin(pie, own.second.strip) == origin(other, candidate.second.strip)
     and cross_the_same_way(pie.tangle, own, other.tangle, candidate)
@@ -100,13 +100,13 @@ fn are_alike(pie: Outline, own: Crossing, other: Outline, candidate: Crossing) -
 // is. If a line has been drawn twice, the count runs on through both.
 data Origin { rank: Int, line: read Line }
 
-fn origin(pie: Outline, strip: Size) -> Origin {
+fn origin(pie: Landmarks, strip: Size) -> Origin {
   line = pie.lines[pie.strip_lines[strip]]
   Origin { rank: pie.strip_lines[..strip].count(i => pie.lines[i] == line), line }
 }
 
 // So one strip is never taken for another, even a copy of it.
-pub proof fn origins_differ(pie: Outline, earlier: Size, later: Size) {
+pub proof fn origins_differ(pie: Landmarks, earlier: Size, later: Size) {
   require earlier < later < pie.strip_lines.size
   claim if origin(pie, earlier) returns a {
     if origin(pie, later) returns b { a != b }

@@ -38,9 +38,9 @@ test "a loop's crossing is the same one after the loop's start has slipped past 
 
 test "a crossing is recognized on the same pie, but not where other lines cross" {
   pie = pie_of([across(0), down(0)])
-  expect counterpart(pie.outline(), 0, pie.outline()) == some(0)
+  expect counterpart(pie.landmarks(), 0, pie.landmarks()) == some(0)
   other = pie_of([across(0), down(10)])
-  expect counterpart(pie.outline(), 0, other.outline()) is none
+  expect counterpart(pie.landmarks(), 0, other.landmarks()) is none
 }
 
 test "each crossing of a knot is recognized at another width, unless it has moved far" (seed: u32) {
@@ -53,6 +53,7 @@ test "each crossing of a knot is recognized at another width, unless it has move
 
   for i, crossing in before.crossings() {
     is_near = crossing.at.distance(after.crossings()[i].at) < 250.0
-    expect counterpart(before.outline(), i, after.outline()) == if is_near { some(i) } else { none }
+    expect counterpart(before.landmarks(), i, after.landmarks())
+      == if is_near { some(i) } else { none }
   }
 }

@@ -1,7 +1,7 @@
 // A design, together with the woven strips that it comes to.
 import ./design { Design, PieceCm, Point, WidthMm, point_near, vector_of }
 import ./layout { Layout }
-import ./matching { Outline, could_be, counterpart, have_swapped }
+import ./matching { Landmarks, could_be, counterpart, have_swapped }
 import ./tangle { Crossing }
 import ./vector { Vector }
 import ./weave { Weave }
@@ -174,29 +174,31 @@ pub fn Pie.changed_to(self, design: Design) -> Pie? {
   var next = try Pie.of(design.unflipped())
   spec fresh = next
   for i, is_flipped in @weave.flipped {
-    invariant next.is_laid_like(fresh) and identical(next.outline(), fresh.outline())
+    invariant next.is_laid_like(fresh) and identical(next.landmarks(), fresh.landmarks())
     invariant every j, is_carried in next.weave.flipped {
       is_carried == any k in 0..i {
-        @weave.flipped[k] and counterpart(@outline(), k, fresh.outline()) == j
+        @weave.flipped[k] and counterpart(@landmarks(), k, fresh.landmarks()) == j
       }
     }
 
-    if is_flipped and counterpart(@outline(), i, next.outline()) is some(found) { next.flip(found) }
+    if is_flipped and counterpart(@landmarks(), i, next.landmarks()) is some(found) {
+      next.flip(found)
+    }
   }
 
-  for crossing in next.upside_down_pieces(self) { next.invert(crossing) }
+  for crossing in next.upside_down_groups(self) { next.invert(crossing) }
 
   next
 }
 
-// Gives a crossing in each piece where most of the flips that were carried over from `before` have
+// Gives a crossing in each group where most of the flips that were carried over from `before` have
 // ended up with the other strand on top.
-fn Pie.upside_down_pieces(self, before: Pie) -> List<Size> {
+fn Pie.upside_down_groups(self, before: Pie) -> List<Size> {
   var tallies = Map<Size, Tally>()
   for i, was_flipped in before.weave.flipped {
     if not was_flipped { continue }
-    found = counterpart(before.outline(), i, @outline()) else continue
-    edit tally = tallies.get_or_insert(@weave.pieces[found], Tally { crossing: found })
+    found = counterpart(before.landmarks(), i, @landmarks()) else continue
+    edit tally = tallies.get_or_insert(@weave.groups[found], Tally { crossing: found })
     if @has_same_top(found, before, i) { tally.kept += 1 } else { tally.reversed += 1 }
   }
 
@@ -212,15 +214,15 @@ pub fn Pie.has_same_top(self, crossing: Size, before: Pie, was: Size) -> Bool {
   @weave.first_on_top[crossing] == (before.weave.first_on_top[was] != is_swapped)
 }
 
-pub fn Pie.outline(self) -> Outline {
-  Outline { tangle: @weave.tangle, lines: @design.lines, strip_lines: @strip_lines }
+pub fn Pie.landmarks(self) -> Landmarks {
+  Landmarks { tangle: @weave.tangle, lines: @design.lines, strip_lines: @strip_lines }
 }
 
 // A crossing is flipped just when it's the counterpart of one that was.
 pub spec fn Pie.has_carried_flips(self, before: Pie) -> Bool {
   every j, is_flipped in @weave.flipped {
     is_flipped == any i, was_flipped in before.weave.flipped {
-      was_flipped and counterpart(before.outline(), i, @outline()) == j
+      was_flipped and counterpart(before.landmarks(), i, @landmarks()) == j
     }
   }
 }
@@ -229,7 +231,7 @@ pub spec fn Pie.has_flips_only_from(self, before: Pie) -> Bool {
   every j, is_flipped in @weave.flipped {
     if is_flipped {
       any i, was_flipped in before.weave.flipped {
-        was_flipped and could_be(before.outline(), i, @outline(), j)
+        was_flipped and could_be(before.landmarks(), i, @landmarks(), j)
       }
     }
   }

@@ -12,7 +12,9 @@ const join_distance = 90.0
 pub const ring_radius = 45.0
 
 const step = 25.0
-const shortest_piece = 90.0
+
+// A line that's shorter than this is a dot, and so is a run of one that's left inside the rim.
+const shortest_run = 90.0
 
 // A strip that's made of several copies joined together `repeats` that often round the pie.
 pub data Shape { curve: Curve, repeats: Int = 1 }
@@ -24,12 +26,12 @@ pub fn shapes_of(line: Line) -> List<Shape> {
     none => Shape { curve: drawn }
   }
 
-  pieces = within_dish(first)
+  trimmed = within_dish(first)
   var shapes = List<Shape>()
   for copy_index in 0..line.copies / first.repeats {
-    for piece in pieces {
-      points = piece.curve.points.map(point => turned(point, copy_index, line.copies))
-      shapes.push(Shape { ..piece, curve: Curve(points, is_loop: piece.curve.is_loop) })
+    for shape in trimmed {
+      points = shape.curve.points.map(point => turned(point, copy_index, line.copies))
+      shapes.push(Shape { ..shape, curve: Curve(points, is_loop: shape.curve.is_loop) })
     }
   }
 
@@ -66,7 +68,7 @@ pub fn joined_copy(line: Line) -> Int? {
 
 // A dot is no line, and one that begins on the crust is already anchored there.
 fn can_join(curve: Curve) -> Bool {
-  curve.length() >= shortest_piece and curve.at(0.0).length() <= filling_radius
+  curve.length() >= shortest_run and curve.at(0.0).length() <= filling_radius
 }
 
 // How far a curve ends from the start of one of its copies.
@@ -104,7 +106,7 @@ fn is_outside(point: Vector) -> Bool { point.length() >= rim - 1.0 }
 
 // A sliver along the crust isn't worth a strip.
 fn shows(run: Curve) -> Bool {
-  run.length() >= shortest_piece and run.points.any(point => point.length() < filling_radius - step)
+  run.length() >= shortest_run and run.points.any(point => point.length() < filling_radius - step)
 }
 
 fn extended(curve: Curve) -> Curve {

@@ -37,7 +37,7 @@ pub fn Version.with_link(self, take linked: Pie) -> Version {
 
 // The crossing is one of the pie that was clicked on. Returns none if it has gone since.
 pub fn Version.with_flip(self, clicked: Pie, crossing: Size) -> Version? {
-  found = try matching.counterpart(clicked.outline(), crossing, @pie.outline())
+  found = try matching.counterpart(clicked.landmarks(), crossing, @pie.landmarks())
   var after: Pie = @pie
   after.flip(found)
   Version.of_change(after)

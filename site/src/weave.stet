@@ -8,11 +8,11 @@ pub type Weave {
   pub readonly first_on_top: List<Bool>,
   // For each crossing, whether the baker has turned it over by hand.
   pub readonly flipped: List<Bool>,
-  // For each crossing, its piece of the weave. Strips that are woven together make one piece.
-  pub readonly pieces: List<Size>,
+  // For each crossing, its group. Those of strips that are woven together make one group.
+  pub readonly groups: List<Size>,
 }
-  claim @first_on_top.size == @flipped.size == @pieces.size == @tangle.crossings.size
-  claim stay_in_their_pieces(@pieces, @tangle.routes)
+  claim @first_on_top.size == @flipped.size == @groups.size == @tangle.crossings.size
+  claim stay_in_their_groups(@groups, @tangle.routes)
   // Along every strip, over and under alternate, except between a flipped crossing and one that
   // isn't.
   claim every route in @tangle.routes {
@@ -27,10 +27,10 @@ spec fn changes_level(first_on_top: [Bool], step: (Strand, Strand)) -> Bool {
   (first_on_top[a.crossing] == a.is_first) != (first_on_top[b.crossing] == b.is_first)
 }
 
-spec fn stay_in_their_pieces(pieces: [Size], routes: [Route]) -> Bool {
+spec fn stay_in_their_groups(groups: [Size], routes: [Route]) -> Bool {
   every route in routes {
     every i in 0..route.step_count() {
-      pieces[route.step(i).0.crossing] == pieces[route.step(i).1.crossing]
+      groups[route.step(i).0.crossing] == groups[route.step(i).1.crossing]
     }
   }
 }
@@ -57,7 +57,7 @@ pub fn Weave.settle(take tangle: Tangle) -> Weave? {
 
   count = tangle.crossings.size
   Solution { values, groups } = try parity.solve(count, rules_of(tangle))
-  Weave { tangle, first_on_top: values, flipped: List.filled(count, false), pieces: groups }
+  Weave { tangle, first_on_top: values, flipped: List.filled(count, false), groups }
 }
 
 fn rules_of(tangle: Tangle) -> List<Rule> {
@@ -111,14 +111,14 @@ pub fn Weave.flip(edit self, crossing: Size) {
   @flipped[crossing] = not @flipped[crossing]
 }
 
-// A piece can alternate in two ways. This changes the crossing's whole piece to the other way.
+// A group can alternate in two ways. This changes the crossing's whole group to the other way.
 pub fn Weave.invert(edit self, crossing: Size) {
   require crossing < @flipped.size
   claim identical(@tangle, old @tangle) and identical(@flipped, old @flipped)
   claim every i in 0..@flipped.size {
-    (@first_on_top[i] != (old @first_on_top)[i]) == ((old @pieces)[i] == (old @pieces)[crossing])
+    (@first_on_top[i] != (old @first_on_top)[i]) == ((old @groups)[i] == (old @groups)[crossing])
   }
 
   @first_on_top =
-    List.filled_by(@pieces.size, i => @first_on_top[i] != (@pieces[i] == @pieces[crossing]))
+    List.filled_by(@groups.size, i => @first_on_top[i] != (@groups[i] == @groups[crossing]))
 }

@@ -34,7 +34,7 @@ test "a flip changes one crossing on both of its strips, and a second flip undoe
   expect weave == basket()
 }
 
-test "inverting turns over one piece, with its flips, and leaves the others" {
+test "inverting turns over one group, with its flips, and leaves the others" {
   aside = [polyline([(50, 10), (70, 10)]), polyline([(60, 0), (60, 20)])]
   var weave = woven(basket().tangle.strips + aside.list())
   weave.flip(1)
