@@ -2,7 +2,7 @@
 import ./crowding
 import ./curve { Curve }
 import ./pie { Pie }
-import ./templates { overlap_at }
+import ./pieces { overlap_at }
 import ./vector { Vector }
 
 pub fn path_through(points: [Vector]) -> Text {

@@ -34,8 +34,8 @@ test "in every pattern, each bridge lies along the strand that the templates cal
   for crossing in 0..pie.crossings().size by 3 { pie.flip(crossing) }
   drawn = points_in(bridges_path(pie, 0.0)).chunks(11).list()
   expect drawn.size == pie.crossings().size
-  for template in templates.templates_of(pie) {
-    for piece in template.pieces {
+  for cut_strip in pieces.cut_strips_of(pie) {
+    for piece in cut_strip.pieces {
       for mark in piece.marks() {
         middle = if piece.end.meets == :hidden and mark == piece.marks().last() {
           piece.spare_from()
@@ -43,12 +43,12 @@ test "in every pattern, each bridge lies along the strand that the templates cal
           (mark.from + mark.to) / 2.0
         }
 
-        expect place_on(pie, template.strip, piece, middle)
+        expect place_on(pie, cut_strip.strip, piece, middle)
             .distance(pie.crossings()[mark.number - 1].at)
           < 0.1
 
         // Half a width from the crossing, only the top strand is still under the bridge's middle.
-        beyond = place_on(pie, template.strip, piece, middle + F64(pie.width_mm) / 2.0)
+        beyond = place_on(pie, cut_strip.strip, piece, middle + F64(pie.width_mm) / 2.0)
         is_covered = Curve(drawn[mark.number - 1].list())
           .resampled(1.0).points
           .any(point => point.distance(beyond) < 3.0)

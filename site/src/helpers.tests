@@ -7,7 +7,7 @@ import ./patterns { Pattern }
 import ./pie { Pie }
 import ./shaping
 import ./tangle { Tangle }
-import ./templates { Piece, in_mm, longest_row, templates_of }
+import ./pieces { Piece, cut_strips_of, in_mm, longest_row }
 import ./vector { Vector }
 
 pub fn points(pairs: [(Int, Int)]) -> List<Vector> {
@@ -118,26 +118,26 @@ pub fn expect_sound_strips(tangle: Tangle, width: F64) {
 
 // Where on the pie a place is that's `mm` from the tip of a piece.
 pub fn place_on(pie: Pie, strip: Size, piece: Piece, mm: F64) -> Vector {
-  pie.weave.tangle.strips[strip].at(templates.along_strip(pie, strip, piece, mm))
+  pie.weave.tangle.strips[strip].at(pieces.along_strip(pie, strip, piece, mm))
 }
 
 // Measures the pieces against the pie itself.
 pub fn expect_sound_pieces(pie: Pie) {
-  for template in templates_of(pie) {
+  for cut_strip in cut_strips_of(pie) {
     var total = 0.0
-    for piece in template.pieces {
+    for piece in cut_strip.pieces {
       expect piece.length() <= pie.design.longest_piece_cm * 10_000
       total += in_mm(piece.length() - piece.start.spare - piece.end.spare)
       expect_sound_rows(piece)
-      expect_sound_end(pie, template.strip, piece)
+      expect_sound_end(pie, cut_strip.strip, piece)
       for mark in piece.marks() {
         if mark.to > piece.spare_from() { continue }
-        middle = place_on(pie, template.strip, piece, (mark.from + mark.to) / 2.0)
+        middle = place_on(pie, cut_strip.strip, piece, (mark.from + mark.to) / 2.0)
         expect middle.distance(pie.crossings()[mark.number - 1].at) < 0.1
       }
     }
 
-    length = pie.weave.tangle.strips[template.strip].length() / pie.design.units_per_mm()
+    length = pie.weave.tangle.strips[cut_strip.strip].length() / pie.design.units_per_mm()
     expect total.is_near(length, 0.001)
   }
 }
@@ -153,7 +153,7 @@ fn expect_sound_end(pie: Pie, strip: Size, piece: Piece) {
     }
     :in_view => for strand in pie.weave.tangle.routes[strip].strands {
       curve = pie.weave.tangle.strips[strip]
-      along = templates.along_strip(pie, strip, piece, piece.spare_from()).floor_mod(curve.length())
+      along = pieces.along_strip(pie, strip, piece, piece.spare_from()).floor_mod(curve.length())
       reach = crowding.overlap_reach(pie.crossings()[strand.crossing], pie.width)
       expect curve.between(along, pie.weave.tangle.place(strand).along) > reach - 0.01
     }

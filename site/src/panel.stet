@@ -9,7 +9,7 @@ import ./oven
 import ./patterns { Pattern }
 import ./shaping
 import ./links
-import ./templates
+import ./pieces
 import ./tools
 
 pub view Panel() {
@@ -122,12 +122,12 @@ pub view Slider(label: Str, unit: Str, least: Int, most: Int, current: Int, on.p
 }
 
 view Figures() {
-  live total = templates.templates_of(kitchen.pie)
-    .sum(template => template.pieces.sum(piece => piece.length()))
+  live total = pieces.cut_strips_of(kitchen.pie)
+    .sum(cut_strip => cut_strip.pieces.sum(piece => piece.length()))
 
   <dl class="figures">
     <div><dt>"Strips"</dt><dd>{kitchen.pie.strip_count()}</dd></div>
     <div><dt>"Crossings"</dt><dd>{kitchen.pie.crossings().size}</dd></div>
-    <div><dt>"To cut"</dt><dd>"{(templates.in_mm(@total) / 10.0).to_fixed(0)} cm"</dd></div>
+    <div><dt>"To cut"</dt><dd>"{(pieces.in_mm(@total) / 10.0).to_fixed(0)} cm"</dd></div>
   </dl>
 }

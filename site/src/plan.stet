@@ -2,15 +2,15 @@
 import ./design { rim }
 import ./drawing
 import ./pie { Pie }
-import ./templates { Piece, Template, along_strip }
+import ./pieces { CutStrip, Piece, along_strip }
 
 pub const legend = "Each arrow names a piece, and points to its far end. A dashed ring is a hidden join, and a solid bar is a join in view."
 
 // If only one strip is being printed, that one is tinted.
-pub view Plan(pie: Pie, cut: List<Template>, only: Size?) {
+pub view Plan(pie: Pie, cut_strips: List<CutStrip>, only: Size?) {
   <svg class="plan" viewBox="-1060 -1060 2120 2120" role="img" aria-label="Where the strips go">
     <Strips pie={pie} only={only}/>
-    <Labels pie={pie} cut={cut} size={0.48 * pie.width}/>
+    <Labels pie={pie} cut_strips={cut_strips} size={0.48 * pie.width}/>
   </svg>
 }
 
@@ -35,19 +35,19 @@ pub view Strips(pie: Pie, only: Size?) {
 }
 
 // `size` is that of the numbers. They're drawn last, so that nothing covers them.
-pub view Labels(pie: Pie, cut: List<Template>, size: F64) {
-  for template in cut key template.strip {
-    for i, piece in template.pieces key i {
-      <Join pie={pie} strip={template.strip} piece={piece} size={size}/>
+pub view Labels(pie: Pie, cut_strips: List<CutStrip>, size: F64) {
+  for cut_strip in cut_strips key cut_strip.strip {
+    for i, piece in cut_strip.pieces key i {
+      <Join pie={pie} strip={cut_strip.strip} piece={piece} size={size}/>
     }
   }
-  for template in cut key template.strip {
-    for i, piece in template.pieces key i {
+  for cut_strip in cut_strips key cut_strip.strip {
+    for i, piece in cut_strip.pieces key i {
       <Arrow
         pie={pie}
-        strip={template.strip}
+        strip={cut_strip.strip}
         piece={piece}
-        name={template.piece_name(i)}
+        name={cut_strip.piece_name(i)}
         size={min(size, 46.0)}
       />
     }
@@ -83,7 +83,7 @@ view Join(pie: Pie, strip: Size, piece: Piece, size: F64) {
 // It's where the piece has most room between its crossings, and its name is never upside down.
 view Arrow(pie: Pie, strip: Size, piece: Piece, name: Str, size: F64) {
   curve = pie.weave.tangle.strips[strip]
-  (from, to) = templates.widest_gap(piece.marks(), piece.clear_from, piece.spare_from())
+  (from, to) = pieces.widest_gap(piece.marks(), piece.clear_from, piece.spare_from())
   along = along_strip(pie, strip, piece, (from + to) / 2.0)
   (at, heading) = (curve.at(along), curve.heading_at(along))
   half = 0.33 * F64(name.size)

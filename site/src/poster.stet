@@ -3,12 +3,12 @@ import ./paging { Page, Paging, caption_depth }
 import ./pie { Pie }
 import ./plan { Labels, Strips }
 import ./sheet { Ruler }
-import ./templates { Template }
+import ./pieces { CutStrip }
 
 // A digit is about two thirds as high as its font's size, so these are over 1.5 mm.
 const least_font_size = 2.4
 
-pub view Poster(pie: Pie, cut: List<Template>) {
+pub view Poster(pie: Pie, cut_strips: List<CutStrip>) {
   live paged = Paging.of(pie.design.dish_cm)
 
   for i, page in @paged.pages key i {
@@ -22,7 +22,7 @@ pub view Poster(pie: Pie, cut: List<Template>) {
         aria-label="Where the strips go"
       >
         <g transform="{if page.is_sideways() { "translate(0 {height}) rotate(-90)" } else { "" }} translate({-page.left} {-page.top})">
-          <Drawing pie={pie} cut={cut} paged={@paged}/>
+          <Drawing pie={pie} cut_strips={cut_strips} paged={@paged}/>
           <Caption title={title} page={page} paged={@paged} pie={pie}/>
         </g>
       </svg>
@@ -30,7 +30,7 @@ pub view Poster(pie: Pie, cut: List<Template>) {
   }
 }
 
-view Drawing(pie: Pie, cut: List<Template>, paged: Paging) {
+view Drawing(pie: Pie, cut_strips: List<CutStrip>, paged: Paging) {
   live units = pie.design.units_per_mm()
 
   <g transform="scale({1.0 / @units})"><Strips pie={pie} only={none}/></g>
@@ -38,7 +38,11 @@ view Drawing(pie: Pie, cut: List<Template>, paged: Paging) {
     <line class="seam" x1={from.x} y1={from.y} x2={to.x} y2={to.y}/>
   }
   <g transform="scale({1.0 / @units})">
-    <Labels pie={pie} cut={cut} size={max(0.48 * pie.width, least_font_size * @units)}/>
+    <Labels
+      pie={pie}
+      cut_strips={cut_strips}
+      size={max(0.48 * pie.width, least_font_size * @units)}
+    />
   </g>
   for i, at in paged.crosses key i {
     <g class="cross" transform="translate({at.x} {at.y})">

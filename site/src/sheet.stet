@@ -1,7 +1,7 @@
 // The cutting templates, which print at their true size. Their drawings are in millimeters.
 import icons { Icon }
 import extra/zoomable { Zoomable }
-import ./batches { Batch, batches_of }
+import ./templates { Template, templates_of }
 import ./design { PieceCm, least_piece_cm, most_piece_cm }
 import ./flat { End }
 import ./kitchen
@@ -10,7 +10,7 @@ import ./pie { Pie, strip_name }
 import ./plan { Plan }
 import ./poster { Poster }
 import ./stage { UndoAndRedo }
-import ./templates { Mark, Row, Summary, Template, in_mm, longest_row, templates_of }
+import ./pieces { CutStrip, Mark, Row, Summary, cut_strips_of, in_mm, longest_row }
 
 // A row has its place in a margin on its left, and the words "over" and "under" above and below it.
 // Beyond those, a piece's first and last rows say what its ends meet.
@@ -21,17 +21,17 @@ const end_margin = 3.5
 pub view Sheet(finished: Frozen<Pie>?) {
   var chosen: Size? = none
   var is_plan_alone = false
-  live all: List<Template> = if finished is some(pie) { templates_of(pie) } else { [] }
+  live cut_strips: List<CutStrip> = if finished is some(pie) { cut_strips_of(pie) } else { [] }
 
   // The chosen strip may have gone, as after an undo.
-  live only: Size? = if @chosen is some(strip) and strip < @all.size { strip } else { none }
+  live only: Size? = if @chosen is some(strip) and strip < @cut_strips.size { strip } else { none }
 
   <div class="desk">
     <div class="print-bar">
       <div class="group">
         <LongestPiece current={kitchen.pie.design.longest_piece_cm}/><UndoAndRedo/>
       </div>
-      if finished is none or not @all.is_empty() {
+      if finished is none or not @cut_strips.is_empty() {
         <div class="group">
           <label class="choice">
             <input type="checkbox" checked={edit @is_plan_alone}/>"Plan alone, at true size"
@@ -43,7 +43,7 @@ pub view Sheet(finished: Frozen<Pie>?) {
             on.change={@chosen = value}
           >
             <option value="">"All the strips"</option>
-            for strip in 0..@all.size {
+            for strip in 0..@cut_strips.size {
               <option value={strip}>"Only strip {strip_name(strip)}"</option>
             }
           </select>
@@ -62,35 +62,35 @@ pub view Sheet(finished: Frozen<Pie>?) {
         }
         "The templates will be here when it's done."
       </p>
-      some(_) if @all.is_empty() => <p class="paper empty">
+      some(_) if @cut_strips.is_empty() => <p class="paper empty">
         "There's nothing to cut yet. Draw a line on the pie, and its template will be here."
       </p>
-      some(pie) if @is_plan_alone => <Poster pie={pie} cut={@all}/>
-      some(pie) => <Papers pie={pie} all={@all} only={@only}/>
+      some(pie) if @is_plan_alone => <Poster pie={pie} cut_strips={@cut_strips}/>
+      some(pie) => <Papers pie={pie} cut_strips={@cut_strips} only={@only}/>
     }
   </div>
 }
 
-view Papers(pie: Pie, all: List<Template>, only: Size?) {
-  live printed = all.filter(template => only is none or only == template.strip)
+view Papers(pie: Pie, cut_strips: List<CutStrip>, only: Size?) {
+  live chosen_strips = cut_strips.filter(cut_strip => only is none or only == cut_strip.strip)
 
   <section class="paper">
     <h2>"Cutting templates"</h2>
     <Instructions
       pie={pie}
-      summary={Summary.of(@printed.flat_map(template => template.pieces), pie.width_mm)}
+      summary={Summary.of(@chosen_strips.flat_map(cut_strip => cut_strip.pieces), pie.width_mm)}
     />
-    for batch in batches_of(@printed) key batch.own.name {
-      <BatchTemplate batch={batch} width={F64(pie.width_mm)}/>
+    for template in templates_of(@chosen_strips) key template.own.name {
+      <TemplateDrawing template={template} width={F64(pie.width_mm)}/>
     }
   </section>
   <section class="paper laying">
     <h2>"Laying plan"</h2>
     <p>"{plan.legend} This drawing isn't to scale."</p>
     <div class="on-screen">
-      <Zoomable label="Laying plan"><Plan pie={pie} cut={all} only={only}/></Zoomable>
+      <Zoomable label="Laying plan"><Plan pie={pie} cut_strips={cut_strips} only={only}/></Zoomable>
     </div>
-    <div class="on-paper"><Plan pie={pie} cut={all} only={only}/></div>
+    <div class="on-paper"><Plan pie={pie} cut_strips={cut_strips} only={only}/></div>
   </section>
 }
 
@@ -156,11 +156,11 @@ table meeting(end: End, is_shared: Bool, neighbor: Str) -> Text {
   :in_view | false | _ => "Meets {neighbor}, in a join that will show"
 }
 
-view BatchTemplate(batch: Batch, width: F64) {
-  piece = batch.own.piece
-  is_shared = batch.count() > 1
-  names = batch.names().join(", ")
-  name = if is_shared { "{batch.own.name} ×{batch.count()}" } else { batch.own.name }
+view TemplateDrawing(template: Template, width: F64) {
+  piece = template.own.piece
+  is_shared = template.count() > 1
+  names = template.names().join(", ")
+  name = if is_shared { "{template.own.name} ×{template.count()}" } else { template.own.name }
 
   <div
     class="template"
@@ -168,7 +168,7 @@ view BatchTemplate(batch: Batch, width: F64) {
     aria-label="{if is_shared { "Pieces" } else { "Piece" }} {names}"
   >
     <h3>
-      if is_shared { "Cut {batch.count()}: " }
+      if is_shared { "Cut {template.count()}: " }
       "{names} "
       <small>"{(in_mm(piece.length()) / 10.0).to_fixed(1)} cm"</small>
     </h3>
@@ -191,7 +191,7 @@ view BatchTemplate(batch: Batch, width: F64) {
         />
         if is_first {
           <Note
-            words={meeting(piece.start.meets, is_shared, batch.own.before)}
+            words={meeting(piece.start.meets, is_shared, template.own.before)}
             x={0.0}
             edge={0.0}
             y={1.8 - above}
@@ -199,7 +199,7 @@ view BatchTemplate(batch: Batch, width: F64) {
         }
         if is_last {
           <Note
-            words={meeting(piece.end.meets, is_shared, batch.own.after)}
+            words={meeting(piece.end.meets, is_shared, template.own.after)}
             x={row.to - row.from}
             edge={width}
             y={width + below - 1.8}
@@ -207,17 +207,17 @@ view BatchTemplate(batch: Batch, width: F64) {
         }
       </svg>
     }
-    if is_shared and not piece.marks().is_empty() { <OtherNumbers batch={batch}/> }
+    if is_shared and not piece.marks().is_empty() { <OtherNumbers template={template}/> }
   </div>
 }
 
 // The outline has only its own piece's numbers, and every crossing has to be printed twice.
-view OtherNumbers(batch: Batch) {
+view OtherNumbers(template: Template) {
   <p class="lead-in">
-    "The numbers above are for {batch.own.name}. In the same order, the others have these:"
+    "The numbers above are for {template.own.name}. In the same order, the others have these:"
   </p>
   <dl class="others">
-    for other in batch.others key other.name {
+    for other in template.others key other.name {
       <div>
         <dt>{other.name}</dt>
         <dd>
@@ -256,7 +256,7 @@ view Note(words: Str, x: F64, edge: F64, y: F64) {
 view Outline(row: Row, name: Str, width: F64, start_spare: F64, end_spare: F64) {
   live length = row.to - row.from
   live size = min(0.55 * width, 4.5)
-  live gap = templates.widest_gap(row.marks, row.from + start_spare, row.to - end_spare)
+  live gap = pieces.widest_gap(row.marks, row.from + start_spare, row.to - end_spare)
 
   // If the name doesn't fit between the marks, it goes above their numbers.
   live is_crowded = @gap.1 - @gap.0 < 0.75 * @size * F64(name.char_count())

@@ -1,344 +1,123 @@
-// Straightens each strip and cuts it into pieces, with a numbered mark at each of its crossings.
-// Marks and rows are in millimeters from the tip of their piece, and other lengths in micrometers.
-import ./crowding { overlap_reach }
-import ./cutting { Rival }
-import ./design { WidthMm }
-import ./flat { End, FlatStrip, Overlap, centimeter, millimeter }
-import ./pie { Pie, strip_name }
-import ./tangle { Route, Strand, visits }
-import ./weave { Weave }
+// Gathers the pieces that match, so that one paper template serves for all of them.
+import ./flat { millimeter }
+import ./pieces { CutStrip, Piece, appearances, marked, marks_in, marks_on }
 
 part proofs/templates
 
-// This fits between the margins of both A4 and Letter paper.
-pub const longest_row = 170.0
+const tolerance = millimeter / 2
 
-// The part of a strip that overlaps another at a crossing.
-pub data Mark { number: Int, is_over: Bool, from: F64, to: F64 }
+// `before` and `after` name the pieces that it's joined to, at those of its ends that are joins.
+pub data NamedPiece { name: Text, before: Text, after: Text, piece: Piece }
 
-// A long piece is printed in several rows, to be taped end to end.
-pub data Row { from: F64, to: F64, marks: List<Mark> }
+// The pieces that are cut from one template, which is drawn from `own`.
+pub data Template { own: NamedPiece, others: List<NamedPiece> }
 
-// Where along its strip a piece begins or ends, and how much is added there.
-pub data Tip { at: Int, meets: End, spare: Int }
+pub fn Template.count(self) -> Int { 1 + @others.size }
 
-// After a hidden join, a piece is still under that crossing as far as `clear_from`.
-pub data Piece { start: Tip, end: Tip, clear_from: F64, rows: List<Row> }
+pub fn Template.names(self) -> List<Text> { [@own.name] + @others.map(other => other.name) }
 
-pub fn Piece.length(self) -> Int { @start.spare + @end.at - @start.at + @end.spare }
+spec fn members(template: Template) -> [NamedPiece] { [template.own] + template.others }
 
-pub fn Piece.marks(self) -> List<Mark> { @rows.flat_map(row => row.marks) }
-
-// How far from the piece's tip the spare at its far end begins.
-pub fn Piece.spare_from(self) -> F64 { in_mm(@length() - @end.spare) }
-
-// One strip's pieces, before those that match are gathered into batches. A loop's first piece
-// begins where the loop is opened, which is past `skipped` of its crossings. They come at the end
-// instead.
-pub data Template { strip: Size, is_loop: Bool, skipped: Size, pieces: List<Piece> }
-
-// The piece before a loop's first is its last, and the one after its last is its first.
-pub fn Template.piece_name(self, piece: Int) -> Text {
-  "{strip_name(@strip)}{piece.floor_mod(@pieces.size) + 1}"
+spec fn pieces_in(templates: [Template]) -> [NamedPiece] {
+  templates.flat_map(template => members(template))
 }
 
-// The longest stretch between two places that has none of the marks on it.
-pub fn widest_gap(marks: [Mark], from: F64, to: F64) -> (F64, F64) {
-  (starts, ends) = ([from] + marks.map(mark => mark.to), marks.map(mark => mark.from) + [to])
-  gaps = List.filled_by(starts.size, i => (starts[i], ends[i]))
-  gaps.max_by(gap => gap.1 - gap.0) else panic("there's one more gap than there are marks")
+// A piece's numbers are on the outline if it's the template's own, and otherwise listed below it.
+spec fn times_printed(templates: [Template], number: Int, is_over: Bool) -> Int {
+  pieces_in(templates).sum(named => marked(marks_in(named.piece.rows), number, is_over))
 }
 
-// What there is to cut, and the sheet of pastry that it can be cut from.
-pub data Summary { pieces: Int, joins_in_view: Int, long_cm: Int, wide_cm: Int }
+spec fn are_alike(a: Piece, b: Piece) -> Bool {
+  a.start.meets == b.start.meets
+    and a.end.meets == b.end.meets
+    and -500 <= a.length() - b.length() <= 500
+    and marks_in(a.rows).size == marks_in(b.rows).size
+    and every i, mark in marks_in(a.rows) {
+      mark.is_over == marks_in(b.rows)[i].is_over
+        and micrometers_apart(mark.from, marks_in(b.rows)[i].from) <= 500.0
+        and micrometers_apart(mark.to, marks_in(b.rows)[i].to) <= 500.0
+    }
+}
 
-pub fn Summary.of(pieces: [Piece], width_mm: WidthMm) -> Summary {
-  claim result.pieces == pieces.size
+spec fn micrometers_apart(a: F64, b: F64) -> F64 { ((a - b).abs() * 1000.0).round() }
 
-  // Every piece fits along the sheet, and they all fit side by side.
-  claim every piece in pieces { piece.length() <= result.long_cm * centimeter }
-  claim 0 <= result.wide_cm * 10 - pieces.size * width_mm < 10
+pub fn templates_of(cut_strips: [CutStrip]) -> List<Template> {
+  // Every piece is cut from exactly one template.
+  claim is_permutation(pieces_in(result), named_pieces(cut_strips))
+  claim result.sum(template => template.count())
+    == cut_strips.flat_map(cut_strip => cut_strip.pieces).size
 
-  longest = pieces.map(piece => piece.length()).max() else 0
-  Summary {
-    pieces: pieces.size,
-    joins_in_view: pieces.count(piece => piece.end.meets == :in_view),
-    long_cm: longest.ceil_div(centimeter),
-    wide_cm: (pieces.size * width_mm).ceil_div(10),
+  // It matches that template's own piece, and no earlier template's.
+  claim every template in result {
+    every other in template.others { are_alike(template.own.piece, other.piece) }
   }
-}
 
-pub spec fn marks_in(rows: [Row]) -> [Mark] { rows.flat_map(row => row.marks) }
-
-pub spec fn marks_on(pieces: [Piece]) -> [Mark] { pieces.flat_map(piece => marks_in(piece.rows)) }
-
-pub spec fn marked(marks: [Mark], number: Int, is_over: Bool) -> Int {
-  marks.count(mark => mark.number == number and mark.is_over == is_over)
-}
-
-pub spec fn appearances(templates: [Template], number: Int, is_over: Bool) -> Int {
-  templates.sum(template => marked(marks_on(template.pieces), number, is_over))
-}
-
-// The marks are those of the strands, in the same order, and say what the weave says.
-spec fn follows(marks: [Mark], strands: [Strand], weave: Weave) -> Bool {
-  marks.size == strands.size and every i, strand in strands {
-    strand.crossing < weave.first_on_top.size
-      and marks[i].number == strand.crossing + 1
-      and marks[i].is_over == weave.is_over(strand)
-  }
-}
-
-spec fn follows_route(template: Template, route: Route, weave: Weave) -> Bool {
-  template.skipped <= route.strands.size
-    and (route.is_loop or template.skipped == 0)
-    and follows(
-      marks_on(template.pieces),
-      route.strands[template.skipped..] + route.strands[..template.skipped],
-      weave,
-    )
-}
-
-// Read along a strip's pieces, and on round a loop, "over" and "under" take turns, except
-// between a flipped crossing and one that isn't.
-spec fn alternates(marks: [Mark], is_loop: Bool, flipped: [Bool]) -> Bool {
-  (every i in 1..marks.size { take_turns(marks[i - 1], marks[i], flipped) })
-    and (if is_loop and marks.size > 0 { take_turns(marks[marks.size - 1], marks[0], flipped) })
-}
-
-spec fn take_turns(a: Mark, b: Mark, flipped: [Bool]) -> Bool {
-  1 <= a.number <= flipped.size
-    and 1 <= b.number <= flipped.size
-    and (a.is_over != b.is_over) == (flipped[a.number - 1] == flipped[b.number - 1])
-}
-
-spec fn is_tip(tip: Tip, strip: FlatStrip, at: Int) -> Bool {
-  tip.at == at
-    and tip.spare == strip.spare_for(at)
-    and (tip.meets == :crust) == strip.is_crust(at)
-    and (tip.meets == :hidden) == strip.is_hidden(at)
-}
-
-spec fn is_cut_well(pieces: [Piece], strip: FlatStrip, limit: Int) -> Bool {
-  make_up(pieces, strip)
-    and (every piece in pieces {
-      piece.start.spare + piece.end.at - piece.start.at + piece.end.spare <= limit
-    })
-    and (every piece in pieces {
-      is_tip(piece.start, strip, piece.start.at)
-        and is_tip(piece.end, strip, piece.end.at)
-        and strip.can_end_at(piece.end.at)
-    })
-    and are_unbeaten(pieces, strip, limit)
-}
-
-// Less their spare, the pieces follow on from each other, and go along the whole strip once.
-spec fn make_up(pieces: [Piece], strip: FlatStrip) -> Bool {
-  pieces.size > 0
-    and (strip.is_loop or pieces[0].start.at == 0)
-    and pieces[pieces.size - 1].end.at == pieces[0].start.at + strip.length
-    and (every piece in pieces { piece.start.at < piece.end.at })
-    and (every i in 1..pieces.size { pieces[i].start.at == pieces[i - 1].end.at })
-}
-
-// No other way of cutting has fewer joins in view, or as few with fewer pieces.
-spec fn are_unbeaten(pieces: [Piece], strip: FlatStrip, limit: Int) -> Bool {
-  every rival: Rival {
-    if strip.is_cut_by(rival.cuts, limit) {
-      (pieces.count(piece => piece.end.meets == :in_view), pieces.size)
-        <= (strip.joins_in_view(rival.cuts), rival.cuts.size - 1)
+  claim every i, template in result {
+    every earlier in result[..i] {
+      every named in members(template) { not are_alike(earlier.own.piece, named.piece) }
     }
   }
-}
 
-pub fn templates_of(pie: Pie) -> List<Template> {
-  // Each crossing's number appears exactly twice, once as over and once as under.
-  claim every number in 1..=pie.crossings().size {
-    appearances(result, number, true) == 1 and appearances(result, number, false) == 1
+  // Sharing neither loses a crossing's number nor repeats one.
+  claim every number: Int, is_over: Bool {
+    times_printed(result, number, is_over) == appearances(cut_strips, number, is_over)
   }
 
-  claim result.size == pie.strip_count()
-  claim every i, template in result {
-    follows_route(template, pie.weave.tangle.routes[i], pie.weave)
+  pieces = named_pieces(cut_strips)
+  var templates = List<Template>()
+  for done, named in pieces {
+    invariant is_permutation(pieces_in(templates), pieces[..done])
+
+    spec before = templates
+    if templates.find_where(template => matches(template.own.piece, named.piece)) is some(i) {
+      templates[i].others.push(named)
+      proof gains_one_piece(before, templates, i, named)
+    } else {
+      templates.push(Template { own: named, others: [] })
+    }
   }
 
-  claim every i, template in result {
-    template.strip == i and template.is_loop == pie.weave.tangle.strips[i].is_loop
-  }
-
-  claim every template in result {
-    alternates(marks_on(template.pieces), template.is_loop, pie.weave.flipped)
-  }
-
-  claim every i, template in result {
-    is_cut_well(template.pieces, flattened(pie, i), pie.design.longest_piece_cm * centimeter)
-  }
-
-  templates = List.filled_by(pie.strip_count(), strip => template_of(pie, strip))
-  prove every number in 1..=pie.crossings().size {
-    appearances(templates, number, true) == 1 and appearances(templates, number, false) == 1
+  proof counts_add_up(templates)
+  prove every number: Int, is_over: Bool {
+    times_printed(templates, number, is_over) == appearances(cut_strips, number, is_over)
   } by {
-    top = pie.weave.top(number - 1)
-    appears_once_a_visit(templates, pie.weave.tangle.routes, pie.weave, top)
-    appears_once_a_visit(templates, pie.weave.tangle.routes, pie.weave, top.other())
+    keeps_its_marks(templates, pieces, cut_strips, number, is_over)
   }
 
   templates
 }
 
-fn template_of(pie: Pie, strip: Size) -> Template {
-  claim follows_route(result, pie.weave.tangle.routes[strip], pie.weave)
-  claim result.strip == strip and result.is_loop == pie.weave.tangle.strips[strip].is_loop
-  claim alternates(marks_on(result.pieces), result.is_loop, pie.weave.flipped)
-  claim is_cut_well(result.pieces, flattened(pie, strip), pie.design.longest_piece_cm * centimeter)
+fn named_pieces(cut_strips: [CutStrip]) -> List<NamedPiece> {
+  claim identical(
+    result.map(named => named.piece),
+    cut_strips.flat_map(cut_strip => cut_strip.pieces),
+  )
 
-  route = pie.weave.tangle.routes[strip]
-  straight = flattened(pie, strip)
-  limit = pie.design.longest_piece_cm * centimeter
-  cuts = cutting.best_cuts(straight, limit)
-  skipped = count_up_to(straight.overlaps, cuts[0])
-  strands = route.strands[skipped..].list() + route.strands[..skipped].list()
-  overlaps = straight.overlaps[skipped..].list()
-    + straight.overlaps[..skipped].map(overlap => overlap.moved(straight.length))
-  pieces = pieces_between(straight, cuts, strands, overlaps, pie.weave)
-  proof best_cuts_make_good_pieces(straight, cuts, pieces, limit)
-  proof alternates_from_anywhere(marks_on(pieces), strip, skipped, pie.weave)
-  Template { strip, is_loop: route.is_loop, skipped, pieces }
+  cut_strips.flat_map(cut_strip => List.filled_by(cut_strip.pieces.size, i => NamedPiece {
+    name: cut_strip.piece_name(i),
+    before: cut_strip.piece_name(i - 1),
+    after: cut_strip.piece_name(i + 1),
+    piece: cut_strip.pieces[i],
+  }))
 }
 
-// The crossing that hides a join goes to the piece that ends there.
-fn count_up_to(overlaps: [Overlap], cut: Int) -> Size {
-  overlaps.find_where(overlap => overlap.middle > cut) else overlaps.size
-}
+fn matches(a: Piece, b: Piece) -> Bool {
+  claim result == are_alike(a, b)
 
-fn pieces_between(
-  strip: FlatStrip,
-  cuts: [Int],
-  strands: [Strand],
-  overlaps: [Overlap],
-  weave: Weave,
-) -> List<Piece> {
-  proved require cuts.size > 1 and strands.size == overlaps.size
-  proved require every overlap in overlaps { overlap.middle <= cuts[cuts.size - 1] }
-  claim follows(marks_on(result), strands, weave) and are_between(result, strip, cuts)
+  if a.start.meets != b.start.meets or a.end.meets != b.end.meets { return false }
+  if (a.length() - b.length()).abs() > tolerance { return false }
 
-  var pieces = List<Piece>(), done = 0
-  for i in 1..cuts.size {
-    invariant 0 <= done <= strands.size and follows(marks_on(pieces), strands[..done], weave)
-    invariant are_between(pieces, strip, cuts[..i]) and (i < cuts.size or done == strands.size)
-
-    next = done + count_up_to(overlaps[done..], cuts[i])
-    pieces.push(
-      piece_of(strip, cuts[i - 1], cuts[i], strands[done..next], overlaps[done..next], weave)
-    )
-    done = next
-  }
-
-  pieces
-}
-
-fn tip_at(strip: FlatStrip, at: Int) -> Tip {
-  Tip { at, meets: strip.end_at(at), spare: strip.spare_at(at) }
-}
-
-fn piece_of(
-  strip: FlatStrip,
-  from: Int,
-  to: Int,
-  strands: [Strand],
-  overlaps: [Overlap],
-  weave: Weave,
-) -> Piece {
-  claim follows(marks_in(result.rows), strands, weave)
-  claim is_tip(result.start, strip, from) and is_tip(result.end, strip, to)
-
-  (start, end) = (tip_at(strip, from), tip_at(strip, to))
-  (left, right) = (start.at - start.spare, end.at + end.spare)
-  marks = List.filled_by(strands.size, i => Mark {
-    number: strands[i].crossing + 1,
-    is_over: weave.is_over(strands[i]),
-    from: in_mm(overlaps[i].from - left),
-    to: in_mm(min(overlaps[i].to, right) - left),
-  })
-
-  clear_from = in_mm(strip.clear_around(from).1 - left)
-  Piece { start, end, clear_from, rows: rows_of(marks, in_mm(right - left)) }
-}
-
-pub fn in_mm(length: Int) -> F64 { F64(length) / F64(millimeter) }
-
-fn flattened(pie: Pie, strip: Size) -> FlatStrip {
-  claim result.is_loop == pie.weave.tangle.strips[strip].is_loop
-  claim 2 * result.join_spare == pie.width_mm * millimeter
-
-  // A join can be hidden just where this strip's strand isn't the one on top.
-  claim result.overlaps.size == pie.weave.tangle.routes[strip].strands.size
-  claim every i, strand in pie.weave.tangle.routes[strip].strands {
-    result.overlaps[i].is_under == (strand != pie.weave.top(strand.crossing))
-  }
-
-  route = pie.weave.tangle.routes[strip]
-  start = start_of(pie, strip)
-  length = measured(pie, pie.weave.tangle.strips[strip].length())
-  overlaps = route.strands.map(strand => {
-    (from, to) = overlap_at(pie, strand)
-    Overlap {
-      from: max(measured(pie, from - start), 0),
-      middle: measured(pie, pie.weave.tangle.place(strand).along - start),
-      to: min(measured(pie, to - start), length),
-      is_under: not pie.weave.is_over(strand),
+  (ours, theirs) = (a.marks(), b.marks())
+  if ours.size != theirs.size { return false }
+  for i, mark in ours {
+    if mark.is_over != theirs[i].is_over { return false }
+    if not are_near(mark.from, theirs[i].from) or not are_near(mark.to, theirs[i].to) {
+      return false
     }
-  })
-
-  FlatStrip { length, is_loop: route.is_loop, join_spare: pie.width_mm * millimeter / 2, overlaps }
-}
-
-// Turns a length in the pie's units into micrometers.
-fn measured(pie: Pie, length: F64) -> Int {
-  (length / pie.design.units_per_mm() * F64(millimeter)).round().to_int() else panic("not a length")
-}
-
-// How far along its strip a place is that's `mm` from the tip of a piece, in the pie's units.
-pub fn along_strip(pie: Pie, strip: Size, piece: Piece, mm: F64) -> F64 {
-  start_of(pie, strip)
-    + (in_mm(piece.start.at - piece.start.spare) + mm) * pie.design.units_per_mm()
-}
-
-// From where to where along its strip a strand overlaps the other, in the pie's units.
-pub fn overlap_at(pie: Pie, strand: Strand) -> (F64, F64) {
-  along = pie.weave.tangle.place(strand).along
-  reach = overlap_reach(pie.crossings()[strand.crossing], pie.width)
-  (along - reach, along + reach)
-}
-
-// How far along a strip it's measured from, in the pie's units. For a loop that's midway between
-// two crossings, so that every mark is within one lap.
-fn start_of(pie: Pie, strip: Size) -> F64 {
-  route = pie.weave.tangle.routes[strip]
-  if not route.is_loop or route.strands.is_empty() { return 0.0 }
-
-  (first_begins, _) = overlap_at(pie, route.strands[0])
-  (_, last_ends) = overlap_at(pie, route.strands[route.strands.size - 1])
-  (last_ends - pie.weave.tangle.strips[strip].length() + first_begins) / 2.0
-}
-
-// Breaks a piece into rows of about the same length, and never in the middle of a mark.
-fn rows_of(marks: [Mark], length: F64) -> List<Row> {
-  claim identical(marks_in(result), marks)
-
-  var rows = List<Row>(), from = 0.0, done = 0
-  while length - from > longest_row {
-    invariant 0 <= done <= marks.size and identical(marks_in(rows), marks[..done])
-
-    rows_left = ((length - from) / longest_row).ceil()
-    aim = from + min((length - from) / rows_left + 15.0, longest_row)
-    rest = marks[done..]
-    fitting = rest.find_where(mark => mark.to > aim) else rest.size
-    to = if rest.get(fitting) is some(next) { min(next.from, aim) } else { aim }
-    rows.push(Row { from, to, marks: rest[..fitting].list() })
-    (from, done) = (to, done + fitting)
   }
 
-  rows.push(Row { from, to: length, marks: marks[done..].list() })
-  rows
+  true
 }
+
+// Marks are measured to the micrometer but kept in millimeters, so a difference is rounded back.
+fn are_near(a: F64, b: F64) -> Bool { ((a - b).abs() * F64(millimeter)).round() <= F64(tolerance) }

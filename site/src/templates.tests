@@ -1,100 +1,125 @@
-import ./design { Design, DishCm, PieceCm, WidthMm }
-import ./helpers { Corner, across, arc, down, expect_sound_pieces, pie_of, scribble }
+import ./design { PieceCm }
+import ./flat { End }
+import ./helpers { pie_of }
 import ./patterns { Pattern }
+import ./pieces { Mark, Row, Tip, cut_strips_of, in_mm }
 
-// Each row's marks, with where each begins and ends to the nearest millimeter.
-fn described(piece: Piece) -> List<Text> {
-  piece.rows.map(
-    row => row.marks
-      .map(mark => {
-        level = if mark.is_over { "over" } else { "under" }
-        "{mark.number} {level} {mark.from.to_fixed(0)}-{mark.to.to_fixed(0)}"
-      })
-      .join(", ")
-  )
+// A piece's measurements in micrometers. Each mark is whether it's over, and its two edges.
+data Shape {
+  start: End = :crust,
+  end: End = :hidden,
+  length: Int = 100_000,
+  marks: List<(Bool, Int, Int)> = [(true, 31_502, 41_502), (false, 63_501, 73_501)],
 }
 
-fn pieces_of(pie: Pie) -> List<Piece> { templates_of(pie).flat_map(template => template.pieces) }
+fn Shape.piece(self) -> Piece {
+  marks = @marks.map(((is_over, from, to)) => Mark {
+    number: 1,
+    is_over,
+    from: in_mm(from),
+    to: in_mm(to),
+  })
 
-test "a strip across a 20 cm dish is 22 cm with its spare, and is marked where the others cross" {
-  // The others are 2 cm left of the center and 2 cm right of it.
-  design = Design { lines: [across(0), down(-198), down(202)], dish_cm: 20 }
-  piece = pieces_of(Pie.of(design) else panic("no room"))[0]
-  expect in_mm(piece.length()).is_near(220.0, 0.1)
-  expect described(piece) == ["1 over 85-95", "2 under 125-135"]
-}
-
-test "a flip swaps over and under on both templates" {
-  var pie = pie_of([across(0), down(0)])
-  expect pieces_of(pie).map(piece => piece.marks()[0].is_over) == [true, false]
-  pie.flip(0)
-  expect pieces_of(pie).map(piece => piece.marks()[0].is_over) == [false, true]
-}
-
-test "a loop is opened where it goes under, even if it was begun on a crossing" {
-  // The ring is 10 cm across, so its two crossings are 157 mm apart.
-  design = Design { lines: [arc(0, 0, 505, 360), down(0)], dish_cm: 20, longest_piece_cm: 60 }
-  var pie = Pie.of(design) else panic("no room")
-  if each(false, true) {
-    for crossing in 0..2 { pie.flip(crossing) }
+  Piece {
+    start: Tip { at: 0, meets: @start, spare: 0 },
+    end: Tip { at: @length, meets: @end, spare: 0 },
+    clear_from: 0.0,
+    rows: [Row { from: 0.0, to: in_mm(@length), marks }],
   }
-
-  ring = templates_of(pie)[0]
-  marks = ring.pieces[0].marks()
-  expect ring.is_loop and ring.pieces.size == 1 and marks.map(mark => mark.is_over) == [true, false]
-  middles = marks.map(mark => (mark.from + mark.to) / 2.0)
-  expect middles[0].is_near(162.0, 1.5) and middles[1].is_near(319.0, 1.5)
 }
 
-// The number of pieces, the number of joins in view, and the longest piece in millimeters.
-fn cut_up(pattern: Pattern, cm: PieceCm) -> (Int, Int, Int) {
+fn listed(cut_strips: [CutStrip]) -> List<Text> {
+  templates_of(cut_strips).map(template => template.names().join(" "))
+}
+
+// The shapes are the pieces of strip A.
+fn gathered(shapes: [Shape]) -> List<Text> {
+  listed([CutStrip { strip: 0, is_loop: false, skipped: 0, pieces: shapes.map(s => s.piece()) }])
+}
+
+fn shares(shape: Shape) -> Bool { gathered([Shape {}, shape]) == ["A1 A2"] }
+
+test shares {
+  Shape {}                                  => true
+  Shape { length: 100_500 }                 => true
+  Shape { length: 99_500 }                  => true
+  Shape { length: 100_501 }                 => false
+  Shape { length: 99_499 }                  => false
+  Shape { start: :in_view }                 => false
+  Shape { end: :in_view }                   => false
+  Shape { marks: [(true, 32_002, 41_002), (false, 63_001, 74_001)] } => true
+  Shape { marks: [(true, 32_003, 41_502), (false, 63_501, 73_501)] } => false
+  Shape { marks: [(true, 31_502, 41_502), (false, 63_501, 73_000)] } => false
+  Shape { marks: [(true, 31_502, 41_502), (true, 63_501, 73_501)] } => false
+  Shape { marks: [(true, 31_502, 41_502)] } => false
+}
+
+test "a piece isn't turned end for end to make it match" {
+  marks: List<(Bool, Int, Int)> = [(false, 26_499, 36_499), (true, 58_498, 68_498)]
+  expect gathered([Shape { end: :crust }, Shape { end: :crust, marks }]) == ["A1", "A2"]
+  expect gathered([Shape { marks: [] }, Shape { start: :hidden, end: :crust, marks: [] }])
+    == ["A1", "A2"]
+}
+
+test "a piece is compared with each template's own piece, and takes the first that it matches" {
+  // A3 matches A2 but not A1. A4 matches both templates, and is nearer to the second.
+  shapes = [100_000, 100_400, 100_800, 100_500, 101_200].map(length => Shape { length })
+  expect gathered(shapes) == ["A1 A2 A4", "A3 A5"]
+}
+
+fn gathered_in(pattern: Pattern, cm: PieceCm) -> Text {
   var pie = pie_of(pattern.lines())
   pie.set_longest_piece(cm)
-  expect_sound_pieces(pie)
-  pieces = pieces_of(pie)
-  longest = pieces.map(piece => piece.length()).max() else 0
-  (pieces.size, pieces.count(piece => piece.end.meets == :in_view), (longest + 500) / 1000)
+  listed(cut_strips_of(pie)).join(", ")
 }
 
-test cut_up {
-  :rosette, 30 => (8, 0, 262)
-  :rosette, 60 => (4, 0, 514)
-  :rosette, 15 => (16, 0, 144)
-  :hearts, 30  => (5, 0, 299)
-  :hearts, 20  => (10, 0, 192)
-  :hearts, 19  => (10, 5, 154)
-  :hearts, 15  => (15, 5, 117)
-  :lattice, 15 => (32, 0, 142)
+test gathered_in {
+  :rosette, 30 => "A1 A2 B1 B2 C1 C2 D1 D2"
+  :rosette, 15 => "A1 A3 B1 B3 C1 C3 D1 D3, A2 A4 B2 B4 C2 C4 D2 D4"
+  :lattice, 30 => "A1 B1 C1 D1, E1 F1 G1 H1, I1 J1 K1 L1, M1 N1 O1 P1"
 }
 
-test "a strip that fits is one piece, with a centimeter of spare at each end" {
-  pie = pie_of(Pattern.lattice.lines())
-  pieces = pieces_of(pie)
-  expect pieces.size == 16
-  for i, piece in pieces {
-    length = pie.weave.tangle.strips[i].length() / pie.design.units_per_mm()
-    expect in_mm(piece.length()).is_near(length + 20.0, 0.001) and piece.end.meets == :crust
-  }
-}
+// These are few and close together, so that generated pieces often match, or only just miss.
+type Nudge = Int where 0 <= it <= 3
+type Change = start(End) | end(End) | length(Nudge) | from(Nudge) | to(Nudge) | flip | unmark
 
-test "a strip that just misses three rows doesn't end in a sliver" {
-  marks = [165.0, 325.0].map(from => Mark { number: 1, is_over: true, from, to: from + 20.0 })
-  expect rows_of(marks, 504.0).map(row => row.to - row.from) == [165.0, 160.0, 104.5, 74.5]
-}
-
-test "pieces make up their strips, and their rows fit the paper and hold their marks whole" (
-  corners: [Corner; 5],
-  width_mm: WidthMm,
-  dish_cm: DishCm,
-  longest_piece_cm: PieceCm,
-  flips: List<u8>,
-) {
-  set_time_limit(120s)
-  lines = [scribble(corners, 3) else return]
-  var pie = Pie.of(Design { lines, width_mm, dish_cm, longest_piece_cm }) else panic("no room")
-  for flip in flips {
-    if flip < pie.crossings().size { pie.flip(flip) }
+fn changed(change: Change, take shape: Shape) -> Shape {
+  steps = [0, 250, 500, 501]
+  match change {
+    :start(end) => shape.start = end
+    :end(end) => shape.end = end
+    :length(nudge) => shape.length += steps[nudge]
+    :from(nudge) => for edit mark in shape.marks { mark.1 -= steps[nudge] }
+    :to(nudge) => for edit mark in shape.marks { mark.2 += steps[nudge] }
+    :flip => for edit mark in shape.marks { mark.0 = not mark.0 }
+    :unmark => _ = shape.marks.pop()
   }
 
-  expect_sound_pieces(pie)
+  shape
+}
+
+fn model_matches(a: Shape, b: Shape) -> Bool {
+  if (a.start, a.end) != (b.start, b.end) { return false }
+  if a.marks.map(mark => mark.0) != b.marks.map(mark => mark.0) { return false }
+  ours = a.marks.flat_map(mark => [mark.1, mark.2]) + [a.length]
+  theirs = b.marks.flat_map(mark => [mark.1, mark.2]) + [b.length]
+  List.filled_by(ours.size, i => ours[i] - theirs[i]).all(gap => -500 <= gap <= 500)
+}
+
+// The first piece that's left takes all the rest that match it, until there are none.
+fn model(shapes: [Shape]) -> List<Text> {
+  var left = List.filled_by(shapes.size, i => i), lines = List<Text>()
+  while not left.is_empty() {
+    own = shapes[left[0]]
+    lines.push(left.filter(i => model_matches(own, shapes[i])).map(i => "A{i + 1}").join(" "))
+    left.retain(i => not model_matches(own, shapes[i]))
+  }
+
+  lines
+}
+
+test "pieces are gathered as a plain model gathers them" (steps: List<(u8, Change)>) {
+  var shapes: List<Shape> = [Shape {}]
+  for (source, change) in steps { shapes.push(changed(change, shapes[source % shapes.size])) }
+  expect gathered(shapes) == model(shapes)
 }
