@@ -2,7 +2,6 @@
 import ./crowding
 import ./curve { Curve }
 import ./pie { Pie }
-import ./pieces { overlap_at }
 import ./vector { Vector }
 
 pub fn path_through(points: [Vector]) -> Text {
@@ -30,7 +29,7 @@ fn bridges(pie: Pie) -> List<Bridge> {
   var found = List<Bridge>()
   for crossing in 0..tangle.crossings.size {
     top = pie.weave.top(crossing)
-    (from, to) = overlap_at(pie, top)
+    (from, to) = pie.overlap_at(top)
     strip = tangle.place(top).strip
     found.push(Bridge {
       strip,

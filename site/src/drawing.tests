@@ -1,5 +1,6 @@
 import ./helpers { across, down, pie_of, place_on, points, points_in, polygon, polyline }
 import ./patterns { Pattern }
+import ./pieces
 
 test "a loop's path is closed" {
   curves = [polyline([(0, 0), (5, 0)]), polygon([(1, 1), (2, 1), (2, 2)])]

@@ -3,11 +3,13 @@ import random { Rng }
 import ./crowding
 import ./curve { Curve }
 import ./design { Copies, Design, Line, rim }
+import ./flat { in_mm }
 import ./patterns { Pattern }
 import ./pie { Pie }
+import ./rows { longest_row }
 import ./shaping
 import ./tangle { Tangle }
-import ./pieces { Piece, cut_strips_of, in_mm, longest_row }
+import ./pieces { Piece, cut_strips_of }
 import ./vector { Vector }
 
 pub fn points(pairs: [(Int, Int)]) -> List<Vector> {

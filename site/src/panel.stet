@@ -4,6 +4,7 @@ import ./design {
   DishCm, Line, WidthMm, largest_dish_cm, narrowest_mm, smallest_dish_cm, widest_mm,
 }
 import ./drawing
+import ./flat { in_mm }
 import ./kitchen
 import ./oven
 import ./patterns { Pattern }
@@ -128,6 +129,6 @@ view Figures() {
   <dl class="figures">
     <div><dt>"Strips"</dt><dd>{kitchen.pie.strip_count()}</dd></div>
     <div><dt>"Crossings"</dt><dd>{kitchen.pie.crossings().size}</dd></div>
-    <div><dt>"To cut"</dt><dd>"{(pieces.in_mm(@total) / 10.0).to_fixed(0)} cm"</dd></div>
+    <div><dt>"To cut"</dt><dd>"{(in_mm(@total) / 10.0).to_fixed(0)} cm"</dd></div>
   </dl>
 }

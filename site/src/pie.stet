@@ -1,8 +1,9 @@
 // A design, together with the woven strips that it comes to.
+import ./crowding { overlap_reach }
 import ./design { Design, PieceCm, Point, WidthMm, point_near, vector_of }
 import ./layout { Layout }
 import ./matching { Landmarks, could_be, counterpart, have_swapped }
-import ./tangle { Crossing }
+import ./tangle { Crossing, Strand }
 import ./vector { Vector }
 import ./weave { Weave }
 
@@ -107,6 +108,13 @@ pub fn Pie.crossing_at(self, point: Vector) -> Size? {
   }
 
   @crossings().find_where(crossing => crossing.at.distance(point) < @width / 2.0)
+}
+
+// From where to where along its strip a strand overlaps the other, in the pie's units.
+pub fn Pie.overlap_at(self, strand: Strand) -> (F64, F64) {
+  along = @weave.tangle.place(strand).along
+  reach = overlap_reach(@crossings()[strand.crossing], @width)
+  (along - reach, along + reach)
 }
 
 pub fn Pie.strips_of_line(self, line: Size) -> List<Size> {

@@ -1,23 +1,15 @@
-// Straightens each strip and cuts it into pieces, with a numbered mark at each of its crossings.
+// Cuts each strip into pieces, with a numbered mark at each of its crossings.
 // Marks and rows are in millimeters from the tip of their piece, and other lengths in micrometers.
-import ./crowding { overlap_reach }
 import ./cutting { Rival }
-import ./design { WidthMm }
-import ./flat { End, FlatStrip, Overlap, centimeter, millimeter }
+import ./flat { End, FlatStrip, Overlap, centimeter, in_mm }
+import ./marks { Mark, marked }
+import ./measuring { flattened, start_of }
 import ./pie { Pie, strip_name }
+import ./rows { Row, marks_in, rows_of }
 import ./tangle { Route, Strand, visits }
 import ./weave { Weave }
 
 part proofs/pieces
-
-// This fits between the margins of both A4 and Letter paper.
-pub const longest_row = 170.0
-
-// The part of a strip that overlaps another at a crossing.
-pub data Mark { number: Int, is_over: Bool, from: F64, to: F64 }
-
-// A long piece is printed in several rows, to be taped end to end.
-pub data Row { from: F64, to: F64, marks: List<Mark> }
 
 // Where along its strip a piece begins or ends, and how much is added there.
 pub data Tip { at: Int, meets: End, spare: Int }
@@ -42,39 +34,7 @@ pub fn CutStrip.piece_name(self, piece: Int) -> Text {
   "{strip_name(@strip)}{piece.floor_mod(@pieces.size) + 1}"
 }
 
-// The longest stretch between two places that has none of the marks on it.
-pub fn widest_gap(marks: [Mark], from: F64, to: F64) -> (F64, F64) {
-  (starts, ends) = ([from] + marks.map(mark => mark.to), marks.map(mark => mark.from) + [to])
-  gaps = List.filled_by(starts.size, i => (starts[i], ends[i]))
-  gaps.max_by(gap => gap.1 - gap.0) else panic("there's one more gap than there are marks")
-}
-
-// What there is to cut, and the sheet of pastry that it can be cut from.
-pub data Summary { pieces: Int, joins_in_view: Int, long_cm: Int, wide_cm: Int }
-
-pub fn Summary.of(pieces: [Piece], width_mm: WidthMm) -> Summary {
-  claim result.pieces == pieces.size
-
-  // Every piece fits along the sheet, and they all fit side by side.
-  claim every piece in pieces { piece.length() <= result.long_cm * centimeter }
-  claim 0 <= result.wide_cm * 10 - pieces.size * width_mm < 10
-
-  longest = pieces.map(piece => piece.length()).max() else 0
-  Summary {
-    pieces: pieces.size,
-    joins_in_view: pieces.count(piece => piece.end.meets == :in_view),
-    long_cm: longest.ceil_div(centimeter),
-    wide_cm: (pieces.size * width_mm).ceil_div(10),
-  }
-}
-
-pub spec fn marks_in(rows: [Row]) -> [Mark] { rows.flat_map(row => row.marks) }
-
 pub spec fn marks_on(pieces: [Piece]) -> [Mark] { pieces.flat_map(piece => marks_in(piece.rows)) }
-
-pub spec fn marked(marks: [Mark], number: Int, is_over: Bool) -> Int {
-  marks.count(mark => mark.number == number and mark.is_over == is_over)
-}
 
 pub spec fn appearances(cut_strips: [CutStrip], number: Int, is_over: Bool) -> Int {
   cut_strips.sum(cut_strip => marked(marks_on(cut_strip.pieces), number, is_over))
@@ -265,80 +225,8 @@ fn piece_of(
   Piece { start, end, clear_from, rows: rows_of(marks, in_mm(right - left)) }
 }
 
-pub fn in_mm(length: Int) -> F64 { F64(length) / F64(millimeter) }
-
-fn flattened(pie: Pie, strip: Size) -> FlatStrip {
-  claim result.is_loop == pie.weave.tangle.strips[strip].is_loop
-  claim 2 * result.join_spare == pie.width_mm * millimeter
-
-  // A join can be hidden just where this strip's strand isn't the one on top.
-  claim result.overlaps.size == pie.weave.tangle.routes[strip].strands.size
-  claim every i, strand in pie.weave.tangle.routes[strip].strands {
-    result.overlaps[i].is_under == (strand != pie.weave.top(strand.crossing))
-  }
-
-  route = pie.weave.tangle.routes[strip]
-  start = start_of(pie, strip)
-  length = measured(pie, pie.weave.tangle.strips[strip].length())
-  overlaps = route.strands.map(strand => {
-    (from, to) = overlap_at(pie, strand)
-    Overlap {
-      from: max(measured(pie, from - start), 0),
-      middle: measured(pie, pie.weave.tangle.place(strand).along - start),
-      to: min(measured(pie, to - start), length),
-      is_under: not pie.weave.is_over(strand),
-    }
-  })
-
-  FlatStrip { length, is_loop: route.is_loop, join_spare: pie.width_mm * millimeter / 2, overlaps }
-}
-
-// Turns a length in the pie's units into micrometers.
-fn measured(pie: Pie, length: F64) -> Int {
-  (length / pie.design.units_per_mm() * F64(millimeter)).round().to_int() else panic("not a length")
-}
-
 // How far along its strip a place is that's `mm` from the tip of a piece, in the pie's units.
 pub fn along_strip(pie: Pie, strip: Size, piece: Piece, mm: F64) -> F64 {
   start_of(pie, strip)
     + (in_mm(piece.start.at - piece.start.spare) + mm) * pie.design.units_per_mm()
-}
-
-// From where to where along its strip a strand overlaps the other, in the pie's units.
-pub fn overlap_at(pie: Pie, strand: Strand) -> (F64, F64) {
-  along = pie.weave.tangle.place(strand).along
-  reach = overlap_reach(pie.crossings()[strand.crossing], pie.width)
-  (along - reach, along + reach)
-}
-
-// How far along a strip it's measured from, in the pie's units. For a loop that's midway between
-// two crossings, so that every mark is within one lap.
-fn start_of(pie: Pie, strip: Size) -> F64 {
-  route = pie.weave.tangle.routes[strip]
-  if not route.is_loop or route.strands.is_empty() { return 0.0 }
-
-  (first_begins, _) = overlap_at(pie, route.strands[0])
-  (_, last_ends) = overlap_at(pie, route.strands[route.strands.size - 1])
-  (last_ends - pie.weave.tangle.strips[strip].length() + first_begins) / 2.0
-}
-
-// Breaks a piece into rows of about the same length, and never in the middle of a mark.
-fn rows_of(marks: [Mark], length: F64) -> List<Row> {
-  claim identical(marks_in(result), marks)
-
-  var rows = List<Row>(), from = 0.0, done = 0
-  while length - from > longest_row {
-    invariant 0 <= done <= marks.size and identical(marks_in(rows), marks[..done])
-
-    rows_left = ((length - from) / longest_row).ceil()
-    aim = from + min((length - from) / rows_left + 15.0, longest_row)
-    rest = marks[done..]
-    fitting = rest.find_where(mark => mark.to > aim) else rest.size
-    to = if rest.get(fitting) is some(next) { min(next.from, aim) } else { aim }
-    rows.push(Row { from, to, marks: rest[..fitting].list() })
-    (from, done) = (to, done + fitting)
-  }
-
-  rows.push(Row { from, to: length, marks: marks[done..].list() })
-  rows
 }

@@ -1,6 +1,7 @@
 // A line drawing of the pie, which shows where each piece, each join and each number is.
 import ./design { rim }
 import ./drawing
+import ./marks { widest_gap }
 import ./pie { Pie }
 import ./pieces { CutStrip, Piece, along_strip }
 
@@ -83,7 +84,7 @@ view Join(pie: Pie, strip: Size, piece: Piece, size: F64) {
 // It's where the piece has most room between its crossings, and its name is never upside down.
 view Arrow(pie: Pie, strip: Size, piece: Piece, name: Str, size: F64) {
   curve = pie.weave.tangle.strips[strip]
-  (from, to) = pieces.widest_gap(piece.marks(), piece.clear_from, piece.spare_from())
+  (from, to) = widest_gap(piece.marks(), piece.clear_from, piece.spare_from())
   along = along_strip(pie, strip, piece, (from + to) / 2.0)
   (at, heading) = (curve.at(along), curve.heading_at(along))
   half = 0.33 * F64(name.size)

@@ -1,16 +1,19 @@
 // The cutting templates, which print at their true size. Their drawings are in millimeters.
 import icons { Icon }
 import extra/zoomable { Zoomable }
+import ./marks { Mark, widest_gap }
+import ./rows { Row, longest_row }
+import ./summary { Summary }
 import ./templates { Template, templates_of }
 import ./design { PieceCm, least_piece_cm, most_piece_cm }
-import ./flat { End }
+import ./flat { End, in_mm }
 import ./kitchen
 import ./panel { Slider }
 import ./pie { Pie, strip_name }
 import ./plan { Plan }
 import ./poster { Poster }
 import ./stage { UndoAndRedo }
-import ./pieces { CutStrip, Mark, Row, Summary, cut_strips_of, in_mm, longest_row }
+import ./pieces { CutStrip, cut_strips_of }
 
 // A row has its place in a margin on its left, and the words "over" and "under" above and below it.
 // Beyond those, a piece's first and last rows say what its ends meet.
@@ -256,7 +259,7 @@ view Note(words: Str, x: F64, edge: F64, y: F64) {
 view Outline(row: Row, name: Str, width: F64, start_spare: F64, end_spare: F64) {
   live length = row.to - row.from
   live size = min(0.55 * width, 4.5)
-  live gap = pieces.widest_gap(row.marks, row.from + start_spare, row.to - end_spare)
+  live gap = widest_gap(row.marks, row.from + start_spare, row.to - end_spare)
 
   // If the name doesn't fit between the marks, it goes above their numbers.
   live is_crowded = @gap.1 - @gap.0 < 0.75 * @size * F64(name.char_count())

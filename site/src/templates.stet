@@ -1,6 +1,8 @@
 // Gathers the pieces that match, so that one paper template serves for all of them.
 import ./flat { millimeter }
-import ./pieces { CutStrip, Piece, appearances, marked, marks_in, marks_on }
+import ./marks { marked }
+import ./pieces { CutStrip, Piece, appearances, marks_on }
+import ./rows { marks_in }
 
 part proofs/templates
 

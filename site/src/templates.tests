@@ -1,8 +1,10 @@
 import ./design { PieceCm }
-import ./flat { End }
+import ./flat { End, in_mm }
 import ./helpers { pie_of }
+import ./marks { Mark }
 import ./patterns { Pattern }
-import ./pieces { Mark, Row, Tip, cut_strips_of, in_mm }
+import ./pieces { Tip, cut_strips_of }
+import ./rows { Row }
 
 // A piece's measurements in micrometers. Each mark is whether it's over, and its two edges.
 data Shape {
