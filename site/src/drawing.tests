@@ -1,3 +1,4 @@
+import ./flat { in_mm }
 import ./helpers { across, down, pie_of, place_on, points, points_in, polygon, polyline }
 import ./patterns { Pattern }
 import ./pieces
@@ -39,9 +40,9 @@ test "in every pattern, each bridge lies along the strand that the templates cal
     for piece in cut_strip.pieces {
       for mark in piece.marks() {
         middle = if piece.end.meets == :hidden and mark == piece.marks().last() {
-          piece.spare_from()
+          in_mm(piece.spare_from())
         } else {
-          (mark.from + mark.to) / 2.0
+          mark.middle_mm()
         }
 
         expect place_on(pie, cut_strip.strip, piece, middle)

@@ -2,11 +2,13 @@
 // are in whole micrometers, so that they add up exactly.
 import ./design { widest_mm }
 
+pub type Micrometers = Int
+
 pub const millimeter = 1000
 pub const centimeter = 10_000
 pub const crust_spare = 10 * millimeter
 
-pub fn in_mm(length: Int) -> F64 { F64(length) / F64(millimeter) }
+pub fn in_mm(length: Micrometers) -> F64 { F64(length) / F64(millimeter) }
 
 // The stretch of a strip that's over or under another at a crossing.
 pub data Overlap { from: Int, middle: Int, to: Int, is_under: Bool } where from < middle < to

@@ -6,7 +6,7 @@ import ./design { Copies, Design, Line, rim }
 import ./flat { in_mm }
 import ./patterns { Pattern }
 import ./pie { Pie }
-import ./rows { longest_row }
+import ./rows { longest_row_mm }
 import ./shaping
 import ./tangle { Tangle }
 import ./pieces { Piece, cut_strips_of }
@@ -134,7 +134,7 @@ pub fn expect_sound_pieces(pie: Pie) {
       expect_sound_end(pie, cut_strip.strip, piece)
       for mark in piece.marks() {
         if mark.to > piece.spare_from() { continue }
-        middle = place_on(pie, cut_strip.strip, piece, (mark.from + mark.to) / 2.0)
+        middle = place_on(pie, cut_strip.strip, piece, mark.middle_mm())
         expect middle.distance(pie.crossings()[mark.number - 1].at) < 0.1
       }
     }
@@ -145,7 +145,7 @@ pub fn expect_sound_pieces(pie: Pie) {
 }
 
 fn expect_sound_end(pie: Pie, strip: Size, piece: Piece) {
-  end = place_on(pie, strip, piece, piece.spare_from())
+  end = place_on(pie, strip, piece, in_mm(piece.spare_from()))
   expect piece.end.spare == if piece.end.meets == :crust { 10_000 } else { 500 * pie.width_mm }
   match piece.end.meets {
     :crust => expect end.length() > rim - 0.1
@@ -155,7 +155,8 @@ fn expect_sound_end(pie: Pie, strip: Size, piece: Piece) {
     }
     :in_view => for strand in pie.weave.tangle.routes[strip].strands {
       curve = pie.weave.tangle.strips[strip]
-      along = pieces.along_strip(pie, strip, piece, piece.spare_from()).floor_mod(curve.length())
+      along =
+        pieces.along_strip(pie, strip, piece, in_mm(piece.spare_from())).floor_mod(curve.length())
       reach = crowding.overlap_reach(pie.crossings()[strand.crossing], pie.width)
       expect curve.between(along, pie.weave.tangle.place(strand).along) > reach - 0.01
     }
@@ -166,16 +167,16 @@ fn expect_sound_end(pie: Pie, strip: Size, piece: Piece) {
 fn expect_sound_rows(piece: Piece) {
   var reached = 0.0
   for row in piece.rows {
-    expect row.from == reached and 0.0 < row.to - row.from <= longest_row + 0.001
+    expect row.from_mm == reached and 0.0 < row.to_mm - row.from_mm <= longest_row_mm + 0.001
     for mark in row.marks {
-      expect reached - 0.001 <= mark.from < mark.to <= row.to + 0.001
-      reached = mark.to
+      expect reached - 0.001 <= mark.from_mm() < mark.to_mm() <= row.to_mm + 0.001
+      reached = mark.to_mm()
     }
 
-    reached = row.to
+    reached = row.to_mm
   }
 
   expect reached == in_mm(piece.length())
-  expect piece.rows[0].to > in_mm(piece.start.spare)
-  expect piece.rows[piece.rows.size - 1].from < reached - in_mm(piece.end.spare)
+  expect piece.rows[0].to_mm > in_mm(piece.start.spare)
+  expect piece.rows[piece.rows.size - 1].from_mm < reached - in_mm(piece.end.spare)
 }

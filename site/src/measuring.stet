@@ -1,5 +1,5 @@
 // Straightens out one of a pie's strips, and measures it and its crossings in micrometers.
-import ./flat { FlatStrip, Overlap, millimeter }
+import ./flat { FlatStrip, Micrometers, Overlap, millimeter }
 import ./pie { Pie }
 
 pub fn flattened(pie: Pie, strip: Size) -> FlatStrip {
@@ -28,8 +28,8 @@ pub fn flattened(pie: Pie, strip: Size) -> FlatStrip {
   FlatStrip { length, is_loop: route.is_loop, join_spare: pie.width_mm * millimeter / 2, overlaps }
 }
 
-// Turns a length in the pie's units into micrometers.
-fn measured(pie: Pie, length: F64) -> Int {
+// The length is in the pie's units.
+fn measured(pie: Pie, length: F64) -> Micrometers {
   (length / pie.design.units_per_mm() * F64(millimeter)).round().to_int() else panic("not a length")
 }
 

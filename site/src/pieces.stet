@@ -1,7 +1,6 @@
 // Cuts each strip into pieces, with a numbered mark at each of its crossings.
-// Marks and rows are in millimeters from the tip of their piece, and other lengths in micrometers.
 import ./cutting { Rival }
-import ./flat { End, FlatStrip, Overlap, centimeter, in_mm }
+import ./flat { End, FlatStrip, Micrometers, Overlap, centimeter, in_mm }
 import ./marks { Mark, marked }
 import ./measuring { flattened, start_of }
 import ./pie { Pie, strip_name }
@@ -12,17 +11,17 @@ import ./weave { Weave }
 part proofs/pieces
 
 // Where along its strip a piece begins or ends, and how much is added there.
-pub data Tip { at: Int, meets: End, spare: Int }
+pub data Tip { at: Micrometers, meets: End, spare: Micrometers }
 
-// After a hidden join, a piece is still under that crossing as far as `clear_from`.
-pub data Piece { start: Tip, end: Tip, clear_from: F64, rows: List<Row> }
+// After a hidden join, a piece is still under that crossing as far as `clear_from` from its tip.
+pub data Piece { start: Tip, end: Tip, clear_from: Micrometers, rows: List<Row> }
 
-pub fn Piece.length(self) -> Int { @start.spare + @end.at - @start.at + @end.spare }
+pub fn Piece.length(self) -> Micrometers { @start.spare + @end.at - @start.at + @end.spare }
 
 pub fn Piece.marks(self) -> List<Mark> { @rows.flat_map(row => row.marks) }
 
 // How far from the piece's tip the spare at its far end begins.
-pub fn Piece.spare_from(self) -> F64 { in_mm(@length() - @end.spare) }
+pub fn Piece.spare_from(self) -> Micrometers { @length() - @end.spare }
 
 // One strip's pieces, before those that match are gathered to share a template. A loop's first
 // piece begins where the loop is opened, which is past `skipped` of its crossings. They come at the
@@ -217,11 +216,11 @@ fn piece_of(
   marks = List.filled_by(strands.size, i => Mark {
     number: strands[i].crossing + 1,
     is_over: weave.is_over(strands[i]),
-    from: in_mm(overlaps[i].from - left),
-    to: in_mm(min(overlaps[i].to, right) - left),
+    from: overlaps[i].from - left,
+    to: min(overlaps[i].to, right) - left,
   })
 
-  clear_from = in_mm(strip.clear_around(from).1 - left)
+  clear_from = strip.clear_around(from).1 - left
   Piece { start, end, clear_from, rows: rows_of(marks, in_mm(right - left)) }
 }
 

@@ -8,7 +8,7 @@ fn described(piece: Piece) -> List<Text> {
     row => row.marks
       .map(mark => {
         level = if mark.is_over { "over" } else { "under" }
-        "{mark.number} {level} {mark.from.to_fixed(0)}-{mark.to.to_fixed(0)}"
+        "{mark.number} {level} {mark.from_mm().to_fixed(0)}-{mark.to_mm().to_fixed(0)}"
       })
       .join(", ")
   )
@@ -42,7 +42,7 @@ test "a loop is opened where it goes under, even if it was begun on a crossing" 
   ring = cut_strips_of(pie)[0]
   marks = ring.pieces[0].marks()
   expect ring.is_loop and ring.pieces.size == 1 and marks.map(mark => mark.is_over) == [true, false]
-  middles = marks.map(mark => (mark.from + mark.to) / 2.0)
+  middles = marks.map(mark => mark.middle_mm())
   expect middles[0].is_near(162.0, 1.5) and middles[1].is_near(319.0, 1.5)
 }
 

@@ -1,7 +1,8 @@
 // A line drawing of the pie, which shows where each piece, each join and each number is.
 import ./design { rim }
 import ./drawing
-import ./marks { widest_gap }
+import ./flat { in_mm }
+import ./marks { widest_gap_mm }
 import ./pie { Pie }
 import ./pieces { CutStrip, Piece, along_strip }
 
@@ -63,7 +64,7 @@ pub view Labels(pie: Pie, cut_strips: List<CutStrip>, size: F64) {
 // The join at a piece's far end, if it has one.
 view Join(pie: Pie, strip: Size, piece: Piece, size: F64) {
   curve = pie.weave.tangle.strips[strip]
-  along = along_strip(pie, strip, piece, piece.spare_from())
+  along = along_strip(pie, strip, piece, in_mm(piece.spare_from()))
   at = curve.at(along)
   across = curve.heading_at(along).sideways() * (0.62 * pie.width)
 
@@ -84,7 +85,7 @@ view Join(pie: Pie, strip: Size, piece: Piece, size: F64) {
 // It's where the piece has most room between its crossings, and its name is never upside down.
 view Arrow(pie: Pie, strip: Size, piece: Piece, name: Str, size: F64) {
   curve = pie.weave.tangle.strips[strip]
-  (from, to) = widest_gap(piece.marks(), piece.clear_from, piece.spare_from())
+  (from, to) = widest_gap_mm(piece.marks(), in_mm(piece.clear_from), in_mm(piece.spare_from()))
   along = along_strip(pie, strip, piece, (from + to) / 2.0)
   (at, heading) = (curve.at(along), curve.heading_at(along))
   half = 0.33 * F64(name.size)

@@ -1,8 +1,8 @@
 // The cutting templates, which print at their true size. Their drawings are in millimeters.
 import icons { Icon }
 import extra/zoomable { Zoomable }
-import ./marks { Mark, widest_gap }
-import ./rows { Row, longest_row }
+import ./marks { Mark, widest_gap_mm }
+import ./rows { Row, longest_row_mm }
 import ./summary { Summary }
 import ./templates { Template, templates_of }
 import ./design { PieceCm, least_piece_cm, most_piece_cm }
@@ -181,7 +181,7 @@ view TemplateDrawing(template: Template, width: F64) {
       below = word_margin + (if is_last { end_margin } else { 0.0 })
       <svg
         class="row"
-        viewBox="{-name_margin} {-above} {name_margin + longest_row + 1.0} {above + width + below}"
+        viewBox="{-name_margin} {-above} {name_margin + longest_row_mm + 1.0} {above + width + below}"
         width="180mm"
       >
         <text class="aside" x={-name_margin} y={width / 2.0}>"{i + 1}/{piece.rows.size}"</text>
@@ -203,7 +203,7 @@ view TemplateDrawing(template: Template, width: F64) {
         if is_last {
           <Note
             words={meeting(piece.end.meets, is_shared, template.own.after)}
-            x={row.to - row.from}
+            x={row.length_mm()}
             edge={width}
             y={width + below - 1.8}
           />
@@ -242,7 +242,7 @@ fn level(mark: Mark) -> Str {
 
 // The words have a line to their corner of the piece, and run whichever way has more room.
 view Note(words: Str, x: F64, edge: F64, y: F64) {
-  live runs_left = x > longest_row / 2.0
+  live runs_left = x > longest_row_mm / 2.0
 
   <path class="leader" d="M{x} {edge}V{y}"/>
   <text
@@ -257,9 +257,9 @@ view Note(words: Str, x: F64, edge: F64, y: F64) {
 
 // An end that has no spare is taped to another row.
 view Outline(row: Row, name: Str, width: F64, start_spare: F64, end_spare: F64) {
-  live length = row.to - row.from
+  live length = row.length_mm()
   live size = min(0.55 * width, 4.5)
-  live gap = widest_gap(row.marks, row.from + start_spare, row.to - end_spare)
+  live gap = widest_gap_mm(row.marks, row.from_mm + start_spare, row.to_mm - end_spare)
 
   // If the name doesn't fit between the marks, it goes above their numbers.
   live is_crowded = @gap.1 - @gap.0 < 0.75 * @size * F64(name.char_count())
@@ -269,8 +269,8 @@ view Outline(row: Row, name: Str, width: F64, start_spare: F64, end_spare: F64) 
     <rect
       class="band"
       class.under={not mark.is_over}
-      x={mark.from - row.from}
-      width={mark.to - mark.from}
+      x={mark.from_mm() - row.from_mm}
+      width={mark.to_mm() - mark.from_mm()}
       height={width}
     />
   }
@@ -281,7 +281,7 @@ view Outline(row: Row, name: Str, width: F64, start_spare: F64, end_spare: F64) 
   for i, mark in row.marks key i {
     <Number
       mark={mark}
-      x={(mark.from + mark.to) / 2.0 - row.from}
+      x={mark.middle_mm() - row.from_mm}
       y={width * (if @is_crowded { 0.7 } else { 0.5 })}
       size={@size}
       width={width}
@@ -292,7 +292,7 @@ view Outline(row: Row, name: Str, width: F64, start_spare: F64, end_spare: F64) 
       {name}
     </text>
   } else {
-    <text class="name" x={(@gap.0 + @gap.1) / 2.0 - row.from} y={width / 2.0} font-size={@size}>
+    <text class="name" x={(@gap.0 + @gap.1) / 2.0 - row.from_mm} y={width / 2.0} font-size={@size}>
       {name}
     </text>
   }

@@ -1,5 +1,5 @@
 // Gathers the pieces that match, so that one paper template serves for all of them.
-import ./flat { millimeter }
+import ./flat { Micrometers, millimeter }
 import ./marks { marked }
 import ./pieces { CutStrip, Piece, appearances, marks_on }
 import ./rows { marks_in }
@@ -36,12 +36,10 @@ spec fn are_alike(a: Piece, b: Piece) -> Bool {
     and marks_in(a.rows).size == marks_in(b.rows).size
     and every i, mark in marks_in(a.rows) {
       mark.is_over == marks_in(b.rows)[i].is_over
-        and micrometers_apart(mark.from, marks_in(b.rows)[i].from) <= 500.0
-        and micrometers_apart(mark.to, marks_in(b.rows)[i].to) <= 500.0
+        and -500 <= mark.from - marks_in(b.rows)[i].from <= 500
+        and -500 <= mark.to - marks_in(b.rows)[i].to <= 500
     }
 }
-
-spec fn micrometers_apart(a: F64, b: F64) -> F64 { ((a - b).abs() * 1000.0).round() }
 
 pub fn templates_of(cut_strips: [CutStrip]) -> List<Template> {
   // Every piece is cut from exactly one template.
@@ -107,7 +105,7 @@ fn matches(a: Piece, b: Piece) -> Bool {
   claim result == are_alike(a, b)
 
   if a.start.meets != b.start.meets or a.end.meets != b.end.meets { return false }
-  if (a.length() - b.length()).abs() > tolerance { return false }
+  if not are_near(a.length(), b.length()) { return false }
 
   (ours, theirs) = (a.marks(), b.marks())
   if ours.size != theirs.size { return false }
@@ -121,5 +119,4 @@ fn matches(a: Piece, b: Piece) -> Bool {
   true
 }
 
-// Marks are measured to the micrometer but kept in millimeters, so a difference is rounded back.
-fn are_near(a: F64, b: F64) -> Bool { ((a - b).abs() * F64(millimeter)).round() <= F64(tolerance) }
+fn are_near(a: Micrometers, b: Micrometers) -> Bool { (a - b).abs() <= tolerance }

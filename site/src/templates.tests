@@ -15,18 +15,12 @@ data Shape {
 }
 
 fn Shape.piece(self) -> Piece {
-  marks = @marks.map(((is_over, from, to)) => Mark {
-    number: 1,
-    is_over,
-    from: in_mm(from),
-    to: in_mm(to),
-  })
-
+  marks = @marks.map(((is_over, from, to)) => Mark { number: 1, is_over, from, to })
   Piece {
     start: Tip { at: 0, meets: @start, spare: 0 },
     end: Tip { at: @length, meets: @end, spare: 0 },
-    clear_from: 0.0,
-    rows: [Row { from: 0.0, to: in_mm(@length), marks }],
+    clear_from: 0,
+    rows: [Row { from_mm: 0.0, to_mm: in_mm(@length), marks }],
   }
 }
 
