@@ -23,14 +23,15 @@ var asked = Asked()
 pub var turned_over = List<Size>()
 
 pub live pie = @current.pie
-
-pub live can_undo =
-  (@history.can_undo() or (@is_weaving and @asked.has_changes())) and not @is_opening_link
-
-pub live can_redo = @history.can_redo() and not @is_opening_link
+pub live can_undo = @history.can_undo() or (@is_weaving and @asked.has_changes())
+pub live can_redo = @history.can_redo()
 pub live is_weaving = work_on.running
 pub live is_opening_link = @is_weaving and @asked.has_link
 pub live waiting_lines: List<Line> = if @is_weaving { @asked.lines() } else { [] }
+
+// While a link is opening, a change would be made to a pie that the baker hasn't seen. `perform`
+// then drops it, and controls.stet locks the controls.
+pub live takes_changes = not @is_opening_link
 
 // Only this may be copied or printed, since the pie on show lacks any change that's waiting.
 pub live finished_pie: Frozen<Pie>? = if @is_weaving { none } else { @pie }
@@ -50,8 +51,7 @@ pub fn change(change: Change) { perform(:change(change)) }
 pub fn flip(crossing: Size) { perform(:flip(on: @pie, crossing: crossing)) }
 
 pub fn perform(job: Job) {
-  // While a link is opening, a change would be made to a pie that the baker hasn't seen.
-  if @is_opening_link and job is not (:change(:open(_)) | :catch_up) { return }
+  if not @takes_changes and job is not (:change(:open(_)) | :catch_up) { return }
 
   // Both trails begin again here, since the baker has seen what came of every earlier change.
   if not @is_weaving {

@@ -309,3 +309,21 @@ test "what's tried while a link is on its way to being refused isn't taken, but 
   settle()
   expect counts(tab) == ["1", "0"]
 }
+
+// A new control that changes the pie will be found here, unless it's built from controls.stet.
+test "while a link is opening, only the controls that change nothing can be used" {
+  tab = open_own_cross()
+  tab.visit(link_for(friends_ladder()))
+  (button, buttons, fields) = each(
+    ("Draw", "Pie Templates Draw Flip Erase Bake the pie", 1),
+    ("Flip", "Pie Templates Draw Flip Erase Bake the pie", 0),
+    ("Erase", "Pie Templates Draw Flip Erase Bake the pie", 0),
+    ("Templates", "Pie Templates", 1),
+  )
+  tab.click(button)
+  usable = ":not(:disabled, [aria-disabled=true])"
+  expect tab.texts(css(":is(button, [role=button]){usable}")).join(" ") == buttons
+
+  // These are the copies of the next line, and the choice of the plan alone.
+  expect tab.count(css(":is(input, select){usable}")) == fields and says_a_link_is_opening(tab)
+}

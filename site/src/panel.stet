@@ -1,5 +1,6 @@
 // The recipe card beside the pie, which has its settings and its figures.
 import icons { Icon }
+import ./controls { Button, Slider }
 import ./design {
   DishCm, Line, WidthMm, largest_dish_cm, narrowest_mm, smallest_dish_cm, widest_mm,
 }
@@ -28,31 +29,22 @@ view Patterns() {
     <h2>"Start from"</h2>
     <div class="patterns">
       for pattern in Pattern.all {
-        <button
-          class="plain"
-          disabled={kitchen.is_opening_link}
-          on.click={kitchen.change(:start_from(pattern.lines()))}
-        >
+        <Button class="plain" on.click={kitchen.change(:start_from(pattern.lines()))}>
           <Thumbnail lines={pattern.lines()}/>
           {pattern.label}
-        </button>
+        </Button>
       }
-      <button
+      <Button
         class="plain"
-        disabled={kitchen.is_opening_link}
         on.click={kitchen.change(:start_from(patterns.surprise(Random.below(1_000_000))))}
       >
         <span class="disc"><Icon name={icons.dices}/></span>
         "Surprise"
-      </button>
-      <button
-        class="plain"
-        disabled={kitchen.is_opening_link}
-        on.click={kitchen.change(:start_from([]))}
-      >
+      </Button>
+      <Button class="plain" on.click={kitchen.change(:start_from([]))}>
         <Thumbnail lines={[]}/>
         "Bare pie"
-      </button>
+      </Button>
     </div>
   </section>
 }
@@ -92,34 +84,6 @@ view Sizes() {
       on.pick={if DishCm.of(value) is some(cm) { kitchen.change(:set_dish(cm)) }}
     />
   </section>
-}
-
-// The figure follows the thumb, but the pie is only changed once that's let go.
-pub view Slider(label: Str, unit: Str, least: Int, most: Int, current: Int, on.pick: Int) {
-  var shown = current
-
-  // This also puts the thumb back if its change was refused.
-  task follow_the_pie {
-    run while not kitchen.is_weaving
-    restart on current
-
-    @shown = current
-  }
-
-  <label class="setting">
-    <span>{label}</span>
-    <output aria-hidden="true">"{@shown} {unit}"</output>
-    <input
-      type="range"
-      aria-label={label}
-      aria-valuetext="{@shown} {unit}"
-      min={least}
-      max={most}
-      disabled={kitchen.is_opening_link}
-      value={edit @shown}
-      on.change={on.pick(@shown)}
-    />
-  </label>
 }
 
 view Figures() {

@@ -1,5 +1,6 @@
 // Drawing on the pie. While the pointer is down, this shows what the line is going to become.
 import widgets/toasts
+import ./controls { Pad }
 import ./curve { Curve }
 import ./design { Copies, Line, most_copies }
 import ./drawing
@@ -18,7 +19,6 @@ pub view Pen() {
   var hover: Vector? = none
 
   fn begin(event: PointerEvent) {
-    if kitchen.is_opening_link { return }
     if event.button != 0 or (@stroke is some(held) and held.pointer != event.id) { return }
     @stroke = Stroke { pointer: event.id, path: [position_of(event)] }
     @hover = none
@@ -56,12 +56,12 @@ pub view Pen() {
     @stroke = none
   }
 
-  <svg
+  <Pad
     class="pen"
     viewBox={view_box}
     role="img"
     aria-label="The pie, to draw on"
-    on.pointerdown={begin(event)}
+    on.press={begin(value)}
     on.pointermove={follow(event)}
     on.pointerup={finish(event)}
     on.pointercancel={if @stroke?.pointer == event.id { @stroke = none }}
@@ -79,7 +79,7 @@ pub view Pen() {
         <Dot class="nib" at={shaping.turned(at, i, @copies)} r={15}/>
       }
     }
-  </svg>
+  </Pad>
 }
 
 // The event gives pixels on the screen, and the board may be drawn at any size.

@@ -1,6 +1,7 @@
 // The cutting templates, which print at their true size. Their drawings are in millimeters.
 import icons { Icon }
 import extra/zoomable { Zoomable }
+import ./controls { Slider, UndoAndRedo }
 import ./marks { Mark, widest_gap_mm }
 import ./rows { Row, longest_row_mm }
 import ./summary { Summary }
@@ -8,11 +9,9 @@ import ./templates { Template, templates_of }
 import ./design { PieceCm, least_piece_cm, most_piece_cm }
 import ./flat { End, in_mm }
 import ./kitchen
-import ./panel { Slider }
 import ./pie { Pie, strip_name }
 import ./plan { Plan }
 import ./poster { Poster }
-import ./stage { UndoAndRedo }
 import ./pieces { CutStrip, cut_strips_of }
 
 // A row has its place in a margin on its left, and the words "over" and "under" above and below it.

@@ -47,7 +47,6 @@
 }
 
 .history { position: absolute; top: 0.8rem; left: 0.8rem; display: flex; gap: 0.4rem; }
-button { border-radius: 50%; background: var(--paper); }
 
 /* Most pies are woven before this has had time to appear. */
 .busy {

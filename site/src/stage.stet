@@ -1,5 +1,5 @@
 // The table that the pie sits on.
-import icons { Icon }
+import ./controls { OnThePie, UndoAndRedo }
 import ./dish
 import ./kitchen
 import ./oven
@@ -17,8 +17,7 @@ pub view Stage() {
       if not kitchen.turned_over.is_empty() {
         <TurnedOver pie={kitchen.pie} crossings={kitchen.turned_over}/>
       }
-      // The key abandons a press that began on the pie from before a link.
-      <tools.Overlay key={kitchen.is_opening_link}/>
+      <OnThePie><tools.Overlay/></OnThePie>
     </div>
     <div class="history"><UndoAndRedo/></div>
     <oven.Timer/>
@@ -28,27 +27,6 @@ pub view Stage() {
       <p class="busy" role="status">"Weaving…"</p>
     }
   </div>
-}
-
-pub view UndoAndRedo() {
-  <button
-    class="icon"
-    aria-label="Undo"
-    data-tip="Undo"
-    disabled={not kitchen.can_undo}
-    on.click={kitchen.perform(:undo)}
-  >
-    <Icon name={icons.undo_2}/>
-  </button>
-  <button
-    class="icon"
-    aria-label="Redo"
-    data-tip="Redo"
-    disabled={not kitchen.can_redo}
-    on.click={kitchen.perform(:redo)}
-  >
-    <Icon name={icons.redo_2}/>
-  </button>
 }
 
 view TurnedOver(pie: Pie, crossings: List<Size>) {

@@ -1,5 +1,6 @@
 // The three things that a pointer can do on the pie: draw a line, flip a crossing or erase a line.
 import icons { Icon }
+import ./controls { Button, Target }
 import ./drawing
 import ./kitchen
 import ./pen
@@ -45,13 +46,13 @@ pub view Chooser() {
     if @tool == :draw { <pen.CopiesField/> }
     if @tool == :flip {
       <p class="flip-count">"{kitchen.pie.flip_count()} flipped by hand"</p>
-      <button
+      <Button
         class="small"
-        disabled={kitchen.pie.flip_count() == 0 or kitchen.is_opening_link}
+        is_possible={kitchen.pie.flip_count() > 0}
         on.click={kitchen.perform(:unflip_all)}
       >
         "Unflip all"
-      </button>
+      </Button>
     }
   </div>
 }
@@ -131,19 +132,4 @@ view Eraser(pie: Pie) {
 
 fn path_of_line(pie: Pie, line: Size) -> Text {
   drawing.path_of(pie.strips_of_line(line).map(strip => pie.weave.tangle.strips[strip]))
-}
-
-// SVG has no buttons of its own.
-view Target(children: view(), on.choose, ...g) {
-  <g
-    role="button"
-    tabindex="0"
-    aria-disabled={kitchen.is_opening_link}
-    on.click={on.choose()}
-    on.keydown.enter={on.choose()}
-    on.keydown.space.prevent={on.choose()}
-    ...
-  >
-    children()
-  </g>
 }

@@ -1,0 +1,1 @@
+.icon { border-radius: 50%; background: var(--paper); }
