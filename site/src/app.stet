@@ -7,8 +7,8 @@ import ./keys
 import ./kitchen
 import ./panel { Panel }
 import ./pie { Pie }
-import ./sheet { Sheet }
 import ./stage { Stage }
+import ./templates_screen { TemplatesScreen }
 import ./version { Version }
 
 // A dense design is nudged about five times as fast in Wasm as in JavaScript.
@@ -56,7 +56,7 @@ view Page() {
       <tabs.Panel id="screens">
         match @screen {
           :pie => <div class="workbench"><Stage/><Panel/></div>
-          :templates => <Sheet finished={kitchen.finished_pie}/>
+          :templates => <TemplatesScreen finished={kitchen.finished_pie}/>
         }
       </tabs.Panel>
     </main>

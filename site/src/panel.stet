@@ -7,11 +7,11 @@ import ./design {
 import ./drawing
 import ./flat { in_mm }
 import ./kitchen
+import ./links
 import ./oven
 import ./patterns { Pattern }
-import ./shaping
-import ./links
 import ./pieces
+import ./shaping
 import ./tools
 
 pub view Panel() {

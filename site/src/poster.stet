@@ -1,9 +1,9 @@
 // The laying plan at its true size, on pages to be taped together. Its drawings are in millimeters.
 import ./paging { Page, Paging, caption_depth }
 import ./pie { Pie }
-import ./plan { Labels, Strips }
-import ./sheet { Ruler }
 import ./pieces { CutStrip }
+import ./plan { Labels, Strips }
+import ./ruler { Ruler }
 
 // A digit is about two thirds as high as its font's size, so these are over 1.5 mm.
 const least_font_size = 2.4

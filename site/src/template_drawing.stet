@@ -1,18 +1,9 @@
-// The cutting templates, which print at their true size. Their drawings are in millimeters.
-import icons { Icon }
-import extra/zoomable { Zoomable }
-import ./controls { Slider, UndoAndRedo }
+// A template as it's printed, at true size. Lengths here are in millimeters.
+import ./flat { End, in_mm }
 import ./marks { Mark, widest_gap_mm }
 import ./rows { Row, longest_row_mm }
-import ./summary { Summary }
-import ./templates { Template, templates_of }
-import ./design { PieceCm, least_piece_cm, most_piece_cm }
-import ./flat { End, in_mm }
-import ./kitchen
-import ./pie { Pie, strip_name }
-import ./plan { Plan }
-import ./poster { Poster }
-import ./pieces { CutStrip, cut_strips_of }
+import ./ruler { Ruler }
+import ./templates { Template }
 
 // A row has its place in a margin on its left, and the words "over" and "under" above and below it.
 // Beyond those, a piece's first and last rows say what its ends meet.
@@ -20,114 +11,17 @@ const name_margin = 9.0
 const word_margin = 4.0
 const end_margin = 3.5
 
-pub view Sheet(finished: Frozen<Pie>?) {
-  var chosen: Size? = none
-  var is_plan_alone = false
-  live cut_strips: List<CutStrip> = if finished is some(pie) { cut_strips_of(pie) } else { [] }
+// This keeps the line at the end of the longest row from being cut off.
+const right_margin = 1.0
 
-  // The chosen strip may have gone, as after an undo.
-  live only: Size? = if @chosen is some(strip) and strip < @cut_strips.size { strip } else { none }
+pub const row_width_mm = name_margin + longest_row_mm + right_margin
 
-  <div class="desk">
-    <div class="print-bar">
-      <div class="group">
-        <LongestPiece current={kitchen.pie.design.longest_piece_cm}/><UndoAndRedo/>
-      </div>
-      if finished is none or not @cut_strips.is_empty() {
-        <div class="group">
-          <label class="choice">
-            <input type="checkbox" checked={edit @is_plan_alone}/>"Plan alone, at true size"
-          </label>
-          <select
-            aria-label="Strips to print"
-            disabled={@is_plan_alone or finished is none}
-            value={@only}
-            on.change={@chosen = value}
-          >
-            <option value="">"All the strips"</option>
-            for strip in 0..@cut_strips.size {
-              <option value={strip}>"Only strip {strip_name(strip)}"</option>
-            }
-          </select>
-          <button class="primary" disabled={finished is none} on.click={Window.print()}>
-            <Icon name={icons.printer}/>"Print"
-          </button>
-        </div>
-      }
-    </div>
-    match finished {
-      none => <p class="paper empty" role="status">
-        if kitchen.is_opening_link {
-          "A link is opening, and its pie is being woven. "
-        } else {
-          "The pie is being woven. "
-        }
-        "The templates will be here when it's done."
-      </p>
-      some(_) if @cut_strips.is_empty() => <p class="paper empty">
-        "There's nothing to cut yet. Draw a line on the pie, and its template will be here."
-      </p>
-      some(pie) if @is_plan_alone => <Poster pie={pie} cut_strips={@cut_strips}/>
-      some(pie) => <Papers pie={pie} cut_strips={@cut_strips} only={@only}/>
-    }
-  </div>
-}
-
-view Papers(pie: Pie, cut_strips: List<CutStrip>, only: Size?) {
-  live chosen_strips = cut_strips.filter(cut_strip => only is none or only == cut_strip.strip)
-
-  <section class="paper">
-    <h2>"Cutting templates"</h2>
-    <Instructions
-      pie={pie}
-      summary={Summary.of(@chosen_strips.flat_map(cut_strip => cut_strip.pieces), pie.width_mm)}
-    />
-    for template in templates_of(@chosen_strips) key template.own.name {
-      <TemplateDrawing template={template} width={F64(pie.width_mm)}/>
-    }
-  </section>
-  <section class="paper laying">
-    <h2>"Laying plan"</h2>
-    <p>"{plan.legend} This drawing isn't to scale."</p>
-    <div class="on-screen">
-      <Zoomable label="Laying plan"><Plan pie={pie} cut_strips={cut_strips} only={only}/></Zoomable>
-    </div>
-    <div class="on-paper"><Plan pie={pie} cut_strips={cut_strips} only={only}/></div>
-  </section>
-}
-
-view LongestPiece(current: PieceCm) {
-  <div class="longest">
-    <Slider
-      label="Longest piece"
-      unit="cm"
-      least={least_piece_cm}
-      most={most_piece_cm}
-      current={current}
-      on.pick={if PieceCm.of(value) is some(cm) { kitchen.perform(:set_longest_piece(cm)) }}
-    />
-  </div>
-}
-
-view Instructions(pie: Pie, summary: Summary) {
-  <p class="summary">"Strips {pie.width_mm} mm wide, for a {pie.design.dish_cm} cm dish."</p>
-  <p class="summary totals">
-    "{summary.pieces.with_noun("piece", "pieces")}, "
-    "with {summary.joins_in_view.with_noun("join", "joins")} in view. "
-    "Roll a sheet {summary.long_cm} by {summary.wide_cm} cm."
-  </p>
-  <p>
-    "Print at actual size, and tape each piece's rows together at the dashed ends. "
-    "The hatched tips are spare, to press into the crust or the next piece. "
-    "Every number is on the templates twice: lay its "
-    <b>"over"</b>
-    " on top of its shaded "
-    <b>"under"</b> "."
-  </p>
+// This goes above the templates, and also has the hatching that their spare is filled with.
+pub view RulerRow() {
   <svg
     class="row"
-    viewBox="0 0 180 6"
-    width="180mm"
+    viewBox="0 0 {row_width_mm} 6"
+    width="{row_width_mm}mm"
     role="img"
     aria-label="A ruler that should measure 5 cm"
   >
@@ -144,11 +38,6 @@ view Instructions(pie: Pie, summary: Summary) {
   </svg>
 }
 
-pub view Ruler() {
-  <path class="cut ruler" d="M0 1v4h50v-4m-10 2v2m-10 -2v2m-10 -2v2m-10 -2v2"/>
-  <text class="aside" x="53" y="4">"On paper, this ruler should measure 5 cm."</text>
-}
-
 // Each piece of a shared template has its own neighbors, so none is named.
 table meeting(end: End, is_shared: Bool, neighbor: Str) -> Text {
   :crust   | _     | _ => "Meets the crust"
@@ -158,7 +47,7 @@ table meeting(end: End, is_shared: Bool, neighbor: Str) -> Text {
   :in_view | false | _ => "Meets {neighbor}, in a join that will show"
 }
 
-view TemplateDrawing(template: Template, width: F64) {
+pub view TemplateDrawing(template: Template, width: F64) {
   piece = template.own.piece
   is_shared = template.count() > 1
   names = template.names().join(", ")
@@ -180,8 +69,8 @@ view TemplateDrawing(template: Template, width: F64) {
       below = word_margin + (if is_last { end_margin } else { 0.0 })
       <svg
         class="row"
-        viewBox="{-name_margin} {-above} {name_margin + longest_row_mm + 1.0} {above + width + below}"
-        width="180mm"
+        viewBox="{-name_margin} {-above} {row_width_mm} {above + width + below}"
+        width="{row_width_mm}mm"
       >
         <text class="aside" x={-name_margin} y={width / 2.0}>"{i + 1}/{piece.rows.size}"</text>
         <Outline
