@@ -4,6 +4,17 @@ import ./design { filling_radius }
 import ./tangle { Crossing, Strand, Tangle }
 import ./vector { Vector }
 
+// Round a square corner, the way along a strip is about this many times the straight way. Beads
+// that are further apart than that along it are only close because it has doubled back.
+const neighborly_detour = 1.4
+
+// This is the cosine of about 26 degrees. Strands that meet at less lie along each other.
+const grazing_alignment = 0.9
+
+// This is a bend whose radius is 0.45 of a strip's width. At half a width, the strip's inner edge
+// has already shrunk to a point.
+const sharpest_curvature = 2.2
+
 // How far along either strand the two overlap, on each side of the crossing's middle. That's half
 // a width where they cross squarely, and more at a slant.
 pub fn overlap_reach(crossing: Crossing, width: F64) -> F64 {
@@ -42,7 +53,8 @@ pub fn for_close_beads(strips: [Curve], distance: F64, visit: fn(Bead, Bead)) {
     for b in beads[i + 1..] {
       if b.at.x - a.at.x >= distance { break }
       if (b.at.y - a.at.y).abs() >= distance or a.at.distance(b.at) >= distance { continue }
-      if a.strip != b.strip or strips[a.strip].between(a.along, b.along) > 1.4 * distance {
+      if a.strip != b.strip
+          or strips[a.strip].between(a.along, b.along) > neighborly_detour * distance {
         visit(a, b)
       }
     }
@@ -79,7 +91,7 @@ pub fn alignment(a: Bead, b: Bead) -> F64 {
 // Whether one strip lies along another, or along itself, without crossing it cleanly.
 fn has_graze(strips: [Curve], width: F64) -> Bool {
   var found = false
-  for_close_beads(strips, width, (a, b) => if alignment(a, b) > 0.9 { found = true })
+  for_close_beads(strips, width, (a, b) => if alignment(a, b) > grazing_alignment { found = true })
   found
 }
 
@@ -99,7 +111,7 @@ fn has_touch(tangle: Tangle, width: F64) -> Bool {
 fn has_kink(curve: Curve, width: F64) -> Bool {
   if curve.is_loop and curve.length() < 3.0 * width { return true }
   for i in 0..curve.points.size {
-    if curve.curvature(i) * width > 2.2 { return true }
+    if curve.curvature(i) * width > sharpest_curvature { return true }
   }
 
   false

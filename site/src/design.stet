@@ -64,7 +64,8 @@ pub data Design {
 
 pub Design is Json
 
-pub fn Design.units_per_mm(self) -> F64 { 2.0 * rim / F64(@dish_cm * 10) }
+pub fn units_per_mm_in(dish_cm: DishCm) -> F64 { 2.0 * rim / F64(dish_cm * 10) }
+pub fn Design.units_per_mm(self) -> F64 { units_per_mm_in(@dish_cm) }
 
 pub fn Design.unflipped(self) -> Design { Design { ..self, flips: [], inversions: [] } }
 

@@ -1,9 +1,12 @@
 // Fits a design's strips into the dish. They're nudged until there's room for them, and if that
-// isn't enough, they're cut narrower.
+// isn't enough, they're cut narrower. Flips are saved by position, so changing any number here, or
+// in shaping, crowding or nudge, may move the strips of a saved pie and lose its flips.
 import math { pi }
 import ./crowding
 import ./curve { Curve }
-import ./design { Design, DishCm, Line, WidthMm, filling_radius, narrowest_mm, rim, widest_mm }
+import ./design {
+  Design, DishCm, Line, WidthMm, filling_radius, narrowest_mm, rim, units_per_mm_in, widest_mm,
+}
 import ./nudge
 import ./shaping { Shape }
 import ./tangle { Crossing, Tangle }
@@ -16,6 +19,18 @@ const hopeless_length = 500_000.0
 const nudges_a_round = 8
 const usual_rounds = 10
 const shortest_strip = 5.5  // This is in strip widths.
+
+// Nudging aims for more room than the check asks for. So even strips that would pass after one
+// round get a second, to go on spreading and smoothing out.
+const fewest_rounds = 2
+
+// Each crossing covers at least a square of a strip's width, and needs free pastry round it. Once
+// those squares come to this much, more nudging is taken to be a waste of time.
+const hopeless_crossed_area = filling_area / 3.0
+
+// Each step of narrowing costs a whole try at settling. Strips that are wider than this go by 2 mm,
+// since that's about the same share of them as 1 mm is of the narrowest.
+const finely_narrowed_mm = 8
 
 // These allow only for rounding.
 const farthest = rim + 0.001
@@ -75,9 +90,7 @@ fn Sketch.of(drawn: [Line], dish_cm: DishCm) -> Sketch? {
   Sketch { shapes, lines, dish_cm }
 }
 
-fn Sketch.in_units(self, width_mm: WidthMm) -> F64 {
-  F64(width_mm) * Design { dish_cm: @dish_cm }.units_per_mm()
-}
+fn Sketch.in_units(self, width_mm: WidthMm) -> F64 { F64(width_mm) * units_per_mm_in(@dish_cm) }
 
 // Gives the widest strips that have room, up to the design's width, or none if there are none.
 pub fn Layout.fit(design: Design) -> Layout? {
@@ -152,7 +165,7 @@ fn Sketch.narrowed(self, first_mm: WidthMm, last_mm: WidthMm) -> Layout? {
   var sketch = copy self, mm: Int = first_mm
   while mm > last_mm {
     _ = sketch.settle(mm)
-    mm -= if mm > 8 { 2 } else { 1 }
+    mm -= if mm > finely_narrowed_mm { 2 } else { 1 }
   }
 
   sketch.settle(last_mm)
@@ -166,8 +179,8 @@ fn Sketch.settle(edit self, width_mm: WidthMm) -> Layout? {
   for round in 0..rounds_for(width_mm) {
     @shapes = after_a_round(@shapes, width)
     tangle = Tangle(@shapes.map(shape => shape.curve.rounded()))
-    if F64(tangle.crossings.size) * width * width > filling_area / 3.0 { break }
-    if round > 0 and is_sound(tangle, width) {
+    if F64(tangle.crossings.size) * width * width > hopeless_crossed_area { break }
+    if round + 1 >= fewest_rounds and is_sound(tangle, width) {
       return Layout { tangle, lines: @lines, width_mm, width }
     }
 
