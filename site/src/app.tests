@@ -1,5 +1,5 @@
-import test_tabs { css }
-import ./baker { bridges_path, choose, counts, open_page }
+import test_tabs { css, wait }
+import ./baker { bridges_path, choose, counts, draw, open_page }
 
 with test_tabs
 
@@ -30,4 +30,22 @@ test "both screens fit a phone" {
 test "no run of clicks breaks the page" {
   set_time_limit(120s)
   open_page().run_random_steps(60)
+}
+
+test "README.md's first pie has the figures that it gives" {
+  tab = open_page()
+  expect tab.texts(css(".figures dd")) == ["4", "24", "210 cm"]
+  choose(tab, "Bare pie")
+  draw(tab, [(-300, -500), (300, -500)])
+  expect tab.texts(css(".figures dd")) == ["4", "4", "83 cm"]
+  tab.click("Bake the pie")
+  wait(7s)
+  expect tab.is_visible("Golden and bubbling")
+  tab.click("Templates")
+  expect tab.texts(css(".summary")) == [
+    "Strips 10 mm wide, for a 23 cm dish.",
+    "4 pieces, with 0 joins in view. Roll a sheet 21 by 4 cm.",
+  ]
+  expect tab.texts(css("h3")) == ["Cut 4: A1, B1, C1, D1 20.7 cm"]
+  expect tab.count(css(".pastry")) == 2 and tab.is_enabled("Print")
 }
