@@ -56,10 +56,15 @@ export async function mouse(tab, type, x, y, button = "left") {
   await send("Input.dispatchMouseEvent", { type, ...at, button, clickCount: 1 }, tab);
 }
 
+// An expression gets no answer if a reload comes while it's on its way.
+function unlessReloading(error) {
+  if (error.actual?.message !== "Inspected target navigated or closed") throw error;
+}
+
 // Tries an expression until it's true.
 export async function until(expression, tab) {
   const deadline = Date.now() + 60_000;
-  while ((await evaluate(expression, tab)) !== true) {
+  while ((await evaluate(expression, tab).catch(unlessReloading)) !== true) {
     assert(Date.now() < deadline, `This never came true: ${expression}`);
     await new Promise((resolve) => setTimeout(resolve, 50));
   }
